@@ -1,0 +1,37 @@
+// The stored data, and the rules that every change to it has to pass.
+import server/saved_state { Tx }
+import server/store
+
+pub const max_ranks = 65_536
+pub const max_slab_bytes = 1 << 40
+
+const run_name_characters =
+  ascii_set_where(c => c is 'a'..='z' | 'A'..='Z' | '0'..='9' | '-' | '_' | '.')
+
+pub type RunName = Text where 1 <= it.size <= 100 and it.skip(0, run_name_characters) == it.size
+pub type TimestepNumber = Int where 0 <= it
+pub type Rank = Int where 0 <= it < max_ranks
+pub type SlabSize = Int where 0 <= it <= max_slab_bytes
+
+pub type SlabKey = (Text, Int, Int)  // run, timestep, rank
+
+pub data Slab { size: SlabSize }
+
+pub type State { pub slabs: store.Table<SlabKey, Slab> = store.Table() }
+
+pub State is store.Tables
+
+pub const database = saved_state.Database<State>.new()
+
+pub State is saved_state.Stored {
+  fn rules(before: State, after: State, edit tx: Tx) {
+    State { slabs } = after
+
+    sizes_are_fixed = slabs.all_changes(before.slabs, (_, old_slab, new_slab) => {
+      old_slab is none or new_slab?.size == old_slab?.size
+    })
+
+    kept_sizes = tx.keeps_rule("a declared size never changes", sizes_are_fixed)
+    proved require kept_sizes
+  }
+}
