@@ -9,10 +9,12 @@ import server/config
 import server/http
 import server/saved_state
 import ./state { database }
+import ./status
 import ./uploads
 
 fn add_routes(edit router: http.Router<()>) {
   uploads.add_routes(edit router)
+  status.add_routes(edit router)
   router.health("/healthz", () => true)
 }
 

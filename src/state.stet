@@ -1,6 +1,7 @@
 // The stored data, and the rules that every change to it has to pass.
 import server/saved_state { Tx }
 import server/store
+import ./coverage { Coverage }
 
 pub const max_ranks = 65_536
 pub const max_slab_bytes = 1 << 40
@@ -11,13 +12,18 @@ const run_name_characters =
 pub type RunName = Text where 1 <= it.size <= 100 and it.skip(0, run_name_characters) == it.size
 pub type TimestepNumber = Int where 0 <= it
 pub type Rank = Int where 0 <= it < max_ranks
+pub type RankCount = Int where 1 <= it <= max_ranks
 pub type SlabSize = Int where 0 <= it <= max_slab_bytes
 
+pub type TimestepKey = (Text, Int)   // run, timestep
 pub type SlabKey = (Text, Int, Int)  // run, timestep, rank
 
-pub data Slab { size: SlabSize }
+pub data Timestep { rank_count: RankCount }
 
-pub type State { pub slabs: store.Table<SlabKey, Slab> = store.Table() }
+pub type State {
+  pub timesteps: store.Table<TimestepKey, Timestep> = store.Table(),
+  pub slabs: store.Table<SlabKey, Coverage> = store.Table(),
+}
 
 pub State is store.Tables
 
@@ -25,7 +31,14 @@ pub const database = saved_state.Database<State>.new()
 
 pub State is saved_state.Stored {
   fn rules(before: State, after: State, edit tx: Tx) {
-    State { slabs } = after
+    State { timesteps, slabs } = after
+
+    counts_are_fixed = timesteps.all_changes(before.timesteps, (_, old_step, new_step) => {
+      old_step is none or new_step?.rank_count == old_step?.rank_count
+    })
+
+    kept_counts = tx.keeps_rule("a timestep's number of ranks never changes", counts_are_fixed)
+    proved require kept_counts
 
     sizes_are_fixed = slabs.all_changes(before.slabs, (_, old_slab, new_slab) => {
       old_slab is none or new_slab?.size == old_slab?.size

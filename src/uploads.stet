@@ -1,10 +1,10 @@
 // The routes that ranks call.
-import error
 import json { Json }
 import server/http { Anyone, NoLimit, Request, Response }
 import server/rules
 import server/verbs { Verbs }
-import ./state { Rank, RunName, Slab, SlabSize, TimestepNumber, database }
+import ./slabs
+import ./state { Rank, RankCount, RunName, SlabSize, TimestepNumber, database }
 
 pub fn add_routes(edit router: http.Router<()>) {
   // A rank that half-closes looks like a client that has left, whose write a busy server would
@@ -14,7 +14,7 @@ pub fn add_routes(edit router: http.Router<()>) {
   })
 }
 
-data Declaration is Json { size: SlabSize }
+data Declaration is Json { ranks: RankCount, size: SlabSize }
 
 fn declare_slab(
   _: Anyone<NoLimit>,
@@ -25,15 +25,15 @@ fn declare_slab(
   declared: Declaration,
 ) -> Response {
   database.write(request, rules.no_caller(), (state, _) => {
-    if state.slabs.get((run, timestep, rank)) is some(slab) {
-      if slab.size != declared.size {
-        fail error.conflict("the slab was declared with another size", code: "different_size")
-      }
-
-      return http.empty(200)
+    receipt = slabs.declare(
+      edit state,
+      (run, timestep, rank),
+      declared.ranks,
+      declared.size,
+    ) catch refusal {
+      fail refusal.error()
     }
 
-    state.slabs.insert((run, timestep, rank), Slab { size: declared.size })
-    http.empty(201)
+    http.empty(receipt.status)
   })
 }

@@ -1,0 +1,56 @@
+// Says how far each timestep has got, and which ranks it's waiting for.
+import error
+import json { Json }
+import server/http { Anyone, Request }
+import server/verbs { Verbs }
+import ./state { RankCount, RunName, State, TimestepKey, TimestepNumber, database }
+
+pub fn add_routes(edit router: http.Router<()>) {
+  router.read("GET /runs/:run/timesteps/:timestep", show_timestep)
+}
+
+// A missing rank hasn't declared its slab. An incomplete one has, but hasn't sent all of it.
+pub data Awaited { missing: List<Int>, incomplete: List<Int> }
+
+pub fn awaited_ranks(state: State, key: TimestepKey, rank_count: RankCount) -> Awaited {
+  claim every rank: Int {
+    result.missing.has(rank)
+      == (0 <= rank < rank_count and state.slabs.row((key.0, key.1, rank)) is none)
+  }
+
+  claim every rank: Int {
+    result.incomplete.has(rank)
+      == (0 <= rank < rank_count
+        and state.slabs.row((key.0, key.1, rank)) is some(slab)
+        and not slab.is_complete())
+  }
+
+  var missing = List<Int>(), incomplete = List<Int>()
+  for rank in 0..rank_count {
+    match state.slabs.get((key.0, key.1, rank)) {
+      none => missing.push(rank)
+      some(slab) => if not slab.is_complete() { incomplete.push(rank) }
+    }
+  }
+
+  Awaited { missing, incomplete }
+}
+
+data TimestepView is Json { ranks: Int, missing_ranks: List<Int>, incomplete_ranks: List<Int> }
+
+fn show_timestep(
+  _: Anyone,
+  request: Request,
+  run: RunName,
+  timestep: TimestepNumber,
+) -> TimestepView {
+  database.read(request, state => {
+    found = error.found(state.timesteps.get((run, timestep)))
+    awaited = awaited_ranks(state, (run, timestep), found.rank_count)
+    TimestepView {
+      ranks: found.rank_count,
+      missing_ranks: awaited.missing,
+      incomplete_ranks: awaited.incomplete,
+    }
+  })
+}
