@@ -9,3 +9,11 @@ pub fn FakeRank.slab_path(self) -> Text { "/runs/{@run}/timesteps/{@timestep}/sl
 pub fn FakeRank.declare(self, size: Int) -> Reply {
   anonymous().put(@slab_path(), json.object().put("ranks", @of).put("size", size).finish())
 }
+
+pub fn FakeRank.chunk_path(self, number: Int, offset: Int) -> Text {
+  "{@slab_path()}/chunks/{number}?offset={offset}"
+}
+
+pub fn FakeRank.send(self, number: Int, offset: Int, bytes: [u8]) -> Reply {
+  anonymous().call_with_bytes("PUT", @chunk_path(number, offset), bytes)
+}

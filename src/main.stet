@@ -4,6 +4,7 @@
 import cores
 import settings
 import system
+import server/attachments
 import server/auth
 import server/config
 import server/http
@@ -11,6 +12,16 @@ import server/saved_state
 import ./state { database }
 import ./status
 import ./uploads
+
+const store_options = saved_state.Options {
+  // Only the disk limits a run's size.
+  files: attachments.Options {
+    max_bytes_per_owner: system.no_limit,
+    max_files_per_owner: system.no_limit,
+  },
+  // What a rank sends is always safe to repeat, and has to be compared with what it sent before.
+  idempotency_key_ttl: 0s,
+}
 
 fn add_routes(edit router: http.Router<()>) {
   uploads.add_routes(edit router)
@@ -26,7 +37,7 @@ fn main() {
 
   // Check the settings first, since opening the data may upgrade it, and that can't be undone.
   http_config.validate(host)
-  with saved_state.Store = database.open() {
+  with saved_state.Store = database.open(store_options) {
     cores.each(config.core_count(port), _ => {
       http.serve(
         host,

@@ -1,5 +1,6 @@
 // These tests run the real server on a simulated network, disk and clock.
-import server/scenarios { Reply, anonymous, kill, start }
+import tasks
+import server/scenarios { Reply, anonymous, count_files_containing, kill, power_loss, start }
 import ./fake_ranks { FakeRank }
 
 with scenarios
@@ -42,5 +43,81 @@ test "the status names the missing and the incomplete ranks" {
     _ = FakeRank { rank: 3, of: 4, run: "cmip2" }.declare(0)
     expect first_timestep().json_at("missing_ranks") == "[0,3]"
     expect first_timestep().json_at("incomplete_ranks") == "[1]"
+  })
+}
+
+test "a slab is complete only when its chunks cover it exactly once" {
+  with_server(() => {
+    rank = FakeRank { rank: 0, of: 1 }
+    expect rank.send(0, 0, "ab").text_at("error") == "undeclared"
+    _ = rank.declare(6)
+    expect rank.send(2, 4, "ef").status() == 201
+    expect rank.send(0, 0, "ab").status() == 201
+    expect rank.send(1, 1, "bc").text_at("error") == "overlap"
+    expect rank.send(1, 2, "cde").text_at("error") == "overlap"
+    expect rank.send(1, 0, "ab").text_at("error") == "overlap"
+    expect rank.send(3, 6, "g").text_at("error") == "past_the_end"
+    expect rank.send(3, 1 << 40, "g").text_at("error") == "past_the_end"
+    expect rank.send(1, 2, "").text_at("error") == "empty_chunk"
+    expect rank.send(1, -1, "c").status() == 400
+    expect first_timestep().json_at("incomplete_ranks") == "[0]"
+
+    expect rank.send(1, 2, "cd").status() == 201
+    expect first_timestep().json_at("incomplete_ranks") == "[]"
+  })
+}
+
+test "a chunk that arrives again is acknowledged only if it's the same" {
+  with_server(() => {
+    rank = FakeRank { rank: 0, of: 1 }
+    _ = rank.declare(40)
+    expect rank.send(0, 0, "first bytes").status() == 201
+    power_loss()
+    start([])
+    expect rank.send(0, 0, "first bytes").status() == 200
+    expect rank.send(0, 0, "other bytes").text_at("error") == "different_bytes"
+    expect rank.send(0, 0, "first").text_at("error") == "different_bytes"
+    expect rank.send(0, 20, "first bytes").text_at("error") == "different_offset"
+    expect count_files_containing("first bytes") == 1 and count_files_containing("other bytes") == 0
+  })
+}
+
+test "an idempotency key doesn't get different bytes acknowledged" {
+  with_server(() => {
+    rank = FakeRank { rank: 0, of: 1 }
+    _ = rank.declare(2)
+    client = anonymous().with_header("idempotency-key", "same")
+    expect client.call_with_bytes("PUT", rank.chunk_path(0, 0), "ab").status() == 201
+    expect client.call_with_bytes("PUT", rank.chunk_path(0, 0), "xy").text_at("error")
+      == "different_bytes"
+  })
+}
+
+test "of two chunks that race for the same bytes, only one is accepted" {
+  with_server(() => {
+    rank = FakeRank { rank: 0, of: 1 }
+    _ = rank.declare(4)
+    second_number = each(0, 1)
+    (first, second) = simulate(
+      only: [],
+      () => tasks.all(
+        () => rank.send(0, 0, "ab").status(),
+        () => rank.send(second_number, 0, "xyz").status(),
+      ),
+    )
+    expect [first, second].sorted() == [201, 409]
+  })
+}
+
+test "whatever fails, an acknowledged chunk is still there" {
+  with_server(() => {
+    rank = FakeRank { rank: 0, of: 2 }
+    _ = rank.declare(2)
+    reply = simulate(() => rank.send(0, 0, "ab"))
+    power_loss()
+    start([])
+    again = rank.send(0, 0, "ab").status()
+    expect again == 200 or (again == 201 and reply.end is not :status(201))
+    expect first_timestep().json_at("incomplete_ranks") == "[]"
   })
 }

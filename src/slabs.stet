@@ -1,7 +1,8 @@
 // Decides what to accept from a rank, and records it.
 import error
-import ./coverage { Coverage }
-import ./state { RankCount, SlabKey, SlabSize, State, Timestep }
+import server/attachments
+import ./coverage { Coverage, Span }
+import ./state { Chunk, ChunkKey, RankCount, SlabKey, SlabSize, State, Timestep }
 
 // The two ways to acknowledge what a rank sent.
 pub table Receipt | status: u16 {
@@ -14,6 +15,12 @@ pub table Refusal   | status: u16 | reason: Literal {
   rank_out_of_range | 400         | "the rank has to be less than the number of ranks"
   different_ranks   | 409         | "the timestep was declared with another number of ranks"
   different_size    | 409         | "the slab was declared with another size"
+  undeclared        | 404         | "the slab has to be declared before its chunks are sent"
+  empty_chunk       | 400         | "a chunk needs at least one byte"
+  different_offset  | 409         | "a chunk with this number was received at another offset"
+  different_bytes   | 409         | "a chunk with this number was received with other bytes"
+  past_the_end      | 409         | "the chunk goes past the slab's declared size"
+  overlap           | 409         | "the chunk overlaps one that was already received"
 }
 
 pub fn Refusal.error(self) -> error.Error { error.new(@status, "{@reason}", code: "{self}") }
@@ -35,5 +42,51 @@ pub fn declare(edit state: State, key: SlabKey, rank_count: RankCount, size: Sla
   }
 
   state.slabs.insert(key, Coverage(size))
+  :recorded
+}
+
+// Records that `file` has a slab's bytes from `offset` on.
+pub fn add_chunk(
+  edit state: State,
+  key: ChunkKey,
+  offset: SlabSize,
+  file: attachments.File,
+) -> Receipt {
+  // A chunk that arrives again changes nothing, and is acknowledged only if it's the same.
+  claim if (old state).chunks.row(key) is some(first) {
+    identical(state, old state)
+      and succeeds
+        == (first.span.start == offset
+          and first.file.blob.size == file.blob.size
+          and first.file.sha256 == file.sha256)
+  }
+
+  // What's acknowledged is stored, and what's refused leaves no trace.
+  claim if succeeds {
+    state.chunks.row(key) is some(kept)
+      and kept.span.start == offset
+      and kept.file.sha256 == file.sha256
+  }
+
+  claim if fails { identical(state, old state) }
+
+  if state.chunks.get(key) is some(first) {
+    if first.span.start != offset { fail Refusal.different_offset }
+    if first.file.blob.size != file.blob.size or first.file.sha256 != file.sha256 {
+      fail Refusal.different_bytes
+    }
+
+    return :repeated
+  }
+
+  slab_key = (key.0, key.1, key.2)
+  var slab = state.slabs.get(slab_key) else fail Refusal.undeclared
+  if file.blob.size == 0 { fail Refusal.empty_chunk }
+  if file.blob.size > slab.size - offset { fail Refusal.past_the_end }
+
+  span = Span { start: offset, end: offset + file.blob.size }
+  if not slab.fill(span) { fail Refusal.overlap }
+  state.slabs.put(slab_key, slab)
+  state.chunks.insert(key, Chunk { span, file })
   :recorded
 }

@@ -1,7 +1,8 @@
 // The stored data, and the rules that every change to it has to pass.
+import server/attachments
 import server/saved_state { Tx }
 import server/store
-import ./coverage { Coverage }
+import ./coverage { Coverage, Span }
 
 pub const max_ranks = 65_536
 pub const max_slab_bytes = 1 << 40
@@ -15,14 +16,18 @@ pub type Rank = Int where 0 <= it < max_ranks
 pub type RankCount = Int where 1 <= it <= max_ranks
 pub type SlabSize = Int where 0 <= it <= max_slab_bytes
 
-pub type TimestepKey = (Text, Int)   // run, timestep
-pub type SlabKey = (Text, Int, Int)  // run, timestep, rank
+pub type TimestepKey = (Text, Int)         // run, timestep
+pub type SlabKey = (Text, Int, Int)        // run, timestep, rank
+pub type ChunkKey = (Text, Int, Int, Int)  // run, timestep, rank, chunk number
 
 pub data Timestep { rank_count: RankCount }
+
+pub data Chunk { span: Span, file: attachments.File } where span.end - span.start == file.blob.size
 
 pub type State {
   pub timesteps: store.Table<TimestepKey, Timestep> = store.Table(),
   pub slabs: store.Table<SlabKey, Coverage> = store.Table(),
+  pub chunks: store.Table<ChunkKey, Chunk> = store.Table(),
 }
 
 pub State is store.Tables
@@ -30,8 +35,10 @@ pub State is store.Tables
 pub const database = saved_state.Database<State>.new()
 
 pub State is saved_state.Stored {
+  keeps_files = true
+
   fn rules(before: State, after: State, edit tx: Tx) {
-    State { timesteps, slabs } = after
+    State { timesteps, slabs, chunks } = after
 
     counts_are_fixed = timesteps.all_changes(before.timesteps, (_, old_step, new_step) => {
       old_step is none or new_step?.rank_count == old_step?.rank_count
@@ -46,5 +53,10 @@ pub State is saved_state.Stored {
 
     kept_sizes = tx.keeps_rule("a declared size never changes", sizes_are_fixed)
     proved require kept_sizes
+
+    chunks_are_fixed = chunks.all_old_rows(before.chunks, _ => false)
+    kept_chunks =
+      tx.keeps_rule("an acknowledged chunk is never changed or removed", chunks_are_fixed)
+    proved require kept_chunks
   }
 }

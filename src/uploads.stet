@@ -1,16 +1,31 @@
 // The routes that ranks call.
 import json { Json }
+import server/attachments
 import server/http { Anyone, NoLimit, Request, Response }
 import server/rules
 import server/verbs { Verbs }
 import ./slabs
 import ./state { Rank, RankCount, RunName, SlabSize, TimestepNumber, database }
 
+const max_chunk_bytes = 64 << 20
+
 pub fn add_routes(edit router: http.Router<()>) {
   // A rank that half-closes looks like a client that has left, whose write a busy server would
   // skip.
   router.with(http.Options { slow: :finish }, group => {
     group.write("PUT /runs/:run/timesteps/:timestep/slabs/:rank", declare_slab)
+
+    // A chunk is read whole and not streamed, since the server may skip the requests that follow a
+    // streamed one. A rank can then send all of its chunks, half-close, and read all of the
+    // replies.
+    chunk_limits = http.Options { max_body: max_chunk_bytes, cpu: 5s, time_limit: 5m }
+    group.with(
+      chunk_limits,
+      large => large.write(
+        "PUT /runs/:run/timesteps/:timestep/slabs/:rank/chunks/:number",
+        receive_chunk,
+      ),
+    )
   })
 }
 
@@ -36,4 +51,39 @@ fn declare_slab(
 
     http.empty(receipt.status)
   })
+}
+
+type ChunkNumber = Int where 0 <= it
+
+data Placement is http.Query { offset: SlabSize }
+
+fn receive_chunk(
+  _: Anyone<NoLimit>,
+  run: RunName,
+  timestep: TimestepNumber,
+  rank: Rank,
+  number: ChunkNumber,
+  placement: Placement,
+  body: http.Body,
+) -> Response {
+  // The file is synced before the change runs, and is deleted unless the change puts it in a row.
+  attachments.create_many(
+    rules.no_caller(),
+    run,
+    database.upload_folder(),
+    [body.bytes],
+    database,
+    (state, _, files) => {
+      receipt = slabs.add_chunk(
+        edit state,
+        (run, timestep, rank, number),
+        placement.offset,
+        files[0],
+      ) catch refusal {
+        fail refusal.error()
+      }
+
+      http.empty(receipt.status)
+    },
+  )
 }
