@@ -1,13 +1,18 @@
 // What a rank does in a scenario test.
 import json
+import server/fakes
 import server/scenarios { Reply, anonymous }
 
 pub data FakeRank { rank: Int, of: Int, run: Text = "cmip", timestep: Int = 0 }
 
 pub fn FakeRank.slab_path(self) -> Text { "/runs/{@run}/timesteps/{@timestep}/slabs/{@rank}" }
 
+fn FakeRank.declaration(self, size: Int) -> Text {
+  json.object().put("ranks", @of).put("size", size).finish()
+}
+
 pub fn FakeRank.declare(self, size: Int) -> Reply {
-  anonymous().put(@slab_path(), json.object().put("ranks", @of).put("size", size).finish())
+  anonymous().put(@slab_path(), @declaration(size))
 }
 
 pub fn FakeRank.chunk_path(self, number: Int, offset: Int) -> Text {
@@ -16,4 +21,25 @@ pub fn FakeRank.chunk_path(self, number: Int, offset: Int) -> Text {
 
 pub fn FakeRank.send(self, number: Int, offset: Int, bytes: [u8]) -> Reply {
   anonymous().call_with_bytes("PUT", @chunk_path(number, offset), bytes)
+}
+
+pub fn raw_put(path: Str, body: Str) -> Text {
+  "PUT {path} HTTP/1.1\r\nhost: localhost\r\ncontent-type: application/json\r\ncontent-length: {body.size}\r\n\r\n{body}"
+}
+
+// Sends the requests on one connection, half-closes it, and returns the status of each reply.
+pub fn send_and_half_close(requests: Str) -> List<Int> {
+  (replies, _) = fakes.send_request(scenarios.port, requests, half_close: true, read_delay_ms: 0)
+  replies.split_text("HTTP/1.1 ").filter_map(reply => reply.first_bytes(3).to_int())
+}
+
+// Declares a slab and sends it in these chunks, without waiting for a reply, and then half-closes.
+pub fn FakeRank.upload(self, chunks: [Str]) -> List<Int> {
+  var requests = raw_put(@slab_path(), @declaration(chunks.sum(chunk => chunk.size))), offset = 0
+  for number, chunk in chunks {
+    requests += raw_put(@chunk_path(number, offset), chunk)
+    offset += chunk.size
+  }
+
+  send_and_half_close(requests)
 }

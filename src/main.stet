@@ -2,6 +2,8 @@
 // NOTES.md lists the rules that must always hold, and README.md says what checks each one.
 
 import cores
+import error
+import logging
 import settings
 import system
 import server/attachments
@@ -29,7 +31,16 @@ fn add_routes(edit router: http.Router<()>) {
   router.health("/healthz", () => true)
 }
 
+fn respond_to_failure(request: http.Request, failure: error.Error) -> http.Response {
+  uploads.log_if_refused_chunk(request, failure)
+  http.coded_errors(request, failure)
+}
+
 fn main() {
+  with Log = logging.JsonLogger.new() { serve() }
+}
+
+fn serve() {
   system.private_file_modes()  // so that this machine's other users can't read what it saves
   host = settings.host("HOST") else "127.0.0.1"
   port = settings.port("PORT") else 8080
@@ -44,7 +55,7 @@ fn main() {
         port,
         http_config,
         auth.no_sign_in,
-        http.coded_errors,
+        respond_to_failure,
         add_routes,
         store: database.upkeep(),
       )

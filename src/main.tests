@@ -1,7 +1,9 @@
 // These tests run the real server on a simulated network, disk and clock.
 import tasks
-import server/scenarios { Reply, anonymous, count_files_containing, kill, power_loss, start }
-import ./fake_ranks { FakeRank }
+import server/scenarios {
+  Reply, anonymous, checkpoint, count_files_containing, kill, power_loss, start,
+}
+import ./fake_ranks { FakeRank, raw_put, send_and_half_close }
 
 with scenarios
 
@@ -119,5 +121,40 @@ test "whatever fails, an acknowledged chunk is still there" {
     again = rank.send(0, 0, "ab").status()
     expect again == 200 or (again == 201 and reply.end is not :status(201))
     expect first_timestep().json_at("incomplete_ranks") == "[]"
+  })
+}
+
+test "ranks that half-close at the same time get all of their replies" {
+  with_server(() => {
+    replies = simulate(only: [], () => tasks.map_index(3, rank => FakeRank { rank, of: 3 }.upload([
+      "ab", "c",
+    ])))
+    expect replies.all(statuses => statuses == [201, 201, 201])
+    expect first_timestep().json_at("missing_ranks") == "[]"
+    expect first_timestep().json_at("incomplete_ranks") == "[]"
+  })
+}
+
+test "a chunk that's half-closed before its end is refused, logged and not kept" {
+  with_server(() => {
+    rank = FakeRank { rank: 0, of: 1 }
+    _ = rank.declare(4)
+    since = checkpoint()
+    expect send_and_half_close(raw_put(rank.chunk_path(7, 0), "abcd").trim_suffix("d")) == [408]
+    expect since.was_logged(`"rank":"0","chunk":"7"`)
+    expect rank.send(7, 0, "wxyz").status() == 201
+  })
+}
+
+test "a refused chunk is logged with its reason, and a repeat isn't" {
+  with_server(() => {
+    rank = FakeRank { rank: 1, of: 2, timestep: 9 }
+    since = checkpoint()
+    _ = rank.upload(["ab"])
+    expect rank.upload(["ab"]) == [200, 200] and not since.was_logged("refused a chunk")
+    expect rank.upload(["xy"]) == [200, 409]
+    expect since.was_logged(
+      `"msg":"refused a chunk","run":"cmip","timestep":"9","rank":"1","chunk":"0","reason":"different_bytes","status":409`
+    )
   })
 }

@@ -1,5 +1,7 @@
 // The routes that ranks call.
+import error
 import json { Json }
+import logging
 import server/attachments
 import server/http { Anyone, NoLimit, Request, Response }
 import server/rules
@@ -85,5 +87,26 @@ fn receive_chunk(
 
       http.empty(receipt.status)
     },
+  )
+}
+
+// This is given every failed request, so it also sees the chunks that never reach `receive_chunk`,
+// such as one that's too large, or that its rank half-closed before the end.
+pub fn log_if_refused_chunk(request: Request, failure: error.Error) {
+  ["", "runs", run, "timesteps", timestep, "slabs", rank, "chunks", number] =
+    request.path.split('/').list() else return
+  if request.method != "PUT" { return }
+
+  logging.log(
+    :warn,
+    "refused a chunk",
+    fields: [
+      ("run", "{run}"),
+      ("timestep", "{timestep}"),
+      ("rank", "{rank}"),
+      ("chunk", "{number}"),
+      ("reason", "{failure.client_code()}"),
+    ],
+    numbers: [("status", failure.status)],
   )
 }
