@@ -11,6 +11,8 @@ import server/auth
 import server/config
 import server/http
 import server/saved_state
+import ./assembled_files
+import ./assembly
 import ./state { database }
 import ./status
 import ./uploads
@@ -28,6 +30,8 @@ const store_options = saved_state.Options {
 fn add_routes(edit router: http.Router<()>) {
   uploads.add_routes(edit router)
   status.add_routes(edit router)
+  assembled_files.add_routes(edit router)
+  assembly.add_workers(edit router)
   router.health("/healthz", () => true)
 }
 
@@ -44,11 +48,12 @@ fn serve() {
   system.private_file_modes()  // so that this machine's other users can't read what it saves
   host = settings.host("HOST") else "127.0.0.1"
   port = settings.port("PORT") else 8080
+  files = assembled_files.read_settings()
   http_config = http.Config { max_body: 65_536 }
 
   // Check the settings first, since opening the data may upgrade it, and that can't be undone.
   http_config.validate(host)
-  with saved_state.Store = database.open(store_options) {
+  with saved_state.Store = database.open(store_options), settings.Given = settings.give(files) {
     cores.each(config.core_count(port), _ => {
       http.serve(
         host,

@@ -20,22 +20,60 @@ pub type TimestepKey = (Text, Int)         // run, timestep
 pub type SlabKey = (Text, Int, Int)        // run, timestep, rank
 pub type ChunkKey = (Text, Int, Int, Int)  // run, timestep, rank, chunk number
 
-pub data Timestep { rank_count: RankCount }
+// The next byte to assemble is at `offset` in the slab of `rank`, and goes at `written` in the
+// file.
+pub data Position { rank: Size = 0, offset: Size = 0, written: Size = 0 }
+
+// A running assembly's file is synced up to its position.
+pub data Assembly = waiting | running(file_id: Text, position: Position) | finished
+
+pub data AssembledFile { id: Text, size: Size }
+
+pub data Timestep {
+  rank_count: RankCount,
+  assembly: Assembly = :waiting,
+  file: AssembledFile? = none,
+}
 
 pub data Chunk { span: Span, file: attachments.File } where span.end - span.start == file.blob.size
 
 pub type State {
   pub timesteps: store.Table<TimestepKey, Timestep> = store.Table(),
-  pub slabs: store.Table<SlabKey, Coverage> = store.Table(),
-  pub chunks: store.Table<ChunkKey, Chunk> = store.Table(),
+  pub slabs: store.Table<SlabKey, Coverage, store.InMemory, SlabIndexes> = store.Table(),
+  pub chunks: store.Table<ChunkKey, Chunk, store.InMemory, ChunkIndexes> = store.Table(),
 }
 
 pub State is store.Tables
 
 pub const database = saved_state.Database<State>.new()
 
+pub data SlabIndexes { complete: store.Index<TimestepKey> }
+
+SlabIndexes is store.Indexes<SlabKey, Coverage> {
+  fn add_keys(edit self, key: SlabKey, slab: Coverage) {
+    if slab.is_complete() { @complete.add((key.0, key.1)) }
+  }
+}
+
+pub data ChunkIndexes { start: store.Index<(Text, Int, Int, Int)> }  // run, timestep, rank, offset
+
+ChunkIndexes is store.Indexes<ChunkKey, Chunk> {
+  fn add_keys(edit self, key: ChunkKey, chunk: Chunk) {
+    @start.add_unique((key.0, key.1, key.2, chunk.span.start))
+  }
+}
+
+pub fn State.complete_slab_count(self, key: TimestepKey) -> Int {
+  @slabs.count_by(it => it.complete, key)
+}
+
+pub fn State.declared_bytes(self, key: TimestepKey) -> Int {
+  @slabs.all().under(key).map(row => row.value().size).sum()
+}
+
 pub State is saved_state.Stored {
   keeps_files = true
+  keeps_jobs = true
 
   fn rules(before: State, after: State, edit tx: Tx) {
     State { timesteps, slabs, chunks } = after
@@ -58,5 +96,15 @@ pub State is saved_state.Stored {
     kept_chunks =
       tx.keeps_rule("an acknowledged chunk is never changed or removed", chunks_are_fixed)
     proved require kept_chunks
+
+    files_are_whole = timesteps.all_changes(before.timesteps, (key, old_step, new_step) => {
+      step = new_step else return true
+      file = step.file else return true
+      old_step?.file == file
+        or (after.complete_slab_count(key) == step.rank_count
+          and file.size == after.declared_bytes(key))
+    })
+
+    tx.guard_rule("a file is as long as the declared sizes of its complete slabs", files_are_whole)
   }
 }

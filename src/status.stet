@@ -3,7 +3,7 @@ import error
 import json { Json }
 import server/http { Anyone, Request }
 import server/verbs { Verbs }
-import ./state { RankCount, RunName, State, TimestepKey, TimestepNumber, database }
+import ./state { RankCount, RunName, State, Timestep, TimestepKey, TimestepNumber, database }
 
 pub fn add_routes(edit router: http.Router<()>) {
   router.read("GET /runs/:run/timesteps/:timestep", show_timestep)
@@ -36,7 +36,23 @@ pub fn awaited_ranks(state: State, key: TimestepKey, rank_count: RankCount) -> A
   Awaited { missing, incomplete }
 }
 
-data TimestepView is Json { ranks: Int, missing_ranks: List<Int>, incomplete_ranks: List<Int> }
+pub type Stage = waiting | assembling | assembled
+
+pub fn stage_of(timestep: Timestep) -> Stage {
+  match timestep.assembly {
+    :waiting => :waiting
+    :running(_, _) => :assembling
+    :finished => :assembled
+  }
+}
+
+data TimestepView is Json {
+  status: Stage,
+  file_bytes: Int?,
+  ranks: Int,
+  missing_ranks: List<Int>,
+  incomplete_ranks: List<Int>,
+}
 
 fn show_timestep(
   _: Anyone,
@@ -48,6 +64,8 @@ fn show_timestep(
     found = error.found(state.timesteps.get((run, timestep)))
     awaited = awaited_ranks(state, (run, timestep), found.rank_count)
     TimestepView {
+      status: stage_of(found),
+      file_bytes: found.file?.size,
       ranks: found.rank_count,
       missing_ranks: awaited.missing,
       incomplete_ranks: awaited.incomplete,

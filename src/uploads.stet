@@ -6,6 +6,7 @@ import server/attachments
 import server/http { Anyone, NoLimit, Request, Response }
 import server/rules
 import server/verbs { Verbs }
+import ./assembly
 import ./slabs
 import ./state { Rank, RankCount, RunName, SlabSize, TimestepNumber, database }
 
@@ -41,7 +42,7 @@ fn declare_slab(
   rank: Rank,
   declared: Declaration,
 ) -> Response {
-  database.write(request, rules.no_caller(), (state, _) => {
+  database.write(request, rules.no_caller(), (state, tx) => {
     receipt = slabs.declare(
       edit state,
       (run, timestep, rank),
@@ -51,6 +52,7 @@ fn declare_slab(
       fail refusal.error()
     }
 
+    assembly.start_if_ready(edit state, edit tx, (run, timestep))
     http.empty(receipt.status)
   })
 }
@@ -75,7 +77,7 @@ fn receive_chunk(
     database.upload_folder(),
     [body.bytes],
     database,
-    (state, _, files) => {
+    (state, tx, files) => {
       receipt = slabs.add_chunk(
         edit state,
         (run, timestep, rank, number),
@@ -85,6 +87,7 @@ fn receive_chunk(
         fail refusal.error()
       }
 
+      assembly.start_if_ready(edit state, edit tx, (run, timestep))
       http.empty(receipt.status)
     },
   )
