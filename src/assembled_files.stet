@@ -42,7 +42,9 @@ pub fn write_batch(file_id: Str, batch: Batch) {
   file.sync()
 }
 
-pub fn add_routes(edit router: http.Router<()>) {
+pub fn remove(file_id: Str) { io.remove(path_of(file_id)) }
+
+pub fn add_routes(edit router: http.Router<Text>) {
   router.stream("GET /runs/:run/timesteps/:timestep/file", download)
 }
 

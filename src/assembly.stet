@@ -1,14 +1,18 @@
 // Assembles complete timesteps in the background. Each batch is a saved job, and the change that
 // records one adds the next, so a restart repeats at most one batch of each timestep.
+import error
 import io
 import json { Json }
 import tasks
-import server/http
+import server/http { Request, Response, SignedIn }
 import server/jobs
 import server/saved_state { Tx }
+import server/verbs { Verbs }
 import ./assembled_files
 import ./batches
-import ./state { AssembledFile, Position, State, TimestepKey, database }
+import ./state {
+  AssembledFile, Position, RunName, State, Timestep, TimestepKey, TimestepNumber, database,
+}
 
 const worker_count = 4
 
@@ -22,7 +26,13 @@ Batches is jobs.Queue {
   Value = BatchJob
 }
 
-pub fn add_workers(edit router: http.Router<()>) {
+// Each job is the id of an assembled file that nothing needs any longer.
+data Removals {}
+Removals is jobs.Queue { name = "removals" }
+
+pub fn add_routes(edit router: http.Router<Text>) {
+  router.write("POST /runs/:run/timesteps/:timestep/assembly", rerun)
+
   // A failure here is the disk's, so the job waits for as long as that takes to mend.
   options = jobs.Options {
     max_concurrent: worker_count,
@@ -34,41 +44,89 @@ pub fn add_workers(edit router: http.Router<()>) {
   }
 
   router.background(() => Batches {}.run(database, :exact, write_batch, record_batch, options))
+  router.background(() => Removals {}.run_calls(database, :exact, remove_file, options))
+}
+
+fn rerun(
+  operator: SignedIn<Text>,
+  request: Request,
+  run: RunName,
+  timestep: TimestepNumber,
+) -> Response {
+  database.write(request, operator, (state, tx) => {
+    key = (run, timestep)
+    found = error.found(state.timesteps.get(key))
+    if state.complete_slab_count(key) < found.rank_count {
+      fail error.conflict("some slabs aren't complete", code: "incomplete")
+    }
+
+    begin(edit state, edit tx, key, found)
+    http.empty(202)
+  })
 }
 
 // Call this in any change that may have completed a slab.
 pub fn start_if_ready(edit state: State, edit tx: Tx, key: TimestepKey) {
-  var timestep = state.timesteps.get(key) else panic("a slab has a timestep")
-  if timestep.assembly is not :waiting or state.complete_slab_count(key) < timestep.rank_count {
-    return
+  timestep = state.timesteps.get(key) else panic("a slab has a timestep")
+  if timestep.assembly is :waiting and state.complete_slab_count(key) == timestep.rank_count {
+    begin(edit state, edit tx, key, timestep)
   }
+}
 
+// Each assembly writes a new file, so that an earlier one can be downloaded until it's replaced.
+fn begin(edit state: State, edit tx: Tx, key: TimestepKey, take timestep: Timestep) {
   job = BatchJob { run: key.0, timestep: key.1, file_id: tx.new_id() }
-  timestep.assembly = :running(job.file_id, Position {})
-  state.timesteps.put(key, timestep)
+  state.timesteps.put(key, Timestep { ..timestep, assembly: :running(job.file_id, Position {}) })
   Batches {}.add(edit tx, job.run, job)
 }
 
-fn write_batch(job: jobs.Job<BatchJob>) -> Position {
-  key = (job.value.run, job.value.timestep)
-  state = database.state()
-  timestep = state.timesteps.get(key) else panic("a job has a timestep")
-  :running(_, position) = timestep.assembly else panic("a job's assembly is running")
-  batch = batches.next(state, key, timestep.rank_count, position, assembled_files.batch_bytes())
-  assembled_files.write_batch(job.value.file_id, batch) catch io.Error(e) { fail e.error() }
-  batch.end
+fn BatchJob.key(self) -> TimestepKey { (@run, @timestep) }
+
+// Returns none if the job's assembly has been abandoned.
+fn BatchJob.progress(self, state: State) -> (Timestep, Position)? {
+  timestep = try state.timesteps.get(@key())
+  :running(file_id, position) = timestep.assembly else return none
+  if file_id == @file_id { (timestep, position) } else { none }
 }
 
-fn record_batch(edit state: State, edit tx: Tx, job: BatchJob, end: Position) {
-  key = (job.run, job.timestep)
-  var timestep = state.timesteps.get(key) else panic("a job has a timestep")
+type Outcome = reached(Position) | abandoned
+
+fn write_batch(job: jobs.Job<BatchJob>) -> Outcome {
+  batch =
+    next_batch(database.state(), job.value, assembled_files.batch_bytes()) else return :abandoned
+  assembled_files.write_batch(job.value.file_id, batch) catch io.Error(e) { fail e.error() }
+  :reached(batch.end)
+}
+
+fn next_batch(state: State, job: BatchJob, wanted_bytes: Int) -> batches.Batch? {
+  (timestep, position) = try job.progress(state)
+  batches.next(state, job.key(), timestep.rank_count, position, wanted_bytes)
+}
+
+fn record_batch(edit state: State, edit tx: Tx, job: BatchJob, outcome: Outcome) {
+  // Only its own job removes an unfinished file, since only that knows when the writing has
+  // stopped.
+  (some((found, _)), :reached(end)) =
+    (job.progress(state), outcome) else return Removals {}.add(edit tx, job.run, job.file_id)
+
+  var timestep = found
   if end.rank < timestep.rank_count {
     timestep.assembly = :running(job.file_id, end)
     Batches {}.add(edit tx, job.run, job)
   } else {
+    discard_file(edit tx, job.run, timestep)
     timestep.assembly = :finished
     timestep.file = AssembledFile { id: job.file_id, size: end.written }
   }
 
-  state.timesteps.put(key, timestep)
+  state.timesteps.put(job.key(), timestep)
+}
+
+// Call this in the change that replaces or removes a timestep's finished file.
+pub fn discard_file(edit tx: Tx, run: Str, timestep: Timestep) {
+  if timestep.file is some(file) { Removals {}.add(edit tx, run, file.id) }
+}
+
+fn remove_file(job: jobs.Job<Text>) {
+  assembled_files.remove(job.value) catch e { fail e.error() }
 }

@@ -4,24 +4,12 @@ import server/scenarios {
   send_sigterm, set_disk_fault, start, start_build, wait,
 }
 import ./fake_ranks { FakeRank }
-import ./main
+import ./scenes { download, operator, reaches, timestep_path, with_server }
 
 with scenarios
 
-// Each chunk is a batch of its own, so that even a small timestep is assembled in several.
-fn with_server(scene: fn()) { scenarios.run(main.main, settings: ["BATCH_BYTES=1"], scene) }
-
-const timestep_path = "/runs/cmip/timesteps/0"
-
-fn download() -> Reply { anonymous().get("{timestep_path}/file") }
-
-fn reaches(status: Str) -> Bool {
-  becomes_true(5m, () => anonymous().get(timestep_path).text_at("status") == status)
-}
-
 test "slabs are joined in rank order, whatever order they arrive in" {
-  batch_bytes = each(1, 3, 1000)
-  scenarios.run(main.main, settings: ["BATCH_BYTES={batch_bytes}"], () => {
+  with_server(batch_bytes: each(1, 3, 1000), () => {
     _ = FakeRank { rank: 3, of: 5 }.upload(["f", "gh"])
     _ = FakeRank { rank: 1, of: 5 }.upload([])
     _ = FakeRank { rank: 2, of: 5 }.upload(["e"])
@@ -99,5 +87,56 @@ test "after a restart, an assembly goes on where it stopped" {
     start_build(1, [])
     expect reaches("assembled") and download().body == "first chunk-------"
     expect count_writes_containing("first chunk") == writes
+  })
+}
+
+fn ask_for_rerun() -> Reply { operator().post("{timestep_path}/assembly", "") }
+
+test "only an operator can re-run an assembly, and only a complete one" {
+  with_server(() => {
+    expect ask_for_rerun().status() == 404
+    _ = FakeRank { rank: 0, of: 2 }.upload(["ab"])
+    expect ask_for_rerun().text_at("error") == "incomplete"
+    _ = FakeRank { rank: 1, of: 2 }.upload(["c"])
+    expect anonymous().post("{timestep_path}/assembly", "").status() == 401
+    stranger = anonymous().with_header("authorization", "Bearer [REDACTED]")
+    expect stranger.post("{timestep_path}/assembly", "").status() == 401
+    expect ask_for_rerun().status() == 202
+  })
+}
+
+test "re-runs leave one new file, and the old one is served until then" {
+  with_server(() => {
+    _ = FakeRank { rank: 0, of: 1 }.upload(["<a", "b", "c>"])
+    expect reaches("assembled")
+    first_tag = download().header("etag")
+
+    set_disk_fault(:slow(1s))
+    for _ in 0..2 {
+      expect ask_for_rerun().status() == 202
+      wait(2s)
+      expect reaches("assembling") and download().body == "<abc>"
+    }
+
+    set_disk_fault(:ok)
+    expect reaches("assembled") and download().body == "<abc>"
+    expect download().header("etag") != first_tag
+    wait(1s)
+    expect count_files_containing("<a") == 2  // the first chunk and the new file
+  })
+}
+
+test "whatever fails during a re-run, the file is right and no other is left behind" {
+  with_server(() => {
+    _ = FakeRank { rank: 0, of: 1 }.upload(["<a", "b>"])
+    expect reaches("assembled")
+    simulate(() => {
+      _ = ask_for_rerun()
+      wait(1s)
+    })
+
+    expect download().body == "<ab>"
+    expect reaches("assembled") and download().body == "<ab>"
+    expect becomes_true(5m, () => count_files_containing("<ab>") == 1)
   })
 }

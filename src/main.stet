@@ -27,11 +27,12 @@ const store_options = saved_state.Options {
   idempotency_key_ttl: 0s,
 }
 
-fn add_routes(edit router: http.Router<()>) {
+// Only operators sign in, so a route that takes a `SignedIn` is for them alone.
+fn add_routes(edit router: http.Router<Text>) {
   uploads.add_routes(edit router)
   status.add_routes(edit router)
   assembled_files.add_routes(edit router)
-  assembly.add_workers(edit router)
+  assembly.add_routes(edit router)
   router.health("/healthz", () => true)
 }
 
@@ -48,6 +49,12 @@ fn serve() {
   system.private_file_modes()  // so that this machine's other users can't read what it saves
   host = settings.host("HOST") else "127.0.0.1"
   port = settings.port("PORT") else 8080
+  operators = if settings.has("OPERATOR_TOKENS") {
+    config.tokens_from_env("OPERATOR_TOKENS")
+  } else {
+    config.empty_tokens()
+  }
+
   files = assembled_files.read_settings()
   http_config = http.Config { max_body: 65_536 }
 
@@ -59,7 +66,7 @@ fn serve() {
         host,
         port,
         http_config,
-        auth.no_sign_in,
+        request => auth.by_token(request.bearer(), operators),
         respond_to_failure,
         add_routes,
         store: database.upkeep(),

@@ -5,7 +5,7 @@ import server/http { Anyone, Request }
 import server/verbs { Verbs }
 import ./state { RankCount, RunName, State, Timestep, TimestepKey, TimestepNumber, database }
 
-pub fn add_routes(edit router: http.Router<()>) {
+pub fn add_routes(edit router: http.Router<Text>) {
   router.read("GET /runs/:run/timesteps/:timestep", show_timestep)
 }
 

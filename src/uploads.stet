@@ -12,7 +12,7 @@ import ./state { Rank, RankCount, RunName, SlabSize, TimestepNumber, database }
 
 const max_chunk_bytes = 64 << 20
 
-pub fn add_routes(edit router: http.Router<()>) {
+pub fn add_routes(edit router: http.Router<Text>) {
   // A rank that half-closes looks like a client that has left, whose write a busy server would
   // skip.
   router.with(http.Options { slow: :finish }, group => {

@@ -1,15 +1,11 @@
-// These tests run the real server on a simulated network, disk and clock.
 import tasks
 import server/scenarios {
   Reply, anonymous, checkpoint, count_files_containing, kill, power_loss, start,
 }
 import ./fake_ranks { FakeRank, raw_put, send_and_half_close }
+import ./scenes { first_timestep, with_server }
 
 with scenarios
-
-fn with_server(scene: fn()) { scenarios.run(main, scene) }
-
-fn first_timestep() -> Reply { anonymous().get("/runs/cmip/timesteps/0") }
 
 test "a declaration outlasts a crash, and can't be changed" {
   with_server(() => {

@@ -1,0 +1,28 @@
+// Helpers for the tests that run the real server on a simulated network, disk and clock.
+import server/scenarios { Reply, TestClient, anonymous, becomes_true }
+import ./main
+
+const operator_token = "a-token-for-tests-only"
+
+// By default each chunk is a batch of its own, so that even a small timestep takes several.
+pub fn with_server(batch_bytes: Int = 1, scene: fn()) {
+  scenarios.run(
+    main.main,
+    settings: ["OPERATOR_TOKENS=olga:{operator_token}", "BATCH_BYTES={batch_bytes}"],
+    scene,
+  )
+}
+
+pub fn operator() -> TestClient {
+  anonymous().with_header("authorization", "Bearer {operator_token}")
+}
+
+pub const timestep_path = "/runs/cmip/timesteps/0"
+
+pub fn first_timestep() -> Reply { anonymous().get(timestep_path) }
+
+pub fn download() -> Reply { anonymous().get("{timestep_path}/file") }
+
+pub fn reaches(status: Str) -> Bool {
+  becomes_true(5m, () => first_timestep().text_at("status") == status)
+}
