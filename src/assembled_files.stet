@@ -7,7 +7,7 @@ import server/blobs
 import server/http { Anyone, Request }
 import server/verbs { Verbs }
 import ./batches { Batch }
-import ./state { RunName, TimestepNumber, database }
+import ./state { ChunkName, RunName, TimestepNumber, database }
 
 pub data Settings { folder: Path, batch_bytes: Int }
 
@@ -25,10 +25,17 @@ fn folder() -> Path { settings.Given<Settings>.get().folder }
 
 fn path_of(file_id: Str) -> Path { "{folder()}/{file_id}" }
 
+// The chunk's file is gone, or no longer has the bytes that were acknowledged.
+pub data DamagedChunk { chunk: ChunkName }
+
+// The file is shorter than what was synced, as after a restore from a backup, which leaves it out.
+pub data LostProgress {}
+
 // Adds the batch to the file, and syncs it. It's safe to repeat after a crash or a failure.
 pub fn write_batch(file_id: Str, batch: Batch) {
   io.make_folders(folder())
   file = io.open_to_write(path_of(file_id))
+  if file.size() < batch.start.written { fail LostProgress {} }
   file.resize(batch.start.written)  // An earlier try may have left part of this batch.
 
   var at = batch.start.written
@@ -36,7 +43,9 @@ pub fn write_batch(file_id: Str, batch: Batch) {
     blobs.read(database.upload_folder(), piece.file.blob, 0, piece.file.blob.size, bytes => {
       file.write_at_yielding(at, bytes)
       at += bytes.size
-    })
+    }) catch error.Error { cause: :damaged | :missing, .. } {
+      fail DamagedChunk { chunk: piece.name }
+    }
   }
 
   file.sync()
@@ -59,5 +68,12 @@ fn download(
   file = found.file
     else fail error.conflict("the timestep hasn't been assembled yet", code: "not_assembled")
   head = http.download("{run}-{timestep}.bin", []).header("etag", "\"{file.id}\"")
-  out.send_file(request, io.open(path_of(file.id)), head)
+  opened = io.open(path_of(file.id)) catch io.Error { reason: :missing, .. } {
+    fail error.unavailable(
+      "the assembled file was just replaced, or is lost and needs a re-run",
+      code: "file_missing",
+    )
+  }
+
+  out.send_file(request, opened, head)
 }

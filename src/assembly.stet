@@ -3,15 +3,17 @@
 import error
 import io
 import json { Json }
+import logging
 import tasks
 import server/http { Request, Response, SignedIn }
 import server/jobs
 import server/saved_state { Tx }
 import server/verbs { Verbs }
-import ./assembled_files
+import ./assembled_files { DamagedChunk, LostProgress }
 import ./batches
 import ./state {
-  AssembledFile, Position, RunName, State, Timestep, TimestepKey, TimestepNumber, database,
+  AssembledFile, ChunkName, Position, RunName, State, Timestep, TimestepKey, TimestepNumber,
+  database,
 }
 
 const worker_count = 4
@@ -44,7 +46,7 @@ pub fn add_routes(edit router: http.Router<Text>) {
   }
 
   router.background(() => Batches {}.run(database, :exact, write_batch, record_batch, options))
-  router.background(() => Removals {}.run_calls(database, :exact, remove_file, options))
+  router.background(() => Removals {}.run_calls(database, :exact, run_removal, options))
 }
 
 fn rerun(
@@ -89,12 +91,20 @@ fn BatchJob.progress(self, state: State) -> (Timestep, Position)? {
   if file_id == @file_id { (timestep, position) } else { none }
 }
 
-type Outcome = reached(Position) | abandoned
+type Outcome = reached(Position) | damaged(ChunkName) | abandoned
 
 fn write_batch(job: jobs.Job<BatchJob>) -> Outcome {
   batch =
     next_batch(database.state(), job.value, assembled_files.batch_bytes()) else return :abandoned
-  assembled_files.write_batch(job.value.file_id, batch) catch io.Error(e) { fail e.error() }
+  assembled_files.write_batch(job.value.file_id, batch) catch failure {
+    match failure {
+      DamagedChunk(damage) => return :damaged(damage.chunk)
+      LostProgress(_) => return :reached(Position {})
+      io.Error(e) => fail e.error()
+      error.Error(e) => fail e
+    }
+  }
+
   :reached(batch.end)
 }
 
@@ -103,20 +113,30 @@ fn next_batch(state: State, job: BatchJob, wanted_bytes: Int) -> batches.Batch? 
   batches.next(state, job.key(), timestep.rank_count, position, wanted_bytes)
 }
 
+// Only its own job removes an unfinished file, since only that knows when the writing has stopped.
 fn record_batch(edit state: State, edit tx: Tx, job: BatchJob, outcome: Outcome) {
-  // Only its own job removes an unfinished file, since only that knows when the writing has
-  // stopped.
-  (some((found, _)), :reached(end)) =
-    (job.progress(state), outcome) else return Removals {}.add(edit tx, job.run, job.file_id)
-
+  (found, _) = job.progress(state) else return Removals {}.add(edit tx, job.run, job.file_id)
   var timestep = found
-  if end.rank < timestep.rank_count {
-    timestep.assembly = :running(job.file_id, end)
-    Batches {}.add(edit tx, job.run, job)
-  } else {
-    discard_file(edit tx, job.run, timestep)
-    timestep.assembly = :finished
-    timestep.file = AssembledFile { id: job.file_id, size: end.written }
+  match outcome {
+    :reached(end) if end.rank < timestep.rank_count => {
+      timestep.assembly = :running(job.file_id, end)
+      Batches {}.add(edit tx, job.run, job)
+    }
+    :reached(end) => {
+      discard_file(edit tx, job.run, timestep)
+      timestep.assembly = :finished
+      timestep.file = AssembledFile { id: job.file_id, size: end.written }
+    }
+    :damaged(chunk) => {
+      Removals {}.add(edit tx, job.run, job.file_id)
+      timestep.assembly = :failed(chunk)
+      logging.log(:error, "a stored chunk is damaged", fields: [("run", "{job.run}")], numbers: [
+        ("timestep", job.timestep),
+        ("rank", chunk.rank),
+        ("chunk", chunk.number),
+      ])
+    }
+    :abandoned => panic("an abandoned assembly never runs again")
   }
 
   state.timesteps.put(job.key(), timestep)
@@ -127,6 +147,6 @@ pub fn discard_file(edit tx: Tx, run: Str, timestep: Timestep) {
   if timestep.file is some(file) { Removals {}.add(edit tx, run, file.id) }
 }
 
-fn remove_file(job: jobs.Job<Text>) {
+fn run_removal(job: jobs.Job<Text>) {
   assembled_files.remove(job.value) catch e { fail e.error() }
 }

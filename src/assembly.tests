@@ -1,10 +1,11 @@
 import tasks
 import server/scenarios {
-  Reply, anonymous, becomes_true, count_files_containing, count_writes_containing, kill, power_loss,
-  send_sigterm, set_disk_fault, start, start_build, wait,
+  Reply, anonymous, becomes_true, checkpoint, count_files_containing, count_writes_containing, kill,
+  main_host, power_loss, read_file_bytes, remove_file, send_sigterm, set_disk_fault, start,
+  start_build, wait, write_file,
 }
 import ./fake_ranks { FakeRank }
-import ./scenes { download, operator, reaches, timestep_path, with_server }
+import ./scenes { download, first_timestep, operator, reaches, timestep_path, with_server }
 
 with scenarios
 
@@ -138,5 +139,66 @@ test "whatever fails during a re-run, the file is right and no other is left beh
     expect download().body == "<ab>"
     expect reaches("assembled") and download().body == "<ab>"
     expect becomes_true(5m, () => count_files_containing("<ab>") == 1)
+  })
+}
+
+// Returns the path of the one file that begins with this text.
+fn file_starting_with(text: Str) -> Text {
+  [path] = main_host()
+      .edit_disk(disk => disk.files.filter_map((path, bytes) => if bytes.starts_with(text) {
+        some(copy path)
+      } else {
+        none
+      }))
+    else panic("one file has it")
+  path
+}
+
+test "a chunk that the disk has damaged is named, and never assembled" {
+  with_server(() => {
+    _ = FakeRank { rank: 1, of: 2 }.upload(["-", "chunk"])
+    path = file_starting_with("chunk")
+    stored = read_file_bytes(path) else panic("it was just found")
+    match each(0..3) {
+      0 => write_file(path, stored.replace("chunk", "chink"))
+      1 => write_file(path, stored[..3])
+      else => remove_file(path)
+    }
+
+    since = checkpoint()
+    _ = FakeRank { rank: 0, of: 2 }.upload(["start"])
+    expect reaches("failed") and download().status() == 409
+    expect first_timestep().json_at("damaged_chunk") == `{"rank":1,"number":1}`
+    expect since.was_logged("a stored chunk is damaged")
+    expect becomes_true(1s, () => count_files_containing("start-") == 0)
+
+    write_file(path, stored)
+    _ = ask_for_rerun()
+    expect reaches("assembled") and download().body == "start-chunk"
+  })
+}
+
+test "an assembly whose unfinished file is lost begins again" {
+  with_server(() => {
+    _ = FakeRank { rank: 0, of: 2 }.upload(["<a", "b", "c", "d", "e", "f", "g>"])
+    set_disk_fault(:slow(1s))
+    _ = FakeRank { rank: 1, of: 2 }.declare(0)
+    expect becomes_true(1m, () => count_files_containing("<abc") == 1)
+    kill()
+    remove_file(file_starting_with("<abc"))
+    set_disk_fault(:ok)
+    start([])
+    expect reaches("assembled") and download().body == "<abcdefg>"
+  })
+}
+
+test "a re-run brings back a finished file that was lost" {
+  with_server(() => {
+    _ = FakeRank { rank: 0, of: 1 }.upload(["<a", "b>"])
+    expect reaches("assembled")
+    remove_file(file_starting_with("<ab>"))
+    expect download().status() == 503
+    _ = ask_for_rerun()
+    expect reaches("assembled") and download().body == "<ab>"
   })
 }

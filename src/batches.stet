@@ -1,12 +1,12 @@
 // Splits the assembly of a timestep into batches of chunks, so that it can be resumed after any
 // one.
 import server/attachments
-import ./state { Position, RankCount, State, TimestepKey }
+import ./state { ChunkName, Position, RankCount, State, TimestepKey }
 
 // Opening a small chunk takes longer than copying it, so a batch's bytes don't bound its time.
 const max_batch_chunks = 1000
 
-pub data Piece { rank: Int, number: Int, file: attachments.File }
+pub data Piece { name: ChunkName, file: attachments.File }
 
 // The pieces go in the file one after another, from `start` to `end`.
 pub data Batch { start: Position, pieces: List<Piece>, end: Position }
@@ -31,7 +31,7 @@ pub fn next(
     if end.written - start.written >= wanted_bytes or pieces.size == max_batch_chunks { break }
     (chunk_key, chunk) = state.chunks.find(it => it.start, (key.0, key.1, end.rank, end.offset))
       else panic("a complete slab has no gap")
-    pieces.push(Piece { rank: end.rank, number: chunk_key.3, file: chunk.file })
+    pieces.push(Piece { name: ChunkName { rank: end.rank, number: chunk_key.3 }, file: chunk.file })
     end.offset = chunk.span.end
     end.written += chunk.file.blob.size
   }

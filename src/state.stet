@@ -1,4 +1,5 @@
 // The stored data, and the rules that every change to it has to pass.
+import json { Json }
 import server/attachments
 import server/saved_state { Tx }
 import server/store
@@ -24,8 +25,14 @@ pub type ChunkKey = (Text, Int, Int, Int)  // run, timestep, rank, chunk number
 // file.
 pub data Position { rank: Size = 0, offset: Size = 0, written: Size = 0 }
 
+pub data ChunkName is Json { rank: Int, number: Int }
+
 // A running assembly's file is synced up to its position.
-pub data Assembly = waiting | running(file_id: Text, position: Position) | finished
+pub data Assembly =
+  | waiting
+  | running(file_id: Text, position: Position)
+  | finished
+  | failed(damaged: ChunkName)
 
 pub data AssembledFile { id: Text, size: Size }
 

@@ -3,7 +3,9 @@ import error
 import json { Json }
 import server/http { Anyone, Request }
 import server/verbs { Verbs }
-import ./state { RankCount, RunName, State, Timestep, TimestepKey, TimestepNumber, database }
+import ./state {
+  ChunkName, RankCount, RunName, State, Timestep, TimestepKey, TimestepNumber, database,
+}
 
 pub fn add_routes(edit router: http.Router<Text>) {
   router.read("GET /runs/:run/timesteps/:timestep", show_timestep)
@@ -36,19 +38,21 @@ pub fn awaited_ranks(state: State, key: TimestepKey, rank_count: RankCount) -> A
   Awaited { missing, incomplete }
 }
 
-pub type Stage = waiting | assembling | assembled
+pub type Stage = waiting | assembling | assembled | failed
 
 pub fn stage_of(timestep: Timestep) -> Stage {
   match timestep.assembly {
     :waiting => :waiting
     :running(_, _) => :assembling
     :finished => :assembled
+    :failed(_) => :failed
   }
 }
 
 data TimestepView is Json {
   status: Stage,
   file_bytes: Int?,
+  damaged_chunk: ChunkName?,
   ranks: Int,
   missing_ranks: List<Int>,
   incomplete_ranks: List<Int>,
@@ -66,6 +70,7 @@ fn show_timestep(
     TimestepView {
       status: stage_of(found),
       file_bytes: found.file?.size,
+      damaged_chunk: if found.assembly is :failed(chunk) { chunk } else { none },
       ranks: found.rank_count,
       missing_ranks: awaited.missing,
       incomplete_ranks: awaited.incomplete,
