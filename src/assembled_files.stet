@@ -64,7 +64,7 @@ fn download(
   run: RunName,
   timestep: TimestepNumber,
 ) {
-  found = error.found(database.state().timesteps.get((run, timestep)))
+  found = error.found(database.state().timestep((run, timestep)))
   file = found.file
     else fail error.conflict("the timestep hasn't been assembled yet", code: "not_assembled")
   head = http.download("{run}-{timestep}.bin", []).header("etag", "\"{file.id}\"")

@@ -57,7 +57,7 @@ fn rerun(
 ) -> Response {
   database.write(request, operator, (state, tx) => {
     key = (run, timestep)
-    found = error.found(state.timesteps.get(key))
+    found = error.found(state.timestep(key))
     if state.complete_slab_count(key) < found.rank_count {
       fail error.conflict("some slabs aren't complete", code: "incomplete")
     }
@@ -86,7 +86,7 @@ fn BatchJob.key(self) -> TimestepKey { (@run, @timestep) }
 
 // Returns none if the job's assembly has been abandoned.
 fn BatchJob.progress(self, state: State) -> (Timestep, Position)? {
-  timestep = try state.timesteps.get(@key())
+  timestep = try state.timestep(@key())
   :running(file_id, position) = timestep.assembly else return none
   if file_id == @file_id { (timestep, position) } else { none }
 }

@@ -13,6 +13,7 @@ import server/http
 import server/saved_state
 import ./assembled_files
 import ./assembly
+import ./purge
 import ./state { database }
 import ./status
 import ./uploads
@@ -33,6 +34,7 @@ fn add_routes(edit router: http.Router<Text>) {
   status.add_routes(edit router)
   assembled_files.add_routes(edit router)
   assembly.add_routes(edit router)
+  purge.add_routes(edit router)
   router.health("/healthz", () => true)
 }
 

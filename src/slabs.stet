@@ -2,7 +2,7 @@
 import error
 import server/attachments
 import ./coverage { Coverage, Span }
-import ./state { Chunk, ChunkKey, RankCount, SlabKey, SlabSize, State, Timestep }
+import ./state { Chunk, ChunkKey, RankCount, Run, SlabKey, SlabSize, State, Timestep }
 
 // The two ways to acknowledge what a rank sent.
 pub table Receipt | status: u16 {
@@ -21,6 +21,7 @@ pub table Refusal   | status: u16 | reason: Literal {
   different_bytes   | 409         | "a chunk with this number was received with other bytes"
   past_the_end      | 409         | "the chunk goes past the slab's declared size"
   overlap           | 409         | "the chunk overlaps one that was already received"
+  purging           | 409         | "the run is being purged"
 }
 
 pub fn Refusal.error(self) -> error.Error { error.new(@status, "{@reason}", code: "{self}") }
@@ -28,6 +29,7 @@ pub fn Refusal.error(self) -> error.Error { error.new(@status, "{@reason}", code
 // Records a slab's size. The first slab of a timestep also fixes how many ranks that has.
 pub fn declare(edit state: State, key: SlabKey, rank_count: RankCount, size: SlabSize) -> Receipt {
   (run, number, rank) = key
+  if state.is_purging(run) { fail Refusal.purging }
   if rank >= rank_count { fail Refusal.rank_out_of_range }
 
   timestep = state.timesteps.get((run, number))
@@ -37,6 +39,7 @@ pub fn declare(edit state: State, key: SlabKey, rank_count: RankCount, size: Sla
     return :repeated
   }
 
+  if not state.runs.has(run) { state.runs.insert(run, Run {}) }
   if timestep is none {
     state.timesteps.insert((run, number), Timestep { rank_count })
   }
@@ -56,7 +59,8 @@ pub fn add_chunk(
   claim if (old state).chunks.row(key) is some(first) {
     identical(state, old state)
       and succeeds
-        == (first.span.start == offset
+        == (not state.is_purging(key.0)
+          and first.span.start == offset
           and first.file.blob.size == file.blob.size
           and first.file.sha256 == file.sha256)
   }
@@ -70,6 +74,7 @@ pub fn add_chunk(
 
   claim if fails { identical(state, old state) }
 
+  if state.is_purging(key.0) { fail Refusal.purging }
   if state.chunks.get(key) is some(first) {
     if first.span.start != offset { fail Refusal.different_offset }
     if first.file.blob.size != file.blob.size or first.file.sha256 != file.sha256 {

@@ -21,6 +21,9 @@ pub type TimestepKey = (Text, Int)         // run, timestep
 pub type SlabKey = (Text, Int, Int)        // run, timestep, rank
 pub type ChunkKey = (Text, Int, Int, Int)  // run, timestep, rank, chunk number
 
+// Once a purge has been asked for, this is when its next step is due.
+pub data Run { purge_at: Moment? = none }
+
 // The next byte to assemble is at `offset` in the slab of `rank`, and goes at `written` in the
 // file.
 pub data Position { rank: Size = 0, offset: Size = 0, written: Size = 0 }
@@ -45,6 +48,7 @@ pub data Timestep {
 pub data Chunk { span: Span, file: attachments.File } where span.end - span.start == file.blob.size
 
 pub type State {
+  pub runs: store.Table<Text, Run, store.InMemory, RunIndexes> = store.Table(),
   pub timesteps: store.Table<TimestepKey, Timestep> = store.Table(),
   pub slabs: store.Table<SlabKey, Coverage, store.InMemory, SlabIndexes> = store.Table(),
   pub chunks: store.Table<ChunkKey, Chunk, store.InMemory, ChunkIndexes> = store.Table(),
@@ -53,6 +57,12 @@ pub type State {
 pub State is store.Tables
 
 pub const database = saved_state.Database<State>.new()
+
+pub data RunIndexes { purges: store.Due }
+
+RunIndexes is store.Indexes<Text, Run> {
+  fn add_keys(edit self, _name: Text, run: Run) { @purges.add(run.purge_at) }
+}
 
 pub data SlabIndexes { complete: store.Index<TimestepKey> }
 
@@ -70,6 +80,13 @@ ChunkIndexes is store.Indexes<ChunkKey, Chunk> {
   }
 }
 
+pub fn State.is_purging(self, run: Str) -> Bool { @runs.get(run)?.purge_at is not none }
+
+// A purge takes several changes, so read through this, which hides what one has yet to remove.
+pub fn State.timestep(self, key: TimestepKey) -> Timestep? {
+  if @is_purging(key.0) { none } else { @timesteps.get(key) }
+}
+
 pub fn State.complete_slab_count(self, key: TimestepKey) -> Int {
   @slabs.count_by(it => it.complete, key)
 }
@@ -83,25 +100,33 @@ pub State is saved_state.Stored {
   keeps_jobs = true
 
   fn rules(before: State, after: State, edit tx: Tx) {
-    State { timesteps, slabs, chunks } = after
+    State { runs, timesteps, slabs, chunks } = after
 
-    counts_are_fixed = timesteps.all_changes(before.timesteps, (_, old_step, new_step) => {
-      old_step is none or new_step?.rank_count == old_step?.rank_count
+    operators_purge = runs.all_changes(before.runs, (name, _, run) => {
+      before.is_purging(name) or tx.user_id != "" or run == some(Run {})
     })
 
-    kept_counts = tx.keeps_rule("a timestep's number of ranks never changes", counts_are_fixed)
+    tx.guard_rule("only an operator can begin a purge", operators_purge)
+
+    counts_are_fixed = timesteps.all_changes(before.timesteps, (key, old_step, new_step) => {
+      old_step is none or new_step?.rank_count == old_step?.rank_count or before.is_purging(key.0)
+    })
+
+    kept_counts = tx.keeps_rule("a number of ranks lasts until a purge", counts_are_fixed)
     proved require kept_counts
 
-    sizes_are_fixed = slabs.all_changes(before.slabs, (_, old_slab, new_slab) => {
-      old_slab is none or new_slab?.size == old_slab?.size
+    sizes_are_fixed = slabs.all_changes(before.slabs, (key, old_slab, new_slab) => {
+      old_slab is none or new_slab?.size == old_slab?.size or before.is_purging(key.0)
     })
 
-    kept_sizes = tx.keeps_rule("a declared size never changes", sizes_are_fixed)
+    kept_sizes = tx.keeps_rule("a declared size lasts until a purge", sizes_are_fixed)
     proved require kept_sizes
 
-    chunks_are_fixed = chunks.all_old_rows(before.chunks, _ => false)
-    kept_chunks =
-      tx.keeps_rule("an acknowledged chunk is never changed or removed", chunks_are_fixed)
+    chunks_are_fixed = chunks.all_changes(before.chunks, (key, old_chunk, _) => {
+      old_chunk is none or before.is_purging(key.0)
+    })
+
+    kept_chunks = tx.keeps_rule("a stored chunk lasts until a purge", chunks_are_fixed)
     proved require kept_chunks
 
     files_are_whole = timesteps.all_changes(before.timesteps, (key, old_step, new_step) => {

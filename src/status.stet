@@ -65,7 +65,7 @@ fn show_timestep(
   timestep: TimestepNumber,
 ) -> TimestepView {
   database.read(request, state => {
-    found = error.found(state.timesteps.get((run, timestep)))
+    found = error.found(state.timestep((run, timestep)))
     awaited = awaited_ranks(state, (run, timestep), found.rank_count)
     TimestepView {
       status: stage_of(found),

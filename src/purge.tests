@@ -1,0 +1,105 @@
+import tasks
+import server/attachments { fake_file }
+import server/saved_state
+import server/scenarios {
+  anonymous, becomes_true, count_files_containing, main_host, set_disk_fault, wait,
+}
+import ./fake_ranks { FakeRank }
+import ./scenes { download, first_timestep, operator, reaches, with_server }
+import ./slabs
+
+fn purge() -> Int { operator().delete("/runs/cmip").status() }
+
+fn is_gone(text: Str) -> Bool { becomes_true(5m, () => count_files_containing(text) == 0) }
+
+test "a purge removes one run's files, and frees its name" with scenarios {
+  with_server(() => {
+    expect purge() == 404
+    _ = FakeRank { rank: 0, of: 1 }.upload(["old ", "bytes"])
+    _ = FakeRank { rank: 0, of: 2, timestep: 1 }.upload(["old part"])
+    _ = FakeRank { rank: 0, of: 1, run: "cmip2" }.upload(["kept"])
+    expect reaches("assembled")
+    expect anonymous().delete("/runs/cmip").status() == 401 and download().body == "old bytes"
+
+    expect purge() == 202
+    expect first_timestep().status() == 404 and download().status() == 404
+    expect is_gone("old bytes") and is_gone("old part") and purge() == 404
+    expect anonymous().get("/runs/cmip2/timesteps/0/file").body == "kept"
+    expect FakeRank { rank: 0, of: 1, run: "cmip2" }.send(0, 0, "kept").status() == 200
+
+    expect FakeRank { rank: 0, of: 1 }.send(0, 0, "old ").text_at("error") == "undeclared"
+    expect FakeRank { rank: 0, of: 1 }.upload(["new"]) == [201, 201]
+    expect reaches("assembled") and download().body == "new"
+  })
+}
+
+test "a purge that races an upload and an assembly leaves no file" with scenarios {
+  with_server(() => {
+    _ = FakeRank { rank: 0, of: 2 }.upload(["old a", "old b"])
+    last = FakeRank { rank: 1, of: 2 }
+    _ = last.declare(5)
+    delay = each(0ms, 1s, 4s, 8s)
+    set_disk_fault(:slow(500ms))
+    simulate(only: [], () => {
+      _ = tasks.all(
+        () => last.send(0, 0, "old c"),
+        () => {
+          wait(delay)
+          expect purge() == 202
+        },
+      )
+
+      wait(30s)
+    })
+
+    expect first_timestep().status() == 404 and is_gone("old a") and is_gone("old c")
+  })
+}
+
+test "whatever fails, a purge that was accepted is finished" with scenarios {
+  with_server(() => {
+    _ = FakeRank { rank: 0, of: 1 }.upload(["old a", "old b"])
+    expect reaches("assembled")
+    reply = simulate(() => {
+      sent = operator().delete("/runs/cmip")
+      wait(1s)
+      sent
+    })
+
+    if reply.end is not :status(202) { _ = purge() }
+    expect first_timestep().status() == 404 and is_gone("old a")
+  })
+}
+
+test "a purge works on a full disk" with scenarios {
+  with_server(() => {
+    _ = FakeRank { rank: 0, of: 1 }.upload(["old a", "old b"])
+    expect reaches("assembled")
+
+    // Unlike the fault `:full`, this gives back the space of what's removed, as a real disk does.
+    main_host().edit_disk(disk => disk.free_bytes = 0)
+    expect FakeRank { rank: 0, of: 1 }.send(2, 10, "more").status() == 507
+    expect purge() == 202 and is_gone("old a")
+  })
+}
+
+test "a run takes no uploads between the steps of its purge" {
+  var state = State {}, tx = saved_state.fake_tx("", Moment.epoch())
+  for timestep in 0..3 {
+    _ = slabs.declare(edit state, ("cmip", timestep, 0), 1, 2)
+    _ = slabs.add_chunk(edit state, ("cmip", timestep, 0, 0), 0, fake_file("a"))
+  }
+
+  state.runs.put("cmip", Run { purge_at: Moment.epoch() })
+  var steps = 0
+  while state.runs.has("cmip") {
+    expect state.timestep(("cmip", 2)) is none
+    expect slabs.declare(edit state, ("cmip", 9, 0), 1, 2) fails :purging
+    expect slabs.add_chunk(edit state, ("cmip", 2, 0, 1), 1, fake_file("b")) fails :purging
+    remove_some(edit state, edit tx, "cmip", limit: 2)
+    steps += 1
+  }
+
+  expect steps == 4
+  expect state.chunks.size() == 0 and state.slabs.size() == 0 and state.timesteps.size() == 0
+}
