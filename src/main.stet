@@ -16,6 +16,7 @@ import ./assembly
 import ./purge
 import ./state { database }
 import ./status
+import ./status_page
 import ./uploads
 
 const store_options = saved_state.Options {
@@ -32,6 +33,7 @@ const store_options = saved_state.Options {
 fn add_routes(edit router: http.Router<Text>) {
   uploads.add_routes(edit router)
   status.add_routes(edit router)
+  status_page.add_routes(edit router)
   assembled_files.add_routes(edit router)
   assembly.add_routes(edit router)
   purge.add_routes(edit router)

@@ -49,7 +49,8 @@ pub data Chunk { span: Span, file: attachments.File } where span.end - span.star
 
 pub type State {
   pub runs: store.Table<Text, Run, store.InMemory, RunIndexes> = store.Table(),
-  pub timesteps: store.Table<TimestepKey, Timestep> = store.Table(),
+  pub timesteps: store.Table<TimestepKey, Timestep, store.InMemory, TimestepIndexes> =
+    store.Table(),
   pub slabs: store.Table<SlabKey, Coverage, store.InMemory, SlabIndexes> = store.Table(),
   pub chunks: store.Table<ChunkKey, Chunk, store.InMemory, ChunkIndexes> = store.Table(),
 }
@@ -62,6 +63,14 @@ pub data RunIndexes { purges: store.Due }
 
 RunIndexes is store.Indexes<Text, Run> {
   fn add_keys(edit self, _name: Text, run: Run) { @purges.add(run.purge_at) }
+}
+
+pub data TimestepIndexes { unfinished: store.Index<TimestepKey> }
+
+TimestepIndexes is store.Indexes<TimestepKey, Timestep> {
+  fn add_keys(edit self, key: TimestepKey, timestep: Timestep) {
+    if timestep.assembly is not :finished { @unfinished.add(key) }
+  }
 }
 
 pub data SlabIndexes { complete: store.Index<TimestepKey> }

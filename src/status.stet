@@ -38,9 +38,9 @@ pub fn awaited_ranks(state: State, key: TimestepKey, rank_count: RankCount) -> A
   Awaited { missing, incomplete }
 }
 
-pub type Stage = waiting | assembling | assembled | failed
+type Stage = waiting | assembling | assembled | failed
 
-pub fn stage_of(timestep: Timestep) -> Stage {
+fn stage_of(timestep: Timestep) -> Stage {
   match timestep.assembly {
     :waiting => :waiting
     :running(_, _) => :assembling
