@@ -13,6 +13,7 @@ import server/http
 import server/saved_state
 import ./assembled_files
 import ./assembly
+import ./late_ranks
 import ./purge
 import ./state { database }
 import ./status
@@ -37,6 +38,7 @@ fn add_routes(edit router: http.Router<Text>) {
   assembled_files.add_routes(edit router)
   assembly.add_routes(edit router)
   purge.add_routes(edit router)
+  late_ranks.add_reports(edit router)
   router.health("/healthz", () => true)
 }
 

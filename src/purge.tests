@@ -86,7 +86,7 @@ test "a purge works on a full disk" with scenarios {
 test "a run takes no uploads between the steps of its purge" {
   var state = State {}, tx = saved_state.fake_tx("", Moment.epoch())
   for timestep in 0..3 {
-    _ = slabs.declare(edit state, ("cmip", timestep, 0), 1, 2)
+    _ = slabs.declare(edit state, ("cmip", timestep, 0), 1, 2, tx.now)
     _ = slabs.add_chunk(edit state, ("cmip", timestep, 0, 0), 0, fake_file("a"))
   }
 
@@ -94,7 +94,7 @@ test "a run takes no uploads between the steps of its purge" {
   var steps = 0
   while state.runs.has("cmip") {
     expect state.timestep(("cmip", 2)) is none
-    expect slabs.declare(edit state, ("cmip", 9, 0), 1, 2) fails :purging
+    expect slabs.declare(edit state, ("cmip", 9, 0), 1, 2, tx.now) fails :purging
     expect slabs.add_chunk(edit state, ("cmip", 2, 0, 1), 1, fake_file("b")) fails :purging
     remove_some(edit state, edit tx, "cmip", limit: 2)
     steps += 1

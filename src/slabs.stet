@@ -2,7 +2,7 @@
 import error
 import server/attachments
 import ./coverage { Coverage, Span }
-import ./state { Chunk, ChunkKey, RankCount, Run, SlabKey, SlabSize, State, Timestep }
+import ./state { Chunk, ChunkKey, RankCount, Run, SlabKey, SlabSize, State, Timestep, late_after }
 
 // The two ways to acknowledge what a rank sent.
 pub table Receipt | status: u16 {
@@ -27,7 +27,13 @@ pub table Refusal   | status: u16 | reason: Literal {
 pub fn Refusal.error(self) -> error.Error { error.new(@status, "{@reason}", code: "{self}") }
 
 // Records a slab's size. The first slab of a timestep also fixes how many ranks that has.
-pub fn declare(edit state: State, key: SlabKey, rank_count: RankCount, size: SlabSize) -> Receipt {
+pub fn declare(
+  edit state: State,
+  key: SlabKey,
+  rank_count: RankCount,
+  size: SlabSize,
+  now: Moment,
+) -> Receipt {
   (run, number, rank) = key
   if state.is_purging(run) { fail Refusal.purging }
   if rank >= rank_count { fail Refusal.rank_out_of_range }
@@ -41,7 +47,11 @@ pub fn declare(edit state: State, key: SlabKey, rank_count: RankCount, size: Sla
 
   if not state.runs.has(run) { state.runs.insert(run, Run {}) }
   if timestep is none {
-    state.timesteps.insert((run, number), Timestep { rank_count })
+    state.timesteps.insert((run, number), Timestep {
+      rank_count,
+      begun_at: now,
+      report_at: now + late_after,
+    })
   }
 
   state.slabs.insert(key, Coverage(size))

@@ -8,6 +8,9 @@ import ./coverage { Coverage, Span }
 pub const max_ranks = 65_536
 pub const max_slab_bytes = 1 << 40
 
+// Ranks are late once their timestep has waited this long since its first declaration.
+pub const late_after = 1m
+
 const run_name_characters =
   ascii_set_where(c => c is 'a'..='z' | 'A'..='Z' | '0'..='9' | '-' | '_' | '.')
 
@@ -41,6 +44,8 @@ pub data AssembledFile { id: Text, size: Size }
 
 pub data Timestep {
   rank_count: RankCount,
+  begun_at: Moment,
+  report_at: Moment,  // when to log its late ranks next, if it's still waiting
   assembly: Assembly = :waiting,
   file: AssembledFile? = none,
 }
@@ -65,11 +70,12 @@ RunIndexes is store.Indexes<Text, Run> {
   fn add_keys(edit self, _name: Text, run: Run) { @purges.add(run.purge_at) }
 }
 
-pub data TimestepIndexes { unfinished: store.Index<TimestepKey> }
+pub data TimestepIndexes { unfinished: store.Index<TimestepKey>, reports: store.Due }
 
 TimestepIndexes is store.Indexes<TimestepKey, Timestep> {
   fn add_keys(edit self, key: TimestepKey, timestep: Timestep) {
     if timestep.assembly is not :finished { @unfinished.add(key) }
+    if timestep.assembly is :waiting { @reports.add(timestep.report_at) }
   }
 }
 

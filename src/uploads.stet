@@ -48,6 +48,7 @@ fn declare_slab(
       (run, timestep, rank),
       declared.ranks,
       declared.size,
+      tx.now,
     ) catch refusal {
       fail refusal.error()
     }
