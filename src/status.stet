@@ -3,12 +3,14 @@ import error
 import json { Json }
 import server/http { Anyone, Request }
 import server/verbs { Verbs }
+import ./coverage { Span }
 import ./state {
-  ChunkName, RankCount, RunName, State, Timestep, TimestepKey, TimestepNumber, database,
+  ChunkName, Rank, RankCount, RunName, State, Timestep, TimestepKey, TimestepNumber, database,
 }
 
 pub fn add_routes(edit router: http.Router<Text>) {
   router.read("GET /runs/:run/timesteps/:timestep", show_timestep)
+  router.read("GET /runs/:run/timesteps/:timestep/slabs/:rank", show_slab)
 }
 
 // A missing rank hasn't declared its slab. An incomplete one has, but hasn't sent all of it.
@@ -75,5 +77,21 @@ fn show_timestep(
       missing_ranks: awaited.missing,
       incomplete_ranks: awaited.incomplete,
     }
+  })
+}
+
+data SlabView is Json { size: Int, gaps: List<Span> }
+
+fn show_slab(
+  _: Anyone,
+  request: Request,
+  run: RunName,
+  timestep: TimestepNumber,
+  rank: Rank,
+) -> SlabView {
+  database.read(request, state => {
+    if state.is_purging(run) { fail error.not_found() }
+    slab = error.found(state.slabs.get((run, timestep, rank)))
+    SlabView { size: slab.size, gaps: slab.gaps }
   })
 }

@@ -154,3 +154,14 @@ test "a refused chunk is logged with its reason, and a repeat isn't" {
     )
   })
 }
+
+test "a rank can ask which of its bytes have yet to arrive" {
+  with_server(() => {
+    rank = FakeRank { rank: 0, of: 1 }
+    expect anonymous().get(rank.slab_path()).status() == 404
+    _ = rank.declare(6)
+    _ = rank.send(1, 2, "cd")
+    expect anonymous().get(rank.slab_path()).body
+      == `{"size":6,"gaps":[{"start":0,"end":2},{"start":4,"end":6}]}`
+  })
+}
