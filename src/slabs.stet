@@ -75,6 +75,15 @@ pub fn add_chunk(
           and first.file.sha256 == file.sha256)
   }
 
+  // A new chunk is accepted whenever all of its bytes are still missing.
+  claim if (old state).chunks.row(key) is none
+      and (old state).slabs.row((key.0, key.1, key.2)) is some(was) {
+    succeeds
+      == (not state.is_purging(key.0)
+        and file.blob.size > 0
+        and every byte in offset..offset + file.blob.size { was.is_missing(byte) })
+  }
+
   // What's acknowledged is stored, and what's refused leaves no trace.
   claim if succeeds {
     state.chunks.row(key) is some(kept)

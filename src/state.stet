@@ -4,6 +4,7 @@ import server/attachments
 import server/saved_state { Tx }
 import server/store
 import ./coverage { Coverage, Span }
+import ./tiling
 
 pub const max_ranks = 65_536
 pub const max_slab_bytes = 1 << 40
@@ -153,5 +154,9 @@ pub State is saved_state.Stored {
     })
 
     tx.guard_rule("a file is as long as the declared sizes of its complete slabs", files_are_whole)
+
+    if not tx.skips_proof {
+      proved require if tiling.is_valid(before) { tiling.is_valid(after) }
+    }
   }
 }

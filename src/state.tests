@@ -1,0 +1,58 @@
+// Each test breaks a rule in `State.rules` on purpose, so that it's noticed if one is weakened.
+import server/attachments { fake_file }
+import ./slabs
+
+// One timestep has two ranks. The first has sent its 2 bytes, and the second has declared
+// `last_size`.
+fn sample(last_size: SlabSize = 0) -> State {
+  var state = State {}
+  _ = slabs.declare(edit state, ("cmip", 0, 0), 2, 2, Moment.epoch())
+  _ = slabs.declare(edit state, ("cmip", 0, 1), 2, last_size, Moment.epoch())
+  _ = slabs.add_chunk(edit state, ("cmip", 0, 0, 0), 0, fake_file("ab"))
+  state
+}
+
+fn allows(before: State, user: Str = "", change: fn(edit State)) -> Bool {
+  var after = copy before, tx = saved_state.fake_tx(user, Moment.epoch())
+  change(edit after)
+  saved_state.run_rules(before, after, edit tx)
+  tx.broken_rule is none
+}
+
+fn begin_purge(edit state: State, run: Str) {
+  state.runs.put(run, Run { purge_at: Moment.epoch() })
+}
+
+test "only an operator can begin a purge" {
+  expect allows(sample(), "olga", state => begin_purge(edit state, "cmip"))
+  expect not allows(sample(), state => begin_purge(edit state, "cmip"))
+}
+
+test "what a rank sent is only removed by its own run's purge" {
+  var before = sample()
+  purged = each("cmip", "other")
+  begin_purge(edit before, purged)
+  may_remove = purged == "cmip"
+  expect allows(before, state => state.chunks.remove(("cmip", 0, 0, 0))) == may_remove
+  expect allows(before, state => state.slabs.remove(("cmip", 0, 0))) == may_remove
+  expect allows(before, state => state.timesteps.remove(("cmip", 0))) == may_remove
+}
+
+test "a chunk and a declared size can't be replaced" {
+  other = Chunk { span: Span { start: 0, end: 2 }, file: fake_file("xy") }
+  expect not allows(sample(), state => state.chunks.put(("cmip", 0, 0, 0), other))
+  expect not allows(sample(), state => state.slabs.put(("cmip", 0, 1), Coverage(1)))
+}
+
+fn may_publish(before: State, size: Size) -> Bool {
+  allows(before, state => {
+    _ = state.timesteps.update(("cmip", 0), timestep => {
+      timestep.file = AssembledFile { id: "file", size }
+    })
+  })
+}
+
+test "a file needs every slab to be complete, and their whole length" {
+  expect may_publish(sample(), 2) and not may_publish(sample(), 1) and not may_publish(sample(), 3)
+  expect not may_publish(sample(last_size: 1), 3)
+}
