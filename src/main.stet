@@ -30,6 +30,17 @@ const store_options = saved_state.Options {
   idempotency_key_ttl: 0s,
 }
 
+const http_config = http.Config {
+  max_body: 65_536,
+  // Every rank sends at the same moment, so their chunks should wait for memory and not get 503.
+  // With the default queue and a time limit on their own route, a burst of 6 GB was partly refused.
+  queue_timeout: 5m,
+  time_limit: 5m,
+  max_queued: 10_000,
+  // An audit line for each chunk would bury the refusals and the late ranks.
+  audit_public_writes: false,
+}
+
 // Only operators sign in, so a route that takes a `SignedIn` is for them alone.
 fn add_routes(edit router: http.Router<Text>) {
   uploads.add_routes(edit router)
@@ -62,7 +73,6 @@ fn serve() {
   }
 
   files = assembled_files.read_settings()
-  http_config = http.Config { max_body: 65_536 }
 
   // Check the settings first, since opening the data may upgrade it, and that can't be undone.
   http_config.validate(host)

@@ -21,7 +21,7 @@ pub fn add_routes(edit router: http.Router<Text>) {
     // A chunk is read whole and not streamed, since the server may skip the requests that follow a
     // streamed one. A rank can then send all of its chunks, half-close, and read all of the
     // replies.
-    chunk_limits = http.Options { max_body: max_chunk_bytes, cpu: 5s, time_limit: 5m }
+    chunk_limits = http.Options { max_body: max_chunk_bytes, cpu: 5s }
     group.with(
       chunk_limits,
       large => large.write(
@@ -109,7 +109,8 @@ pub fn log_if_refused_chunk(request: Request, failure: error.Error) {
       ("timestep", "{timestep}"),
       ("rank", "{rank}"),
       ("chunk", "{number}"),
-      ("reason", "{failure.client_code()}"),
+      ("reason", failure.log_tag()),
+      ("detail", failure.detail()),
     ],
     numbers: [("status", failure.status)],
   )

@@ -137,7 +137,8 @@ test "a chunk that's half-closed before its end is refused, logged and not kept"
     _ = rank.declare(4)
     since = checkpoint()
     expect send_and_half_close(raw_put(rank.chunk_path(7, 0), "abcd").trim_suffix("d")) == [408]
-    expect since.was_logged(`"rank":"0","chunk":"7"`)
+    expect since.log_lines()
+      .any(line => line.contains(`"rank":"0","chunk":"7"`) and line.contains(`"status":408`))
     expect rank.send(7, 0, "wxyz").status() == 201
   })
 }
@@ -150,7 +151,7 @@ test "a refused chunk is logged with its reason, and a repeat isn't" {
     expect rank.upload(["ab"]) == [200, 200] and not since.was_logged("refused a chunk")
     expect rank.upload(["xy"]) == [200, 409]
     expect since.was_logged(
-      `"msg":"refused a chunk","run":"cmip","timestep":"9","rank":"1","chunk":"0","reason":"different_bytes","status":409`
+      `"msg":"refused a chunk","run":"cmip","timestep":"9","rank":"1","chunk":"0","reason":"different_bytes"`
     )
   })
 }

@@ -1,0 +1,150 @@
+#!/usr/bin/env python3
+"""Runs the built program with hundreds of half-closing ranks, kills it, and sends its largest inputs."""
+import hashlib
+import http.client
+import json
+import os
+import random
+import socket
+import subprocess
+import time
+from concurrent.futures import ThreadPoolExecutor
+
+PORT = int(os.environ["PORT"])
+TOKEN = "a-token-for-this-script"
+MAX_CHUNK = 64 << 20
+
+# slow/large_burst.sh raises these.
+MEMORY = os.environ.get("MEMORY", "512M")
+BURST_RANKS = int(os.environ.get("BURST_RANKS", 300))
+BURST_CHUNK = int(os.environ.get("BURST_MIB", 2)) << 20
+
+
+def call(method, path, body=None, headers={}):
+    connection = http.client.HTTPConnection("127.0.0.1", PORT, timeout=120)
+    connection.request(method, path, body, headers)
+    reply = connection.getresponse()
+    return reply.status, reply.read()
+
+
+def wait_until(test):
+    deadline = time.monotonic() + 120
+    while not test():
+        assert time.monotonic() < deadline, "it never happened"
+        time.sleep(0.002)
+
+
+def start():
+    global server
+    settings = dict(os.environ, DATA="data", STET_MEMORY=MEMORY, OPERATOR_TOKENS=f"olga:{TOKEN}", BATCH_BYTES="262144")
+    server = subprocess.Popen([os.environ["PROGRAM"]], env=settings, stdout=subprocess.PIPE)
+    assert server.stdout.readline().startswith(b"ready")
+
+
+def kill():
+    server.kill()
+    server.wait()
+
+
+def raw_put(path, body):
+    head = f"PUT {path} HTTP/1.1\r\nhost: localhost\r\ncontent-type: application/json\r\n"
+    return f"{head}content-length: {len(body)}\r\n\r\n".encode() + body
+
+
+def upload(timestep, rank, rank_count, chunks):
+    """Sends a whole slab, half-closes, and returns the statuses that came before any failure."""
+    slab = f"{timestep}/slabs/{rank}"
+    declaration = json.dumps({"ranks": rank_count, "size": sum(map(len, chunks))}).encode()
+    statuses, offset = [], 0
+    try:
+        with socket.create_connection(("127.0.0.1", PORT), timeout=120) as connection:
+            connection.sendall(raw_put(slab, declaration))
+            for number, chunk in enumerate(chunks):
+                connection.sendall(raw_put(f"{slab}/chunks/{number}?offset={offset}", chunk))
+                offset += len(chunk)
+            connection.shutdown(socket.SHUT_WR)
+            for line in connection.makefile("rb"):
+                if b"HTTP/1.1 " in line:
+                    statuses.append(int(line.split(b"HTTP/1.1 ")[1][:3]))
+    except ConnectionError:
+        pass
+    return statuses
+
+
+def view(timestep):
+    return json.loads(call("GET", timestep)[1])
+
+
+def check_file(timestep, expected):
+    wait_until(lambda: view(timestep)["status"] == "assembled")
+    status, body = call("GET", f"{timestep}/file")
+    assert status == 200 and hashlib.sha256(body).digest() == hashlib.sha256(expected).digest()
+
+
+def hundreds_of_ranks_through_two_kills():
+    timestep, rank_count, rng = "/runs/cmip/timesteps/0", 400, random.Random(1)
+    slabs = [[rng.randbytes(rng.randint(1, 100_000)) for _ in range(3)] for _ in range(rank_count)]
+
+    def send(rank):
+        return upload(timestep, rank, rank_count, slabs[rank])
+
+    with ThreadPoolExecutor(rank_count) as pool:
+        first_tries = pool.map(send, range(rank_count - 1))
+        wait_until(lambda: len(os.listdir("data/blobs")) > rank_count)
+        kill()
+        first_tries = list(first_tries)
+        start()
+
+        # Whatever was acknowledged before the kill is now a repeat.
+        for first, second in zip(first_tries, list(pool.map(send, range(rank_count - 1)))):
+            assert first == [201] * len(first) and second[: len(first)] == [200] * len(first), (first, second)
+            assert len(second) == 4 and set(second) <= {200, 201}, second
+
+    assert view(timestep)["missing_ranks"] == [rank_count - 1] and view(timestep)["incomplete_ranks"] == []
+    assert send(rank_count - 1) == [201] * 4
+
+    wait_until(lambda: os.path.isdir("data/assembled") and any(f.stat().st_size > 2 << 20 for f in os.scandir("data/assembled")))
+    kill()
+    start()
+    check_file(timestep, b"".join(chunk for slab in slabs for chunk in slab))
+
+
+def largest_chunk():
+    timestep, chunk = "/runs/cmip/timesteps/1", os.urandom(MAX_CHUNK)
+    assert upload(timestep, 0, 1, [chunk, b"end"]) == [201, 201, 201]
+    check_file(timestep, chunk + b"end")
+    assert call("PUT", f"{timestep}/slabs/0/chunks/2?offset=0", chunk + b"!")[0] == 413
+
+
+def burst_larger_than_memory():
+    timestep, rank_count, chunk = "/runs/cmip/timesteps/2", BURST_RANKS, os.urandom(BURST_CHUNK)
+    with ThreadPoolExecutor(rank_count) as pool:
+        replies = list(pool.map(lambda rank: upload(timestep, rank, rank_count, [chunk]), range(rank_count)))
+    assert replies == [[201, 201]] * rank_count, [reply for reply in replies if reply != [201, 201]]
+    wait_until(lambda: view(timestep).get("file_bytes") == rank_count * len(chunk))
+
+
+def most_ranks_on_a_full_page():
+    for number in range(50):
+        declaration = json.dumps({"ranks": 65_536, "size": 1 << 40})
+        path = f"/runs/wide/timesteps/{number}/slabs/7"
+        assert call("PUT", path, declaration, {"content-type": "application/json"})[0] == 201
+    assert len(view("/runs/wide/timesteps/0")["missing_ranks"]) == 65_535
+    status, page = call("GET", "/")
+    assert status == 200 and page.count(b"0-6,8-65535") == 50, status
+
+
+def purge():
+    assert call("DELETE", "/runs/cmip", headers={"authorization": f"Bearer {TOKEN}"})[0] == 202
+    wait_until(lambda: not os.listdir("data/assembled"))
+    wait_until(lambda: all(name.startswith("-") for name in os.listdir("data/blobs")))
+
+
+start()
+try:
+    for step in (hundreds_of_ranks_through_two_kills, largest_chunk, burst_larger_than_memory, most_ranks_on_a_full_page, purge):
+        began = time.monotonic()
+        step()
+        print(f"{step.__name__}: {time.monotonic() - began:.1f} s")
+finally:
+    kill()
