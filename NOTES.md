@@ -22,3 +22,23 @@
    stopped, and nobody resends anything.
 6. The status names exactly the ranks that are missing or incomplete.
 7. Only an operator can purge a run, and that takes nothing from any other run.
+
+## Other rules
+- Ranks count from 0. A chunk's number only identifies it, and its offset places it. So numbers may
+  skip, and the same bytes under a new number are an overlap.
+- A slab may be empty, and is then complete once it's declared. A chunk may not be.
+- A path whose run name or number is out of range gets 404.
+- An `idempotency-key` header is ignored, so a repeat is always compared with what was stored.
+- On a full disk every chunk gets 507, even a repeat. Purging still works.
+- Late ranks are logged a minute after a timestep's first declaration, and then after 2, 4, 8 minutes
+  and so on. The status page shows them at once.
+- Four batches are assembled at a time. If the disk fails or is full, an assembly stays `assembling`
+  and is retried at least once a minute.
+- If a stored chunk is damaged or gone, the status is `failed` and names it. Resending doesn't mend
+  it: restore its file from a backup, and re-run.
+- A re-run starts from the first byte, and replaces an assembly that's under way. The earlier file is
+  served until the new one is finished.
+- Assembled files are in DATA/assembled, outside the store. A download of one that's lost gets 503
+  until it's re-run.
+- A purge takes any run, finished or not, and hides it at once. Uploads get 409 until it's done, and
+  after that a declaration begins a new run of the same name.

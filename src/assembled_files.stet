@@ -28,7 +28,7 @@ fn path_of(file_id: Str) -> Path { "{folder()}/{file_id}" }
 // The chunk's file is gone, or no longer has the bytes that were acknowledged.
 pub data DamagedChunk { chunk: ChunkName }
 
-// The file is shorter than what was synced, as after a restore from a backup, which leaves it out.
+// The file is shorter than what was synced, as after a restore from a backup that lacks it.
 pub data LostProgress {}
 
 // Adds the batch to the file, and syncs it. It's safe to repeat after a crash or a failure.
