@@ -29,7 +29,9 @@
 - A slab may be empty, and is then complete once it's declared. A chunk may not be.
 - A path whose run name or number is out of range gets 404.
 - An `idempotency-key` header is ignored, so a repeat is always compared with what was stored.
-- On a full disk every chunk gets 507, even a repeat. Purging still works.
+- On a full disk a new chunk gets 507. Repeats and purging still work.
+- A crash during an upload may leave an unused file in DATA/chunks, until its run is purged. If that
+  purge was already under way, the file may be left for good.
 - Late ranks are logged a minute after a timestep's first declaration, and then after 2, 4, 8 minutes
   and so on. The status page shows them at once.
 - Four batches are assembled at a time. If the disk fails or is full, an assembly stays `assembling`
@@ -38,7 +40,7 @@
   it: restore its file from a backup, and re-run.
 - A re-run starts from the first byte, and replaces an assembly that's under way. The earlier file is
   served until the new one is finished.
-- Assembled files are in DATA/assembled, outside the store. A download of one that's lost gets 503
-  until it's re-run.
+- Chunks are in DATA/chunks and assembled files in DATA/assembled, outside the store, so a backup has
+  to copy DATA/chunks too. A download of an assembled file that's lost gets 503 until it's re-run.
 - A purge takes any run, finished or not, and hides it at once. Uploads get 409 until it's done, and
   after that a declaration begins a new run of the same name.

@@ -61,7 +61,8 @@ the replies. Each chunk needs a `content-length` or chunked encoding, since a ha
 be told from a crash. With thousands of chunks, read the replies as they come.
 
 A chunk may have 64 MiB, a slab 1 TiB, and a timestep 65,536 ranks. A run's name is up to 100 letters,
-digits, `-`, `_` or `.`. The service needs about 0.5 KB of memory for each chunk that it keeps.
+digits, `-`, `_` or `.`. The service needs about 0.3 KB of memory for each chunk that it keeps, and
+1 MB for each rank that sends at once. With less, part of a burst may get 503.
 
 ## What's proved, and what's tested
 

@@ -1,32 +1,15 @@
-// The assembled files, in DATA/assembled. They aren't attachments, as chunks are, because an
-// attachment is written in one go, and an assembly has to go on where a restart stopped it.
+// The assembled files, in DATA/assembled.
 import error
 import io
-import settings
-import server/blobs
 import server/http { Anyone, Request }
 import server/verbs { Verbs }
 import ./batches { Batch }
-import ./state { ChunkName, RunName, TimestepNumber, database }
+import ./file_settings
+import ./state { RunName, TimestepNumber, database }
 
-pub data Settings { folder: Path, batch_bytes: Int }
-
-pub fn read_settings() -> Settings {
-  data_folder = settings.path("DATA") else "data"
-  Settings {
-    folder: "{data_folder}/assembled",
-    batch_bytes: settings.int("BATCH_BYTES", min: 1) else (64 << 20),
-  }
-}
-
-pub fn batch_bytes() -> Int { settings.Given<Settings>.get().batch_bytes }
-
-fn folder() -> Path { settings.Given<Settings>.get().folder }
+fn folder() -> Path { file_settings.get().assembled_folder }
 
 fn path_of(file_id: Str) -> Path { "{folder()}/{file_id}" }
-
-// The chunk's file is gone, or no longer has the bytes that were acknowledged.
-pub data DamagedChunk { chunk: ChunkName }
 
 // The file is shorter than what was synced, as after a restore from a backup that lacks it.
 pub data LostProgress {}
@@ -39,13 +22,11 @@ pub fn write_batch(file_id: Str, batch: Batch) {
   file.resize(batch.start.written)  // An earlier try may have left part of this batch.
 
   var at = batch.start.written
-  for piece in batch.pieces {
-    blobs.read(database.upload_folder(), piece.file.blob, 0, piece.file.blob.size, bytes => {
+  for chunk in batch.chunks {
+    chunk.read(bytes => {
       file.write_at_yielding(at, bytes)
       at += bytes.size
-    }) catch error.Error { cause: :damaged | :missing, .. } {
-      fail DamagedChunk { chunk: piece.name }
-    }
+    })
   }
 
   file.sync()

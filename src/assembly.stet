@@ -9,8 +9,10 @@ import server/http { Request, Response, SignedIn }
 import server/jobs
 import server/saved_state { Tx }
 import server/verbs { Verbs }
-import ./assembled_files { DamagedChunk, LostProgress }
+import ./assembled_files { LostProgress }
 import ./batches
+import ./chunk_files { Damaged }
+import ./file_settings
 import ./state {
   AssembledFile, ChunkName, Position, RunName, State, Timestep, TimestepKey, TimestepNumber,
   database,
@@ -95,13 +97,12 @@ type Outcome = reached(Position) | damaged(ChunkName) | abandoned
 
 fn write_batch(job: jobs.Job<BatchJob>) -> Outcome {
   batch =
-    next_batch(database.state(), job.value, assembled_files.batch_bytes()) else return :abandoned
+    next_batch(database.state(), job.value, file_settings.get().batch_bytes) else return :abandoned
   assembled_files.write_batch(job.value.file_id, batch) catch failure {
     match failure {
-      DamagedChunk(damage) => return :damaged(damage.chunk)
+      Damaged(damage) => return :damaged(damage.chunk)
       LostProgress(_) => return :reached(Position {})
       io.Error(e) => fail e.error()
-      error.Error(e) => fail e
     }
   }
 

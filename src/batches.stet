@@ -1,15 +1,13 @@
 // Splits the assembly of a timestep into batches of chunks, so that it can be resumed after any
 // one.
-import server/attachments
-import ./state { ChunkName, Position, RankCount, State, TimestepKey }
+import ./chunk_files { ChunkFile }
+import ./state { Position, RankCount, State, TimestepKey }
 
 // Opening a small chunk takes longer than copying it, so a batch's bytes don't bound its time.
 const max_batch_chunks = 1000
 
-pub data Piece { name: ChunkName, file: attachments.File }
-
-// The pieces go in the file one after another, from `start` to `end`.
-pub data Batch { start: Position, pieces: List<Piece>, end: Position }
+// The chunks go in the file one after another, from `start` to `end`.
+pub data Batch { start: Position, chunks: List<ChunkFile>, end: Position }
 
 // Returns the chunks that follow `start`, until they come to `wanted_bytes` or the timestep ends.
 // Every slab has to be complete.
@@ -20,7 +18,8 @@ pub fn next(
   start: Position,
   wanted_bytes: Int,
 ) -> Batch {
-  var pieces = List<Piece>(), end = start
+  run = state.runs.get(key.0) else panic("a timestep has a run")
+  var chunks = List<ChunkFile>(), end = start
   while end.rank < rank_count {
     slab = state.slabs.get((key.0, key.1, end.rank)) else panic("every rank has declared its slab")
     if end.offset == slab.size {
@@ -28,13 +27,19 @@ pub fn next(
       continue
     }
 
-    if end.written - start.written >= wanted_bytes or pieces.size == max_batch_chunks { break }
+    if end.written - start.written >= wanted_bytes or chunks.size == max_batch_chunks { break }
     (chunk_key, chunk) = state.chunks.find(it => it.start, (key.0, key.1, end.rank, end.offset))
       else panic("a complete slab has no gap")
-    pieces.push(Piece { name: ChunkName { rank: end.rank, number: chunk_key.3 }, file: chunk.file })
+    chunks.push(ChunkFile {
+      folder_id: run.folder_id,
+      key: chunk_key,
+      offset: chunk.span.start,
+      sha256: chunk.sha256,
+    })
+
     end.offset = chunk.span.end
-    end.written += chunk.file.blob.size
+    end.written += chunk.span.end - chunk.span.start
   }
 
-  Batch { start, pieces, end }
+  Batch { start, chunks, end }
 }

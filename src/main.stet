@@ -6,13 +6,14 @@ import error
 import logging
 import settings
 import system
-import server/attachments
 import server/auth
 import server/config
 import server/http
 import server/saved_state
 import ./assembled_files
 import ./assembly
+import ./chunk_files
+import ./file_settings
 import ./late_ranks
 import ./purge
 import ./state { database }
@@ -20,15 +21,8 @@ import ./status
 import ./status_page
 import ./uploads
 
-const store_options = saved_state.Options {
-  // Only the disk limits a run's size.
-  files: attachments.Options {
-    max_bytes_per_owner: system.no_limit,
-    max_files_per_owner: system.no_limit,
-  },
-  // What a rank sends is always safe to repeat, and has to be compared with what it sent before.
-  idempotency_key_ttl: 0s,
-}
+// What a rank sends is always safe to repeat, and has to be compared with what it sent before.
+const store_options = saved_state.Options { idempotency_key_ttl: 0s }
 
 const http_config = http.Config {
   max_body: 65_536,
@@ -72,11 +66,12 @@ fn serve() {
     config.empty_tokens()
   }
 
-  files = assembled_files.read_settings()
+  files = file_settings.read()
 
   // Check the settings first, since opening the data may upgrade it, and that can't be undone.
   http_config.validate(host)
   with saved_state.Store = database.open(store_options), settings.Given = settings.give(files) {
+    chunk_files.prepare()
     cores.each(config.core_count(port), _ => {
       http.serve(
         host,

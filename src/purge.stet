@@ -6,12 +6,19 @@ import server/jobs
 import server/saved_state { Tx }
 import server/verbs { Verbs }
 import ./assembly
+import ./chunk_files
 import ./state { Run, RunName, State, database }
 
 const rows_per_step = 1000
 
+// Each job is the id of a purged run's folder of chunks.
+data FolderRemovals {}
+FolderRemovals is jobs.Queue { name = "folder_removals" }
+
 pub fn add_routes(edit router: http.Router<Text>) {
   router.write("DELETE /runs/:run", begin_purge)
+  options = jobs.Options { waits: jobs.doubling(1s, 1m), give_up: :not_ever, try_timeout: 30m }
+  router.background(() => FolderRemovals {}.run_calls(database, :exact, remove_folder, options))
   router.background(
     () => jobs.when_due(
       database,
@@ -23,20 +30,26 @@ pub fn add_routes(edit router: http.Router<Text>) {
 
 fn begin_purge(operator: SignedIn<Text>, request: Request, run: RunName) -> Response {
   database.write(request, operator, (state, tx) => {
-    if not state.runs.has(run) { fail error.not_found() }
+    found = error.found(state.runs.get(run))
     tx.allow_when_full()
-    state.runs.put(run, Run { purge_at: tx.now })
+    state.runs.put(run, Run { ..found, purge_at: tx.now })
+    FolderRemovals {}.add(edit tx, run, found.folder_id)
     http.empty(202)
   })
 }
 
+fn remove_folder(job: jobs.Job<Text>) {
+  chunk_files.remove_folder(job.value) catch e { fail e.error() }
+}
+
 fn remove_some(edit state: State, edit tx: Tx, run: Str, limit: Int) {
-  due = state.runs.get(run)?.purge_at else panic("a run that's due is being purged")
+  found = state.runs.get(run) else panic("a row that's due is there")
+  due = found.purge_at else panic("a run that's due is being purged")
   tx.allow_when_full()
   if remove_rows(edit state, edit tx, run, limit) {
     state.runs.remove(run)
   } else {
-    state.runs.put(run, Run { purge_at: due + 1ms })
+    state.runs.put(run, Run { ..found, purge_at: due + 1ms })
   }
 }
 

@@ -1,12 +1,11 @@
 import tasks
-import server/attachments { fake_file }
 import server/saved_state
 import server/scenarios {
   anonymous, becomes_true, count_files_containing, main_host, set_disk_fault, wait,
 }
 import ./fake_ranks { FakeRank }
 import ./scenes { download, first_timestep, operator, reaches, with_server }
-import ./slabs
+import ./slabs { Upload }
 
 fn purge() -> Int { operator().delete("/runs/cmip").status() }
 
@@ -74,11 +73,14 @@ test "whatever fails, a purge that was accepted is finished" with scenarios {
 test "a purge works on a full disk" with scenarios {
   with_server(() => {
     _ = FakeRank { rank: 0, of: 1 }.upload(["old a", "old b"])
+    late = FakeRank { rank: 0, of: 1, timestep: 1 }
+    _ = late.declare(4)
     expect reaches("assembled")
 
     // Unlike the fault `:full`, this gives back the space of what's removed, as a real disk does.
     main_host().edit_disk(disk => disk.free_bytes = 0)
-    expect FakeRank { rank: 0, of: 1 }.send(2, 10, "more").status() == 507
+    expect late.send(0, 0, "more").status() == 507
+    expect FakeRank { rank: 0, of: 1 }.send(0, 0, "old a").status() == 200
     expect purge() == 202 and is_gone("old a")
   })
 }
@@ -86,16 +88,25 @@ test "a purge works on a full disk" with scenarios {
 test "a run takes no uploads between the steps of its purge" {
   var state = State {}, tx = saved_state.fake_tx("", Moment.epoch())
   for timestep in 0..3 {
-    _ = slabs.declare(edit state, ("cmip", timestep, 0), 1, 2, tx.now)
-    _ = slabs.add_chunk(edit state, ("cmip", timestep, 0, 0), 0, fake_file("a"))
+    _ = slabs.declare(edit state, ("cmip", timestep, 0), 1, 2, tx.now, "id")
+    _ = slabs.add_chunk(edit state, ("cmip", timestep, 0, 0), Upload {
+      offset: 0,
+      size: 1,
+      sha256: "a",
+    })
   }
 
-  state.runs.put("cmip", Run { purge_at: Moment.epoch() })
+  state.runs.put("cmip", Run { folder_id: "id", purge_at: Moment.epoch() })
   var steps = 0
   while state.runs.has("cmip") {
     expect state.timestep(("cmip", 2)) is none
-    expect slabs.declare(edit state, ("cmip", 9, 0), 1, 2, tx.now) fails :purging
-    expect slabs.add_chunk(edit state, ("cmip", 2, 0, 1), 1, fake_file("b")) fails :purging
+    expect slabs.declare(edit state, ("cmip", 9, 0), 1, 2, tx.now, "id") fails :purging
+    expect slabs.add_chunk(edit state, ("cmip", 2, 0, 1), Upload {
+      offset: 1,
+      size: 1,
+      sha256: "b",
+    }) fails :purging
+
     remove_some(edit state, edit tx, "cmip", limit: 2)
     steps += 1
   }

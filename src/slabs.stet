@@ -1,6 +1,5 @@
 // Decides what to accept from a rank, and records it.
 import error
-import server/attachments
 import ./coverage { Coverage, Span }
 import ./state { Chunk, ChunkKey, RankCount, Run, SlabKey, SlabSize, State, Timestep, late_after }
 
@@ -33,6 +32,7 @@ pub fn declare(
   rank_count: RankCount,
   size: SlabSize,
   now: Moment,
+  new_id: Str,
 ) -> Receipt {
   (run, number, rank) = key
   if state.is_purging(run) { fail Refusal.purging }
@@ -45,7 +45,7 @@ pub fn declare(
     return :repeated
   }
 
-  if not state.runs.has(run) { state.runs.insert(run, Run {}) }
+  if not state.runs.has(run) { state.runs.insert(run, Run { folder_id: new_id }) }
   if timestep is none {
     state.timesteps.insert((run, number), Timestep {
       rank_count,
@@ -58,59 +58,59 @@ pub fn declare(
   :recorded
 }
 
-// Records that `file` has a slab's bytes from `offset` on.
-pub fn add_chunk(
-  edit state: State,
-  key: ChunkKey,
-  offset: SlabSize,
-  file: attachments.File,
-) -> Receipt {
-  // A chunk that arrives again changes nothing, and is acknowledged only if it's the same.
-  claim if (old state).chunks.row(key) is some(first) {
-    identical(state, old state)
-      and succeeds
-        == (not state.is_purging(key.0)
-          and first.span.start == offset
-          and first.file.blob.size == file.blob.size
-          and first.file.sha256 == file.sha256)
+// A chunk as it arrived.
+pub data Upload { offset: SlabSize, size: Size, sha256: Text }
+
+pub spec fn Upload.is_same_as(self, chunk: Chunk) -> Bool {
+  chunk.span.start == @offset and chunk.span.end == @offset + @size and chunk.sha256 == @sha256
+}
+
+// Returns a new chunk and what its slab would become, or none for a repeat. Fails if it's refused.
+pub fn judge(state: State, key: ChunkKey, upload: Upload) -> (Chunk, Coverage)? {
+  // A chunk that arrives again is acknowledged only if it's the same.
+  claim if state.chunks.row(key) is some(first) {
+    succeeds == (not state.is_purging(key.0) and upload.is_same_as(first))
   }
+
+  claim if succeeds { (result is none) == (state.chunks.row(key) is not none) }
 
   // A new chunk is accepted whenever all of its bytes are still missing.
-  claim if (old state).chunks.row(key) is none
-      and (old state).slabs.row((key.0, key.1, key.2)) is some(was) {
+  claim if state.chunks.row(key) is none and state.slabs.row((key.0, key.1, key.2)) is some(was) {
     succeeds
       == (not state.is_purging(key.0)
-        and file.blob.size > 0
-        and every byte in offset..offset + file.blob.size { was.is_missing(byte) })
+        and upload.size > 0
+        and every byte in upload.offset..upload.offset + upload.size { was.is_missing(byte) })
   }
-
-  // What's acknowledged is stored, and what's refused leaves no trace.
-  claim if succeeds {
-    state.chunks.row(key) is some(kept)
-      and kept.span.start == offset
-      and kept.file.sha256 == file.sha256
-  }
-
-  claim if fails { identical(state, old state) }
 
   if state.is_purging(key.0) { fail Refusal.purging }
   if state.chunks.get(key) is some(first) {
-    if first.span.start != offset { fail Refusal.different_offset }
-    if first.file.blob.size != file.blob.size or first.file.sha256 != file.sha256 {
+    if first.span.start != upload.offset { fail Refusal.different_offset }
+    if first.span.end - first.span.start != upload.size or first.sha256 != upload.sha256 {
       fail Refusal.different_bytes
     }
 
-    return :repeated
+    return none
   }
 
-  slab_key = (key.0, key.1, key.2)
-  var slab = state.slabs.get(slab_key) else fail Refusal.undeclared
-  if file.blob.size == 0 { fail Refusal.empty_chunk }
-  if file.blob.size > slab.size - offset { fail Refusal.past_the_end }
+  var slab = state.slabs.get((key.0, key.1, key.2)) else fail Refusal.undeclared
+  if upload.size == 0 { fail Refusal.empty_chunk }
+  if upload.size > slab.size - upload.offset { fail Refusal.past_the_end }
 
-  span = Span { start: offset, end: offset + file.blob.size }
+  span = Span { start: upload.offset, end: upload.offset + upload.size }
   if not slab.fill(span) { fail Refusal.overlap }
-  state.slabs.put(slab_key, slab)
-  state.chunks.insert(key, Chunk { span, file })
+  (Chunk { span, sha256: upload.sha256 }, slab)
+}
+
+pub fn add_chunk(edit state: State, key: ChunkKey, upload: Upload) -> Receipt {
+  // What's acknowledged is recorded, and a repeat or a refusal changes nothing.
+  claim if succeeds {
+    state.chunks.row(key) is some(kept) and upload.is_same_as(kept)
+  }
+
+  claim if fails or (old state).chunks.row(key) is not none { identical(state, old state) }
+
+  (chunk, slab) = judge(state, key, upload) else return :repeated
+  state.slabs.put((key.0, key.1, key.2), slab)
+  state.chunks.insert(key, chunk)
   :recorded
 }

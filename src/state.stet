@@ -1,6 +1,5 @@
 // The stored data, and the rules that every change to it has to pass.
 import json { Json }
-import server/attachments
 import server/saved_state { Tx }
 import server/store
 import ./coverage { Coverage, Span }
@@ -25,8 +24,10 @@ pub type TimestepKey = (Text, Int)         // run, timestep
 pub type SlabKey = (Text, Int, Int)        // run, timestep, rank
 pub type ChunkKey = (Text, Int, Int, Int)  // run, timestep, rank, chunk number
 
-// Once a purge has been asked for, this is when its next step is due.
-pub data Run { purge_at: Moment? = none }
+pub data Run {
+  folder_id: Text,  // where its chunks are, which a later run of the same name doesn't share
+  purge_at: Moment? = none,  // once a purge has been asked for, when its next step is due
+}
 
 // The next byte to assemble is at `offset` in the slab of `rank`, and goes at `written` in the
 // file.
@@ -51,7 +52,7 @@ pub data Timestep {
   file: AssembledFile? = none,
 }
 
-pub data Chunk { span: Span, file: attachments.File } where span.end - span.start == file.blob.size
+pub data Chunk { span: Span, sha256: Text }
 
 pub type State {
   pub runs: store.Table<Text, Run, store.InMemory, RunIndexes> = store.Table(),
@@ -112,14 +113,13 @@ pub fn State.declared_bytes(self, key: TimestepKey) -> Int {
 }
 
 pub State is saved_state.Stored {
-  keeps_files = true
   keeps_jobs = true
 
   fn rules(before: State, after: State, edit tx: Tx) {
     State { runs, timesteps, slabs, chunks } = after
 
-    operators_purge = runs.all_changes(before.runs, (name, _, run) => {
-      before.is_purging(name) or tx.user_id != "" or run == some(Run {})
+    operators_purge = runs.all_changes(before.runs, (name, old_run, run) => {
+      before.is_purging(name) or tx.user_id != "" or (old_run is none and run?.purge_at is none)
     })
 
     tx.guard_rule("only an operator can begin a purge", operators_purge)

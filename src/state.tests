@@ -1,14 +1,13 @@
 // Each test breaks a rule in `State.rules` on purpose, so that it's noticed if one is weakened.
-import server/attachments { fake_file }
-import ./slabs
+import ./slabs { Upload }
 
 // One timestep has two ranks. The first has sent its 2 bytes, and the second has declared
 // `last_size`.
 fn sample(last_size: SlabSize = 0) -> State {
   var state = State {}
-  _ = slabs.declare(edit state, ("cmip", 0, 0), 2, 2, Moment.epoch())
-  _ = slabs.declare(edit state, ("cmip", 0, 1), 2, last_size, Moment.epoch())
-  _ = slabs.add_chunk(edit state, ("cmip", 0, 0, 0), 0, fake_file("ab"))
+  _ = slabs.declare(edit state, ("cmip", 0, 0), 2, 2, Moment.epoch(), "id")
+  _ = slabs.declare(edit state, ("cmip", 0, 1), 2, last_size, Moment.epoch(), "id")
+  _ = slabs.add_chunk(edit state, ("cmip", 0, 0, 0), Upload { offset: 0, size: 2, sha256: "ab" })
   state
 }
 
@@ -20,7 +19,7 @@ fn allows(before: State, user: Str = "", change: fn(edit State)) -> Bool {
 }
 
 fn begin_purge(edit state: State, run: Str) {
-  state.runs.put(run, Run { purge_at: Moment.epoch() })
+  state.runs.put(run, Run { folder_id: "id", purge_at: Moment.epoch() })
 }
 
 test "only an operator can begin a purge" {
@@ -39,7 +38,7 @@ test "what a rank sent is only removed by its own run's purge" {
 }
 
 test "a chunk and a declared size can't be replaced" {
-  other = Chunk { span: Span { start: 0, end: 2 }, file: fake_file("xy") }
+  other = Chunk { span: Span { start: 0, end: 2 }, sha256: "xy" }
   expect not allows(sample(), state => state.chunks.put(("cmip", 0, 0, 0), other))
   expect not allows(sample(), state => state.slabs.put(("cmip", 0, 1), Coverage(1)))
 }

@@ -1,14 +1,15 @@
 // The routes that ranks call.
 import error
+import io
 import json { Json }
 import logging
-import server/attachments
 import server/http { Anyone, NoLimit, Request, Response }
 import server/rules
 import server/verbs { Verbs }
 import ./assembly
-import ./slabs
-import ./state { Rank, RankCount, RunName, SlabSize, TimestepNumber, database }
+import ./chunk_files { ChunkFile }
+import ./slabs { Receipt, Refusal, Upload }
+import ./state { ChunkKey, Rank, RankCount, RunName, SlabSize, State, TimestepNumber, database }
 
 const max_chunk_bytes = 64 << 20
 
@@ -49,6 +50,7 @@ fn declare_slab(
       declared.ranks,
       declared.size,
       tx.now,
+      tx.new_id(),
     ) catch refusal {
       fail refusal.error()
     }
@@ -71,27 +73,46 @@ fn receive_chunk(
   placement: Placement,
   body: http.Body,
 ) -> Response {
-  // The file is synced before the change runs, and is deleted unless the change puts it in a row.
-  attachments.create_many(
-    rules.no_caller(),
-    run,
-    database.upload_folder(),
-    [body.bytes],
-    database,
-    (state, tx, files) => {
-      receipt = slabs.add_chunk(
-        edit state,
-        (run, timestep, rank, number),
-        placement.offset,
-        files[0],
-      ) catch refusal {
-        fail refusal.error()
-      }
+  upload = Upload {
+    offset: placement.offset,
+    size: body.bytes.size,
+    sha256: chunk_files.hash(body.bytes),
+  }
 
-      assembly.start_if_ready(edit state, edit tx, (run, timestep))
-      http.empty(receipt.status)
-    },
-  )
+  receipt = store_chunk((run, timestep, rank, number), upload, body.bytes) catch failure {
+    match failure {
+      Refusal(refusal) => fail refusal.error()
+      io.Error(e) if e.reason is :full => fail error.new(507, "the disk is full", code: "full")
+      io.Error(e) => fail e.no_effect_error()
+      error.Error(e) => fail e
+    }
+  }
+
+  http.empty(receipt.status)
+}
+
+fn store_chunk(key: ChunkKey, upload: Upload, bytes: [u8]) -> Receipt {
+  file = file_to_write(database.state(), key, upload) else return :repeated
+  file.save(bytes)
+
+  // Another chunk or a purge may have come while the file was written, so this judges it again.
+  database.change(rules.no_caller(), (state, tx) => {
+    if state.runs.get(key.0)?.folder_id != file.folder_id { fail Refusal.purging }
+    receipt = slabs.add_chunk(edit state, key, upload)
+    assembly.start_if_ready(edit state, edit tx, (key.0, key.1))
+    receipt
+  }) catch Refusal(refusal) {
+    // Saving the file may have made a purged run's folder again.
+    if refusal is :purging { chunk_files.remove_folder(file.folder_id) } else { file.remove() }
+    fail refusal
+  }
+}
+
+// Returns none for a repeat, which needs no file.
+fn file_to_write(state: State, key: ChunkKey, upload: Upload) -> ChunkFile? {
+  _ = try slabs.judge(state, key, upload)
+  run = state.runs.get(key.0) else panic("a slab has a run")
+  ChunkFile { folder_id: run.folder_id, key, offset: upload.offset, sha256: upload.sha256 }
 }
 
 // This is given every failed request, so it also sees the chunks that never reach `receive_chunk`,

@@ -3,7 +3,7 @@ import server/scenarios {
   Reply, anonymous, checkpoint, count_files_containing, kill, power_loss, start,
 }
 import ./fake_ranks { FakeRank, raw_put, send_and_half_close }
-import ./scenes { first_timestep, with_server }
+import ./scenes { download, first_timestep, reaches, with_server }
 
 with scenarios
 
@@ -94,16 +94,18 @@ test "an idempotency key doesn't get different bytes acknowledged" {
 test "of two chunks that race for the same bytes, only one is accepted" {
   with_server(() => {
     rank = FakeRank { rank: 0, of: 1 }
-    _ = rank.declare(4)
+    _ = rank.declare(9)
     second_number = each(0, 1)
     (first, second) = simulate(
       only: [],
       () => tasks.all(
-        () => rank.send(0, 0, "ab").status(),
-        () => rank.send(second_number, 0, "xyz").status(),
+        () => rank.send(0, 0, "<ab>").status(),
+        () => rank.send(second_number, 0, "<xyz>").status(),
       ),
     )
     expect [first, second].sorted() == [201, 409]
+    expect count_files_containing("<ab>") == (if first == 201 { 1 } else { 0 })
+    expect count_files_containing("<xyz>") == (if second == 201 { 1 } else { 0 })
   })
 }
 
@@ -116,7 +118,10 @@ test "whatever fails, an acknowledged chunk is still there" {
     start([])
     again = rank.send(0, 0, "ab").status()
     expect again == 200 or (again == 201 and reply.end is not :status(201))
-    expect first_timestep().json_at("incomplete_ranks") == "[]"
+    power_loss()
+    start([])
+    _ = FakeRank { rank: 1, of: 2 }.declare(0)
+    expect reaches("assembled") and download().body == "ab"
   })
 }
 
@@ -164,5 +169,15 @@ test "a rank can ask which of its bytes have yet to arrive" {
     _ = rank.send(1, 2, "cd")
     expect anonymous().get(rank.slab_path()).body
       == `{"size":6,"gaps":[{"start":0,"end":2},{"start":4,"end":6}]}`
+  })
+}
+
+test "a chunk that races its own repeat is stored once, and both are acknowledged" {
+  with_server(() => {
+    rank = FakeRank { rank: 0, of: 1 }
+    _ = rank.declare(2)
+    statuses = simulate(only: [], () => tasks.map_index(2, _ => rank.send(0, 0, "ab").status()))
+    expect statuses.sorted() == [200, 201]
+    expect reaches("assembled") and download().body == "ab"
   })
 }

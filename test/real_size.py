@@ -1,5 +1,6 @@
 #!/usr/bin/env python3
 """Runs the built program with hundreds of half-closing ranks, kills it, and sends its largest inputs."""
+import glob
 import hashlib
 import http.client
 import json
@@ -90,7 +91,7 @@ def hundreds_of_ranks_through_two_kills():
 
     with ThreadPoolExecutor(rank_count) as pool:
         first_tries = pool.map(send, range(rank_count - 1))
-        wait_until(lambda: len(os.listdir("data/blobs")) > rank_count)
+        wait_until(lambda: len(glob.glob("data/chunks/*/*")) > rank_count)
         kill()
         first_tries = list(first_tries)
         start()
@@ -137,7 +138,7 @@ def most_ranks_on_a_full_page():
 def purge():
     assert call("DELETE", "/runs/cmip", headers={"authorization": f"Bearer {TOKEN}"})[0] == 202
     wait_until(lambda: not os.listdir("data/assembled"))
-    wait_until(lambda: all(name.startswith("-") for name in os.listdir("data/blobs")))
+    wait_until(lambda: not os.listdir("data/chunks"))
 
 
 start()

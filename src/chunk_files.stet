@@ -1,0 +1,48 @@
+// The chunks' bytes, in a folder of DATA/chunks for each run. A file is synced before its row is
+// saved, so a crash can leave a file with no row, but never the reverse.
+import codec
+import io
+import sha256
+import ./file_settings
+import ./state { ChunkKey, ChunkName }
+
+// All of this is in the file's name, so two uploads share a file only if they're the same chunk
+// with the same bytes. A refused one then can't overwrite or remove one that was accepted.
+pub data ChunkFile { folder_id: Text, key: ChunkKey, offset: Int, sha256: Text }
+
+// The chunk's file is gone, or no longer has the bytes that were acknowledged.
+pub data Damaged { chunk: ChunkName }
+
+pub fn hash(bytes: [u8]) -> Text { codec.hex(sha256.sha256(bytes)) }
+
+fn folder(id: Str) -> Path { "{file_settings.get().chunks_folder}/{id}" }
+
+fn ChunkFile.path(self) -> Path {
+  (_, timestep, rank, number) = @key
+  "{folder(@folder_id)}/{timestep}-{rank}-{number}-{@offset}-{@sha256}"
+}
+
+// `save` only makes sure that the run's own folder is durable, so call this first.
+pub fn prepare() { io.make_folders(file_settings.get().chunks_folder) }
+
+pub fn ChunkFile.save(self, bytes: [u8]) {
+  io.make_folders(folder(@folder_id))
+  io.save(@path(), bytes)
+}
+
+// Damage is found only at the end, so don't rely on what `add` was given until this has returned.
+pub fn ChunkFile.read(self, add: fn([u8]) fails io.Error) {
+  damaged = Damaged { chunk: ChunkName { rank: @key.2, number: @key.3 } }
+  file = io.open(@path()) catch io.Error { reason: :missing, .. } { fail damaged }
+  var seen = sha256.Sha256.new()
+  file.read_with(bytes => {
+    seen.add(bytes)
+    add(bytes)
+  })
+
+  if codec.hex(seen.digest()) != @sha256 { fail damaged }
+}
+
+pub fn ChunkFile.remove(self) { io.remove(@path()) }
+
+pub fn remove_folder(id: Str) { io.remove_tree(folder(id)) }
