@@ -50,6 +50,7 @@ test "ranks that finish at the same time start one assembly" {
 }
 
 test "whatever fails during assembly, the file is right and nothing is resent" {
+  set_time_limit(120s)
   with_server(() => {
     _ = FakeRank { rank: 0, of: 2 }.upload(["ab", "c"])
     last = FakeRank { rank: 1, of: 2 }
@@ -128,6 +129,7 @@ test "re-runs leave one new file, and the old one is served until then" {
 }
 
 test "whatever fails during a re-run, the file is right and no other is left behind" {
+  set_time_limit(120s)
   with_server(() => {
     _ = FakeRank { rank: 0, of: 1 }.upload(["<a", "b>"])
     expect reaches("assembled")

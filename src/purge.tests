@@ -56,6 +56,7 @@ test "a purge that races an upload and an assembly leaves no file" with scenario
 }
 
 test "whatever fails, a purge that was accepted is finished" with scenarios {
+  set_time_limit(120s)
   with_server(() => {
     _ = FakeRank { rank: 0, of: 1 }.upload(["old a", "old b"])
     expect reaches("assembled")

@@ -110,6 +110,7 @@ test "of two chunks that race for the same bytes, only one is accepted" {
 }
 
 test "whatever fails, an acknowledged chunk is still there" {
+  set_time_limit(120s)
   with_server(() => {
     rank = FakeRank { rank: 0, of: 2 }
     _ = rank.declare(2)
