@@ -41,6 +41,7 @@
 - A re-run starts from the first byte, and replaces an assembly that's under way. The earlier file is
   served until the new one is finished.
 - Chunks are in DATA/chunks and assembled files in DATA/assembled, outside the store, so a backup has
-  to copy DATA/chunks too. A download of an assembled file that's lost gets 503 until it's re-run.
+  to copy DATA/chunks too. A download of an assembled file that's lost, or has the wrong length, gets
+  503 until it's re-run. Its status stays `assembled`.
 - A purge takes any run, finished or not, and hides it at once. Uploads get 409 until it's done, and
   after that a declaration begins a new run of the same name.

@@ -180,14 +180,15 @@ test "a chunk that the disk has damaged is named, and never assembled" {
   })
 }
 
-test "an assembly whose unfinished file is lost begins again" {
+test "an assembly whose unfinished file is lost or cut short begins again" {
   with_server(() => {
     _ = FakeRank { rank: 0, of: 2 }.upload(["<a", "b", "c", "d", "e", "f", "g>"])
     set_disk_fault(:slow(1s))
     _ = FakeRank { rank: 1, of: 2 }.declare(0)
     expect becomes_true(1m, () => count_files_containing("<abc") == 1)
     kill()
-    remove_file(file_starting_with("<abc"))
+    path = file_starting_with("<abc")
+    if each(true, false) { remove_file(path) } else { write_file(path, "<a") }
     set_disk_fault(:ok)
     start([])
     expect reaches("assembled") and download().body == "<abcdefg>"
@@ -202,5 +203,30 @@ test "a re-run brings back a finished file that was lost" {
     expect download().status() == 503
     _ = ask_for_rerun()
     expect reaches("assembled") and download().body == "<ab>"
+  })
+}
+
+test "no part of a finished file is sent if it has the wrong length, until a re-run mends it" {
+  with_server(() => {
+    _ = FakeRank { rank: 0, of: 1 }.upload(["ab", "cd"])
+    expect reaches("assembled")
+    tag = download().header("etag")
+    kill()
+    write_file(file_starting_with("abcd"), each("", "ab", "abc", "abcde"))
+    start([])
+
+    since = checkpoint()
+    for client in [
+      anonymous(),
+      anonymous().with_header("range", "bytes=0-1"),
+      anonymous().with_header("if-none-match", tag),
+    ] {
+      reply = client.get("{timestep_path}/file")
+      expect reply.status() == 503 and reply.text_at("error") == "file_damaged"
+    }
+
+    expect since.was_logged("needs a re-run")
+    expect ask_for_rerun().status() == 202
+    expect reaches("assembled") and download().body == "abcd"
   })
 }
