@@ -66,10 +66,13 @@ pub State is store.Tables
 
 pub const database = saved_state.Database<State>.new()
 
-pub data RunIndexes { purges: store.Due }
+pub data RunIndexes { purges: store.Due, folder: store.Index<Text> }
 
 RunIndexes is store.Indexes<Text, Run> {
-  fn add_keys(edit self, _name: Text, run: Run) { @purges.add(run.purge_at) }
+  fn add_keys(edit self, _name: Text, run: Run) {
+    @purges.add(run.purge_at)
+    @folder.add_unique(run.folder_id)  // so that a purge can't remove another run's chunks
+  }
 }
 
 pub data TimestepIndexes { unfinished: store.Index<TimestepKey>, reports: store.Due }
@@ -112,6 +115,12 @@ pub fn State.declared_bytes(self, key: TimestepKey) -> Int {
   @slabs.all().under(key).map(row => row.value().size).sum()
 }
 
+fn State.has_no_rows_of(self, run: Str) -> Bool {
+  @timesteps.count_under(run) == 0
+    and @slabs.count_under(run) == 0
+    and @chunks.count_under(run) == 0
+}
+
 pub State is saved_state.Stored {
   keeps_jobs = true
 
@@ -123,6 +132,25 @@ pub State is saved_state.Stored {
     })
 
     tx.guard_rule("only an operator can begin a purge", operators_purge)
+
+    // Not even an operator may move a run, since its chunks' records would then lead nowhere.
+    folders_are_fixed = runs.all_changes(before.runs, (_, old_run, run) => {
+      old_run is none or run is none or run?.folder_id == old_run?.folder_id
+    })
+
+    kept_folders = tx.keeps_rule("a run's chunks stay in one folder", folders_are_fixed)
+    proved require kept_folders
+
+    purges_are_final = runs.all_changes(before.runs, (name, _, run) => {
+      if run is none {
+        before.is_purging(name) and after.has_no_rows_of(name)
+      } else {
+        after.is_purging(name) or not before.is_purging(name)
+      }
+    })
+
+    kept_runs = tx.keeps_rule("a run ends only by a whole purge", purges_are_final)
+    proved require kept_runs
 
     counts_are_fixed = timesteps.all_changes(before.timesteps, (key, old_step, new_step) => {
       old_step is none or new_step?.rank_count == old_step?.rank_count or before.is_purging(key.0)

@@ -27,6 +27,38 @@ test "only an operator can begin a purge" {
   expect not allows(sample(), state => begin_purge(edit state, "cmip"))
 }
 
+test "nobody can move a run's chunks to another folder, or remove a run without a purge" {
+  user = each("", "olga")
+  expect not allows(sample(), user, state => state.runs.put("cmip", Run { folder_id: "other" }))
+  expect not allows(sample(), user, state => state.runs.remove("cmip"))
+
+  var empty = State {}
+  empty.runs.insert("cmip", Run { folder_id: "id" })
+  expect not allows(empty, user, state => state.runs.remove("cmip"))
+}
+
+test "two runs can't share a folder" {
+  expect sample().runs.has_conflict("cmip2", Run { folder_id: "id" })
+  expect not sample().runs.has_conflict("cmip2", Run { folder_id: "other" })
+}
+
+test "a purge can't be called off, or end while its run has rows" {
+  var before = sample()
+  begin_purge(edit before, "cmip")
+  user = each("", "olga")
+  expect not allows(before, user, state => state.runs.put("cmip", Run { folder_id: "id" }))
+
+  left = each("chunks", "slabs", "timesteps", "nothing")
+  is_allowed = allows(before, user, state => {
+    if left != "chunks" { state.chunks.clear() }
+    if left != "slabs" { state.slabs.clear() }
+    if left != "timesteps" { state.timesteps.clear() }
+    state.runs.remove("cmip")
+  })
+
+  expect is_allowed == (left == "nothing")
+}
+
 test "what a rank sent is only removed by its own run's purge" {
   var before = sample()
   purged = each("cmip", "other")
