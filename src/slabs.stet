@@ -1,7 +1,9 @@
 // Decides what to accept from a rank, and records it.
 import error
 import ./coverage { Coverage, Span }
-import ./state { Chunk, ChunkKey, RankCount, Run, SlabKey, SlabSize, State, Timestep, late_after }
+import ./state {
+  Chunk, ChunkKey, RankCount, Run, SlabKey, SlabSize, State, Timestep, TimestepKey, late_after,
+}
 
 // The two ways to acknowledge what a rank sent.
 pub table Receipt | status: u16 {
@@ -34,6 +36,45 @@ pub fn declare(
   now: Moment,
   new_id: Str,
 ) -> Receipt {
+  // It's accepted unless it's out of range, contradicts an earlier one, or meets a purge.
+  claim succeeds
+    == (not (old state).is_purging(key.0)
+      and key.2 < rank_count
+      and ((old state).timesteps.row((key.0, key.1))?.rank_count else rank_count) == rank_count
+      and ((old state).slabs.row(key)?.size else size) == size)
+
+  // A repeat or a refusal changes nothing.
+  claim if succeeds {
+    (result is :repeated) == ((old state).slabs.row(key) is not none)
+  }
+
+  claim if fails or (old state).slabs.row(key) is not none { identical(state, old state) }
+
+  // A new slab is recorded as it was declared, with all of its bytes missing.
+  claim if succeeds and result is :recorded {
+    state.runs.row(key.0) is not none
+      and state.timesteps.row((key.0, key.1))?.rank_count == rank_count
+      and state.slabs.row(key) is some(slab)
+      and slab.size == size
+      and every byte in 0..size { slab.is_missing(byte) }
+  }
+
+  // It touches nobody else's slab, and no chunk, run or timestep that was already there.
+  claim every other: SlabKey {
+    other == key or state.slabs.row(other) == (old state).slabs.row(other)
+  }
+
+  claim identical(state.chunks, (old state).chunks)
+  claim every name: Text {
+    state.runs.row(name) == (old state).runs.row(name)
+      or (name == key.0 and (old state).runs.row(name) is none)
+  }
+
+  claim every step: TimestepKey {
+    state.timesteps.row(step) == (old state).timesteps.row(step)
+      or (step == (key.0, key.1) and (old state).timesteps.row(step) is none)
+  }
+
   (run, number, rank) = key
   if state.is_purging(run) { fail Refusal.purging }
   if rank >= rank_count { fail Refusal.rank_out_of_range }
@@ -74,6 +115,10 @@ pub fn judge(state: State, key: ChunkKey, upload: Upload) -> (Chunk, Coverage)? 
 
   claim if succeeds { (result is none) == (state.chunks.row(key) is not none) }
 
+  claim if state.chunks.row(key) is none and state.slabs.row((key.0, key.1, key.2)) is none {
+    fails
+  }
+
   // A new chunk is accepted whenever all of its bytes are still missing.
   claim if state.chunks.row(key) is none and state.slabs.row((key.0, key.1, key.2)) is some(was) {
     succeeds
@@ -102,6 +147,12 @@ pub fn judge(state: State, key: ChunkKey, upload: Upload) -> (Chunk, Coverage)? 
 }
 
 pub fn add_chunk(edit state: State, key: ChunkKey, upload: Upload) -> Receipt {
+  // It refuses just what `judge` does.
+  claim succeeds == (judge(old state, key, upload) returns _)
+  claim if succeeds {
+    (result is :repeated) == ((old state).chunks.row(key) is not none)
+  }
+
   // What's acknowledged is recorded, and a repeat or a refusal changes nothing.
   claim if succeeds {
     state.chunks.row(key) is some(kept) and upload.is_same_as(kept)
