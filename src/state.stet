@@ -3,6 +3,7 @@ import json { Json }
 import server/saved_state { Tx }
 import server/store
 import ./coverage { Coverage, Span }
+import ./readiness
 import ./tiling
 
 pub const max_ranks = 65_536
@@ -185,6 +186,7 @@ pub State is saved_state.Stored {
 
     if not tx.skips_proof {
       proved require if tiling.is_valid(before) { tiling.is_valid(after) }
+      proved require if readiness.is_valid(before) { readiness.is_valid(after) }
     }
   }
 }

@@ -4,6 +4,7 @@ import json { Json }
 import server/http { Anyone, Request }
 import server/verbs { Verbs }
 import ./coverage { Span }
+import ./readiness
 import ./state {
   ChunkName, Rank, RankCount, RunName, State, Timestep, TimestepKey, TimestepNumber, database,
 }
@@ -29,8 +30,24 @@ pub fn awaited_ranks(state: State, key: TimestepKey, rank_count: RankCount) -> A
         and not slab.is_complete())
   }
 
+  // Each list is in order, and names a rank once.
+  claim every i in 1..result.missing.size { result.missing[i - 1] < result.missing[i] }
+  claim every i in 1..result.incomplete.size { result.incomplete[i - 1] < result.incomplete[i] }
+
+  // The count that starts an assembly, and guards its file, is of just the ranks in neither list.
+  claim if readiness.is_valid(state) and state.timestep(key)?.rank_count == rank_count {
+    state.complete_slab_count(key) + result.missing.size + result.incomplete.size == rank_count
+  } by {
+    readiness.count_is_exact(state, key, rank_count)
+  }
+
   var missing = List<Int>(), incomplete = List<Int>()
   for rank in 0..rank_count {
+    invariant missing.size
+        + incomplete.size
+        + range_list(0, rank).count(earlier => readiness.is_complete(state, key, earlier))
+      == rank
+
     match state.slabs.get((key.0, key.1, rank)) {
       none => missing.push(rank)
       some(slab) => if not slab.is_complete() { incomplete.push(rank) }
