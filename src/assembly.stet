@@ -60,7 +60,7 @@ fn rerun(
   database.write(request, operator, (state, tx) => {
     key = (run, timestep)
     found = error.found(state.timestep(key))
-    if state.complete_slab_count(key) < found.rank_count {
+    if not state.is_ready(key, found.rank_count) {
       fail error.conflict("some slabs aren't complete", code: "incomplete")
     }
 
@@ -72,7 +72,7 @@ fn rerun(
 // Call this in any change that may have completed a slab.
 pub fn start_if_ready(edit state: State, edit tx: Tx, key: TimestepKey) {
   timestep = state.timesteps.get(key) else panic("a slab has a timestep")
-  if timestep.assembly is :waiting and state.complete_slab_count(key) == timestep.rank_count {
+  if timestep.assembly is :waiting and state.is_ready(key, timestep.rank_count) {
     begin(edit state, edit tx, key, timestep)
   }
 }

@@ -1,6 +1,6 @@
 // What ties a timestep's count of complete slabs to its ranks. None of this runs. `State.rules` has
 // the proof that every change keeps it true.
-import ./state { SlabKey, State, TimestepKey }
+import ./state { State, Timestep, TimestepKey }
 
 pub spec fn is_complete(state: State, key: TimestepKey, rank: Int) -> Bool {
   state.slabs.row((key.0, key.1, rank)) is some(slab) and slab.is_complete()
@@ -17,12 +17,19 @@ pub spec fn has_only_ranks(state: State, key: TimestepKey, rank_count: Int) -> B
   }
 }
 
+// A timestep waits just as long as some slab isn't complete, and has no file until then.
+pub spec fn is_in_step(state: State, key: TimestepKey, timestep: Timestep) -> Bool {
+  (timestep.assembly is :waiting) == not are_all_complete(state, key, timestep.rank_count)
+    and (timestep.assembly is not :waiting or timestep.file is none)
+}
+
 pub spec fn is_valid(state: State) -> Bool {
   every key: TimestepKey {
     state.is_purging(key.0) or match state.timesteps.row(key) {
       none => has_only_ranks(state, key, 0)
-      some(step) =>
-        state.runs.row(key.0) is not none and has_only_ranks(state, key, step.rank_count)
+      some(step) => state.runs.row(key.0) is not none
+        and has_only_ranks(state, key, step.rank_count)
+        and is_in_step(state, key, step)
     }
   }
 }

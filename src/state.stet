@@ -112,6 +112,17 @@ pub fn State.complete_slab_count(self, key: TimestepKey) -> Int {
   @slabs.count_by(it => it.complete, key)
 }
 
+// Whether every slab is complete.
+pub fn State.is_ready(self, key: TimestepKey, rank_count: RankCount) -> Bool {
+  claim if readiness.has_only_ranks(self, key, rank_count) {
+    result == readiness.are_all_complete(self, key, rank_count)
+  } by {
+    readiness.count_is_exact(self, key, rank_count)
+  }
+
+  @complete_slab_count(key) == rank_count
+}
+
 pub fn State.declared_bytes(self, key: TimestepKey) -> Int {
   @slabs.all().under(key).map(row => row.value().size).sum()
 }
