@@ -1,6 +1,7 @@
 // Splits the assembly of a timestep into batches of chunks, so that it can be resumed after any
 // one.
 import ./chunk_files { ChunkFile }
+import ./layout
 import ./state { Position, RankCount, State, TimestepKey }
 
 // Opening a small chunk takes longer than copying it, so a batch's bytes don't bound its time.
@@ -18,9 +19,29 @@ pub fn next(
   start: Position,
   wanted_bytes: Int,
 ) -> Batch {
+  claim result.start == start
+  claim every file in result.chunks { layout.is_stored(state, key, file) }
+
+  // Its chunks hold just the next bytes of the slabs in rank order, and `written` counts them.
+  claim layout.up_to(state, key, start) + layout.held_by(state, result.chunks)
+    == layout.up_to(state, key, result.end)
+  claim result.end.written == start.written + layout.held_by(state, result.chunks).size
+
+  // It gets further, and the last batch ends with the last slab.
+  claim if wanted_bytes > 0 { result.chunks.size > 0 or result.end.rank >= rank_count }
+  claim if start.rank < rank_count and result.end.rank >= rank_count {
+    layout.up_to(state, key, result.end) == layout.joined(state, key, rank_count)
+  }
+
   run = state.runs.get(key.0) else panic("a timestep has a run")
   var chunks = List<ChunkFile>(), end = start
   while end.rank < rank_count {
+    invariant every file in chunks { layout.is_stored(state, key, file) }
+    invariant layout.up_to(state, key, start) + layout.held_by(state, chunks)
+      == layout.up_to(state, key, end)
+    invariant end.written == start.written + layout.held_by(state, chunks).size
+    invariant end == start or end.rank < rank_count or (end.rank == rank_count and end.offset == 0)
+
     slab = state.slabs.get((key.0, key.1, end.rank)) else panic("every rank has declared its slab")
     if end.offset == slab.size {
       end = Position { rank: end.rank + 1, offset: 0, written: end.written }
@@ -30,6 +51,7 @@ pub fn next(
     if end.written - start.written >= wanted_bytes or chunks.size == max_batch_chunks { break }
     (chunk_key, chunk) = state.chunks.find(it => it.start, (key.0, key.1, end.rank, end.offset))
       else panic("a complete slab has no gap")
+    proof layout.spans_join(end.rank, 0, end.offset, chunk.span.end)
     chunks.push(ChunkFile {
       folder_id: run.folder_id,
       key: chunk_key,
