@@ -33,6 +33,11 @@ pub fn next(
     layout.up_to(state, key, result.end) == layout.joined(state, key, rank_count)
   }
 
+  // It stops between two chunks, where the next batch can begin.
+  claim if layout.is_between_chunks(state, key, start) {
+    layout.is_between_chunks(state, key, result.end)
+  }
+
   run = state.runs.get(key.0) else panic("a timestep has a run")
   var chunks = List<ChunkFile>(), end = start
   while end.rank < rank_count {
@@ -40,6 +45,7 @@ pub fn next(
     invariant layout.up_to(state, key, start) + layout.held_by(state, chunks)
       == layout.up_to(state, key, end)
     invariant end.written == start.written + layout.held_by(state, chunks).size
+    invariant end == start or layout.is_between_chunks(state, key, end)
     invariant end == start or end.rank < rank_count or (end.rank == rank_count and end.offset == 0)
 
     slab = state.slabs.get((key.0, key.1, end.rank)) else panic("every rank has declared its slab")

@@ -1,6 +1,8 @@
 // Says what an assembled file should hold, for the claims in batches.stet. None of this runs.
 import ./chunk_files { ChunkFile }
+import ./readiness
 import ./state { Position, State, TimestepKey }
+import ./tiling
 
 // A byte of a timestep is named by its rank, and its offset in that rank's slab.
 pub spec data Byte { rank: Int, offset: Int }
@@ -32,6 +34,30 @@ pub spec fn joined(state: State, key: TimestepKey, rank_count: Size) -> [Byte] {
 // What the file should hold once its assembly has reached `position`.
 pub spec fn up_to(state: State, key: TimestepKey, position: Position) -> [Byte] {
   joined(state, key, position.rank) + slab_bytes(position.rank, 0, position.offset)
+}
+
+// The position is at the start of a slab, or at the end of one of its chunks.
+pub spec fn is_between_chunks(state: State, key: TimestepKey, position: Position) -> Bool {
+  position.offset == 0 or any number: Int {
+    state.chunks.row((key.0, key.1, position.rank, number))?.span.end == position.offset
+  }
+}
+
+// So `batches.next` always finds a chunk to go on with, in a complete slab that it hasn't finished.
+pub proof fn some_chunk_is_next(state: State, key: TimestepKey, position: Position) {
+  require tiling.is_valid(state) and not state.is_purging(key.0)
+  require readiness.is_complete(state, key, position.rank)
+  require is_between_chunks(state, key, position)
+  claim position.offset == declared_size(state, key, position.rank) or any number: Int {
+    state.chunks.row((key.0, key.1, position.rank, number))?.span.start == position.offset
+  }
+
+  spec slab = (key.0, key.1, position.rank)
+  prove tiling.is_tiled(state, slab)
+  prove position.offset == 0 or tiling.is_stored(state, slab, position.offset - 1)
+  prove position.offset == declared_size(state, key, position.rank)
+    or tiling.is_stored(state, slab, position.offset)
+  prove position.offset == 0 or tiling.has_no_overlap(state, slab, position.offset - 1)
 }
 
 // The file is the one that was saved for a chunk of this timestep.
