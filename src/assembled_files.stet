@@ -4,6 +4,7 @@ import io
 import server/http { Anyone, Request }
 import server/verbs { Verbs }
 import ./batches { Batch }
+import ./chunk_files { ChunkFile }
 import ./file_settings
 import ./state { AssembledFile, RunName, State, TimestepNumber, database }
 
@@ -16,6 +17,24 @@ pub data LostProgress {}
 
 // Adds the batch to the file, and syncs it. It's safe to repeat after a crash or a failure.
 pub fn write_batch(file_id: Str, batch: Batch) {
+  // It reads the batch's chunks in order, and doesn't succeed unless it has read them all.
+  claim before ChunkFile.read(chunk, _) { batch.chunks.get(ChunkFile.read.calls.size) == chunk }
+  claim if succeeds {
+    ChunkFile.read.calls.size == batch.chunks.size and ChunkFile.read never failed
+  }
+
+  // It keeps what earlier batches wrote, and never pads a file that has lost some of that.
+  claim before io.File.resize(_, size) {
+    size == batch.start.written and last io.File.size returned found and found >= size
+  }
+
+  // It doesn't succeed until all that it wrote is synced.
+  claim before io.File.write_at_yielding(_, _, _) {
+    io.File.resize returned _ and not io.File.sync called
+  }
+
+  claim if succeeds { io.File.sync returned _ }
+
   io.make_folders(folder())
   file = io.open_to_write(path_of(file_id))
   if file.size() < batch.start.written { fail LostProgress {} }

@@ -79,10 +79,19 @@ pub fn start_if_ready(edit state: State, edit tx: Tx, key: TimestepKey) {
 
 // Each assembly writes a new file, so that an earlier one can be downloaded until it's replaced.
 fn begin(edit state: State, edit tx: Tx, key: TimestepKey, take timestep: Timestep) {
+  // It starts from the first byte, and has a job to carry it out.
+  claim state.timesteps.row(key)?.assembly is some(:running(file_id, position))
+    and position.rank == 0
+    and position.offset == 0
+    and position.written == 0
+    and BatchJob.queue(BatchJob { run: key.0, timestep: key.1, file_id }, _) called
+
   job = BatchJob { run: key.0, timestep: key.1, file_id: tx.new_id() }
   state.timesteps.put(key, Timestep { ..timestep, assembly: :running(job.file_id, Position {}) })
-  Batches {}.add(edit tx, job.run, job)
+  job.queue(edit tx)
 }
+
+fn BatchJob.queue(self, edit tx: Tx) { Batches {}.add(edit tx, @run, self) }
 
 fn BatchJob.key(self) -> TimestepKey { (@run, @timestep) }
 
@@ -96,6 +105,17 @@ fn BatchJob.progress(self, state: State) -> (Timestep, Position)? {
 type Outcome = reached(Position) | damaged(ChunkName) | abandoned
 
 fn write_batch(job: jobs.Job<BatchJob>) -> Outcome {
+  // An assembly only moves on to the end of the batch that it has just written to its own file.
+  claim if succeeds and result is :reached(end) {
+    end == Position {}
+      or (last assembled_files.write_batch(file_id, written) returned _
+        and file_id == job.value.file_id
+        and written.end == end
+        and last next_batch(_, asked, _) returned some(next)
+        and asked == job.value
+        and next == written)
+  }
+
   batch =
     next_batch(database.state(), job.value, file_settings.get().batch_bytes) else return :abandoned
   assembled_files.write_batch(job.value.file_id, batch) catch failure {
@@ -110,18 +130,43 @@ fn write_batch(job: jobs.Job<BatchJob>) -> Outcome {
 }
 
 fn next_batch(state: State, job: BatchJob, wanted_bytes: Int) -> batches.Batch? {
+  // It goes on from the saved position, unless a purge or a re-run has ended the job's assembly.
+  claim if state.timestep((job.run, job.timestep)) is some(timestep)
+      and timestep.assembly is :running(file_id, position)
+      and file_id == job.file_id {
+    result
+      == batches.next(state, (job.run, job.timestep), timestep.rank_count, position, wanted_bytes)
+  } else {
+    result is none
+  }
+
   (timestep, position) = try job.progress(state)
   batches.next(state, job.key(), timestep.rank_count, position, wanted_bytes)
 }
 
 // Only its own job removes an unfinished file, since only that knows when the writing has stopped.
 fn record_batch(edit state: State, edit tx: Tx, job: BatchJob, outcome: Outcome) {
+  // It saves where a batch ended and adds the next job, or after the last one publishes the file.
+  claim if job.progress(old state) is some((was, _)) and outcome is :reached(end) {
+    state.timesteps.row(job.key()) is some(saved)
+      and if end.rank < was.rank_count {
+        saved.assembly == :running(job.file_id, end)
+          and saved.file == was.file
+          and BatchJob.queue(job, _) called
+      } else {
+        saved.assembly is :finished
+          and saved.file == AssembledFile { id: job.file_id, size: end.written }
+      }
+  }
+
+  claim if job.progress(old state) is none { identical(state, old state) }
+
   (found, _) = job.progress(state) else return Removals {}.add(edit tx, job.run, job.file_id)
   var timestep = found
   match outcome {
     :reached(end) if end.rank < timestep.rank_count => {
       timestep.assembly = :running(job.file_id, end)
-      Batches {}.add(edit tx, job.run, job)
+      job.queue(edit tx)
     }
     :reached(end) => {
       discard_file(edit tx, job.run, timestep)
