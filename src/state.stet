@@ -53,6 +53,10 @@ pub data Timestep {
   file: AssembledFile? = none,
 }
 
+fn Timestep.unfinished_file_id(self) -> Text? {
+  if @assembly is :running(file_id, _) { file_id } else { none }
+}
+
 pub data Chunk { span: Span, sha256: Text }
 
 pub type State {
@@ -194,6 +198,27 @@ pub State is saved_state.Stored {
     })
 
     tx.guard_rule("a file is as long as the declared sizes of its complete slabs", files_are_whole)
+
+    files_begin_empty = timesteps.all_changes(before.timesteps, (_, old_step, new_step) => {
+      some(:running(file_id, position)) = new_step?.assembly else return true
+      position == Position {} or old_step?.unfinished_file_id() == file_id
+    })
+
+    kept_beginnings =
+      tx.keeps_rule("a new file is assembled from its first byte", files_begin_empty)
+    proved require kept_beginnings
+
+    files_were_assembled = timesteps.all_changes(before.timesteps, (_, old_step, new_step) => {
+      step = new_step else return true
+      if step.file == old_step?.file { return true }
+      step.file is some(file)
+        and step.assembly is :finished
+        and old_step?.unfinished_file_id() == file.id
+    })
+
+    kept_files =
+      tx.keeps_rule("only an assembly that finishes changes a file", files_were_assembled)
+    proved require kept_files
 
     if not tx.skips_proof {
       proved require if tiling.is_valid(before) { tiling.is_valid(after) }

@@ -75,15 +75,45 @@ test "a chunk and a declared size can't be replaced" {
   expect not allows(sample(), state => state.slabs.put(("cmip", 0, 1), Coverage(1)))
 }
 
-fn may_publish(before: State, size: Size) -> Bool {
-  allows(before, state => {
-    _ = state.timesteps.update(("cmip", 0), timestep => {
-      timestep.file = AssembledFile { id: "file", size }
-    })
+fn set_assembly(edit state: State, take assembly: Assembly, take file: AssembledFile? = none) {
+  found = state.timesteps.get(("cmip", 0)) else panic("the sample has it")
+  state.timesteps.put(("cmip", 0), Timestep { ..found, assembly, file })
+}
+
+fn assembling(take state: State) -> State {
+  set_assembly(edit state, :running("file", Position {}))
+  state
+}
+
+fn may_publish(take before: State, size: Size) -> Bool {
+  allows(assembling(before), state => {
+    set_assembly(edit state, :finished, AssembledFile { id: "file", size })
   })
 }
 
 test "a file needs every slab to be complete, and their whole length" {
   expect may_publish(sample(), 2) and not may_publish(sample(), 1) and not may_publish(sample(), 3)
   expect not may_publish(sample(last_size: 1), 3)
+}
+
+test "a new file can't take over another's progress" {
+  before = assembling(sample())
+  further = Position { rank: 1, written: 2 }
+  expect allows(before, state => set_assembly(edit state, :running("file", further)))
+  expect allows(before, state => set_assembly(edit state, :running("new", Position {})))
+  expect not allows(before, state => set_assembly(edit state, :running("new", further)))
+  expect not allows(sample(), state => set_assembly(edit state, :running("new", further)))
+}
+
+test "a file is published only by its own assembly, and stays through a re-run" {
+  file = AssembledFile { id: "file", size: 2 }
+  other = AssembledFile { id: "other", size: 2 }
+  var state = assembling(sample())
+  expect not allows(sample(), after => set_assembly(edit after, :finished, file))
+  expect not allows(state, after => set_assembly(edit after, :finished, other))
+  expect not allows(state, after => set_assembly(edit after, :running("file", Position {}), file))
+
+  set_assembly(edit state, :finished, file)
+  expect allows(state, after => set_assembly(edit after, :running("new", Position {}), file))
+  expect not allows(state, after => set_assembly(edit after, :running("new", Position {})))
 }
