@@ -26,6 +26,10 @@ fn ChunkFile.path(self) -> Path {
 pub fn prepare() { io.make_folders(file_settings.get().chunks_folder) }
 
 pub fn ChunkFile.save(self, bytes: [u8]) {
+  claim if succeeds {
+    last io.save(_, contents, durable) returned _ and contents == bytes and durable
+  }
+
   io.make_folders(folder(@folder_id))
   io.save(@path(), bytes)
 }

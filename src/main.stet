@@ -16,10 +16,14 @@ import ./chunk_files
 import ./file_settings
 import ./late_ranks
 import ./purge
+import ./slabs
 import ./state { database }
 import ./status
 import ./status_page
 import ./uploads
+
+// No other route or job can record a chunk with `add_chunk`, and so skip saving its bytes.
+claim never uses slabs.add_chunk except [uploads.store_chunk]
 
 // What a rank sends is always safe to repeat, and has to be compared with what it sent before.
 const store_options = saved_state.Options { idempotency_key_ttl: 0s }

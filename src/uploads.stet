@@ -92,6 +92,24 @@ fn receive_chunk(
 }
 
 fn store_chunk(key: ChunkKey, upload: Upload, bytes: [u8]) -> Receipt {
+  // A chunk is recorded only once its bytes are saved, where its record will lead an assembly.
+  claim before slabs.add_chunk(current, added, described) {
+    any ChunkFile.save(saved, contents) returned _ {
+      contents == bytes
+        and added == key
+        and described == upload
+        and saved.key == key
+        and saved.offset == upload.offset
+        and saved.sha256 == upload.sha256
+        and current.runs.row(key.0)?.folder_id == saved.folder_id
+    }
+  }
+
+  // A chunk that's acknowledged removes no file.
+  claim if succeeds {
+    ChunkFile.remove never called and chunk_files.remove_folder never called
+  }
+
   file = file_to_write(database.state(), key, upload) else return :repeated
   file.save(bytes)
 
