@@ -7,7 +7,7 @@ import server/saved_state { Tx }
 import server/verbs { Verbs }
 import ./assembly
 import ./chunk_files
-import ./state { Run, RunName, State, database }
+import ./state { ChunkKey, Run, RunName, SlabKey, State, TimestepKey, database }
 
 const rows_per_step = 1000
 
@@ -42,7 +42,19 @@ fn remove_folder(job: jobs.Job<Text>) {
   chunk_files.remove_folder(job.value) catch e { fail e.error() }
 }
 
+spec fn differs_only_in(run: Str, state: State, was: State) -> Bool {
+  (every name: Text { name == run or state.runs.row(name) == was.runs.row(name) })
+    and (every key: TimestepKey {
+      key.0 == run or state.timesteps.row(key) == was.timesteps.row(key)
+    })
+    and (every key: SlabKey { key.0 == run or state.slabs.row(key) == was.slabs.row(key) })
+    and (every key: ChunkKey { key.0 == run or state.chunks.row(key) == was.chunks.row(key) })
+}
+
 fn remove_some(edit state: State, edit tx: Tx, run: Str, limit: Int) {
+  // A run with any other name is left as it was.
+  claim differs_only_in(run, state, old state)
+
   found = state.runs.get(run) else panic("a row that's due is there")
   due = found.purge_at else panic("a run that's due is being purged")
   tx.allow_when_full()

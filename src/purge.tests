@@ -1,7 +1,8 @@
 import tasks
 import server/saved_state
 import server/scenarios {
-  anonymous, becomes_true, count_files_containing, main_host, set_disk_fault, wait,
+  anonymous, becomes_true, count_files_containing, main_host, power_loss, set_disk_fault, start,
+  wait,
 }
 import ./fake_ranks { FakeRank }
 import ./scenes { download, first_timestep, operator, reaches, with_server }
@@ -114,4 +115,50 @@ test "a run takes no uploads between the steps of its purge" {
 
   expect steps == 4
   expect state.chunks.size() == 0 and state.slabs.size() == 0 and state.timesteps.size() == 0
+}
+
+fn is_purging() -> Bool { anonymous().get("/runs").contains("cmip (being purged)") }
+
+test "a purge of many steps takes nothing from runs with like names, which go on taking uploads"
+    with scenarios {
+  set_time_limit(120s)
+  with_server(() => {
+    // Each table has more rows than one step removes. The last timestep has a file.
+    for timestep in 0..rows_per_step {
+      expect FakeRank { rank: 0, of: 2, timestep }.upload(["old part"]) == [201, 201]
+    }
+
+    _ = FakeRank { rank: 0, of: 1, timestep: rows_per_step }.upload(["old ", "file"])
+    others = ["cmi", "cmip-", "cmip2"]
+    for run in others { _ = FakeRank { rank: 0, of: 2, run }.upload(["<{run}"]) }
+    expect becomes_true(1m, () => count_files_containing("old file") == 1)
+
+    set_disk_fault(:slow(1s))
+    expect purge() == 202
+    declared = tasks.map(others, run => FakeRank { rank: 1, of: 2, run }.declare(1).status())
+    expect is_purging()
+    if each(false, true) {
+      power_loss()
+      set_disk_fault(:ok)
+      start([])
+    }
+
+    sent = tasks.map(others, run => FakeRank { rank: 1, of: 2, run }.send(0, 0, ">").status())
+    expect declared == [201, 201, 201] and sent == [201, 201, 201]
+
+    set_disk_fault(:ok)
+    expect becomes_true(1m, () => not is_purging())
+    expect is_gone("old part") and is_gone("old file")
+    for run in others {
+      path = "/runs/{run}/timesteps/0"
+      expect FakeRank { rank: 0, of: 2, run }.upload(["<{run}"]) == [200, 200]
+      expect operator().post("{path}/assembly", "").status() == 202
+      expect becomes_true(1m, () => anonymous().get(path).text_at("status") == "assembled")
+      expect anonymous().get("{path}/file").body == "<{run}>"
+    }
+
+    for timestep in [0, rows_per_step] {
+      expect FakeRank { rank: 0, of: 3, timestep }.upload(["new"]) == [201, 201]
+    }
+  })
 }
