@@ -53,11 +53,9 @@ pub proof fn some_chunk_is_next(state: State, key: TimestepKey, position: Positi
   }
 
   spec slab = (key.0, key.1, position.rank)
-  prove tiling.is_tiled(state, slab)
   prove position.offset == 0 or tiling.is_stored(state, slab, position.offset - 1)
   prove position.offset == declared_size(state, key, position.rank)
     or tiling.is_stored(state, slab, position.offset)
-  prove position.offset == 0 or tiling.has_no_overlap(state, slab, position.offset - 1)
 }
 
 // The file is the one that was saved for a chunk of this timestep.
