@@ -1,6 +1,6 @@
 // What ties a timestep's count of complete slabs to its ranks. None of this runs. `State.rules` has
 // the proof that every change keeps it true.
-import ./state { State, Timestep, TimestepKey }
+import ./state { State, Timestep, TimestepKey, max_ranks }
 
 pub spec fn is_complete(state: State, key: TimestepKey, rank: Int) -> Bool {
   state.slabs.row((key.0, key.1, rank)) is some(slab) and slab.is_complete()
@@ -38,12 +38,13 @@ pub proof fn new_state_is_valid() { claim is_valid(State {}) }
 
 // The store's index counts just the ranks whose slabs are complete.
 pub proof fn count_is_exact(state: State, key: TimestepKey, rank_count: Int) {
-  require 0 <= rank_count <= 65_536 and has_only_ranks(state, key, rank_count)
+  require 0 <= rank_count <= max_ranks and has_only_ranks(state, key, rank_count)
   claim state.complete_slab_count(key)
     == range_list(0, rank_count).count(rank => is_complete(state, key, rank))
   claim state.complete_slab_count(key) <= rank_count
   claim (state.complete_slab_count(key) == rank_count) == are_all_complete(state, key, rank_count)
 
+  // The index's rows and the complete ranks pair off, so neither outnumbers the other.
   spec counted = state.slabs.rows_with(it => it.complete, key).keys()
   spec ranks = range_list(0, rank_count).filter(rank => is_complete(state, key, rank))
   prove ranks.all_distinct(rank => rank) by { filtered_ranks_differ(state, key, rank_count) }
@@ -68,7 +69,7 @@ pub proof fn count_is_exact(state: State, key: TimestepKey, rank_count: Int) {
 }
 
 proof fn filtered_ranks_differ(state: State, key: TimestepKey, rank_count: Int) {
-  require 0 <= rank_count <= 65_536
+  require 0 <= rank_count <= max_ranks
   claim range_list(0, rank_count)
     .filter(rank => is_complete(state, key, rank))
     .all_distinct(rank => rank)
