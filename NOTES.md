@@ -1,6 +1,10 @@
 # Notes
 
 ## Open questions
+- **Should a download check the file's bytes, and not just its length?** If the disk or a copy of DATA
+  changes an assembled file's bytes and keeps its length, it's sent as it is, against rule 4. To
+  notice that, the service would have to store hashes of the file, and hash all that it sends. A re-run
+  mends such a file, so re-run the timesteps that matter after a restore that you doubt.
 - **How does the service learn how many ranks to wait for?** The spec doesn't say. Each rank gives
   the count when it declares its slab, and the first declaration fixes it for that timestep. So a
   timestep that no rank has begun is unknown, and isn't reported as late.

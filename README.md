@@ -47,7 +47,7 @@ The log is JSON on standard error. Look for `refused a chunk`, `ranks are late` 
 | `PUT STEP/slabs/:rank/chunks/:number?offset=N` | Stores the body at that offset in the slab, in any order |
 | `GET STEP/slabs/:rank` | The slab's `size`, and the `gaps` that have yet to arrive |
 | `GET STEP` | `missing_ranks`, `incomplete_ranks`, and a `status` of waiting, assembling, assembled or failed |
-| `GET STEP/file` | The assembled file, or a range of it. Until there is one, 409 |
+| `GET STEP/file` | The assembled file, or a range of it. Until there is one, 409. If it's lost or has the wrong length, 503 |
 | `POST STEP/assembly` | Assembles it again from its chunks (operators) |
 | `DELETE /runs/:run` | Purges the run (operators) |
 | `GET /`, `/runs`, `/runs/:run` | Pages: the unfinished timesteps, the runs, and one run's timesteps |
@@ -66,22 +66,51 @@ digits, `-`, `_` or `.`. The service needs about 0.3 KB of memory for each chunk
 
 ## What's proved, and what's tested
 
-**Proved,** of the stored records, for a run that isn't being purged. The proofs trust the store.
-- A slab is complete exactly when its chunks cover its declared size, and no two of them overlap.
-  Every route and job keeps that true.
-- A new chunk of a declared slab is accepted exactly when it has some bytes and all of them are
-  missing. A refusal changes nothing.
+The proofs trust the store and its job queue. They're about the stored records and the order of the
+calls to the disk, and not about what the disk then holds. They leave out a run that's being purged,
+unless they name it. The numbers are those of the rules in NOTES.md.
+
+**Proved, for every route and job:**
+- A slab is complete exactly when its chunks cover its declared size, and no two of them overlap (1).
+- A chunk's record, a declared size and a number of ranks are never changed or removed. Nor is the
+  folder that a run's chunks are in, even by an operator (3).
+- A run's record is removed only by a purge, after all of its other records. A purge can't be called
+  off (3, 7).
+- A timestep is `waiting` exactly as long as some rank's slab isn't complete, and has no file until
+  then (4, 5).
+- A new file is begun at its first byte, and is published only by the assembly that wrote it (4).
+
+**Proved, of the functions that the routes and jobs call:**
+- A declaration is accepted exactly when its rank is in range, and it agrees with any earlier number
+  of ranks and size. A new one is recorded as it was given. A repeat or a refusal changes nothing.
+- A new chunk is accepted exactly when its slab is declared, it has some bytes and all of them are
+  missing. A refusal changes nothing (1).
 - A chunk that arrives again changes nothing. It's acknowledged exactly when its offset, size and
-  SHA-256 are the same.
-- No route or job changes or removes a chunk's record, a declared size or a number of ranks.
-- The lists of missing and incomplete ranks are exact. Putting them on a page or in the log is only
-  tested.
+  SHA-256 are the same (2).
+- An upload's chunk is recorded only after its file has been saved (3).
+- Each batch of an assembly takes just the chunks that hold the next bytes of the slabs in rank order,
+  and the last batch ends with the last slab. It reads them in that order (4).
+- A batch begins at the saved position. That moves on only to the end of a batch that was written and
+  synced, in the change that queues the next one or publishes the file (5).
+- The lists of missing and incomplete ranks are exact and in order. The count of complete slabs is of
+  just the other ranks (6).
+- A step of a purge changes no record of any other run (7).
 
-**Checked as it runs:** a file is published only if every slab is complete and the bytes assembled add
-up to the declared sizes, a chunk that the disk has damaged stops the assembly, and only an operator
-begins a purge.
+**Checked as it runs:**
+- A file is published only if the chunks that were taken add up to the declared sizes. A download is
+  refused if the file on disk has any other length, and it's proved that none skips that check (4).
+- A chunk that the disk has damaged stops the assembly (4). **An assembled file's bytes aren't
+  checked again,** so damage that keeps its length isn't noticed.
+- Only an operator begins a purge, and no two runs share a folder of chunks (7).
 
-**Only tested:** reading requests and sending replies, that a file's bytes are the slabs in rank order, that acknowledged chunks outlast
-crashes, power cuts and disk faults, that an assembly starts and resumes, half-closed uploads, re-runs,
-and that a purge leaves no files. test/real_size.py kills the built program under 400 ranks, and
-slow/large_burst.sh sends it 6 GB at once.
+**Only tested:**
+- Reading requests, including half-closed uploads, and hashing their bytes. Sending replies, and
+  putting the ranks on a page or in the log.
+- Copying a chunk's bytes into the file, and that the batches together make the whole file.
+- That acknowledged chunks outlast crashes, power cuts and disk faults, and that an assembly or a
+  purge that was begun gets finished.
+- Who may re-run an assembly, and which files a re-run, a purge or a refused chunk removes.
+
+src/main.tests compares the server with a plain model, through restarts, re-runs and purges.
+test/real_size.py kills the built program under 400 ranks, and slow/large_burst.sh sends it 6 GB at
+once.
