@@ -1,11 +1,11 @@
 import tasks
 import server/scenarios {
   Reply, anonymous, becomes_true, checkpoint, count_files_containing, count_writes_containing, kill,
-  main_host, power_loss, read_file_bytes, remove_file, send_sigterm, set_disk_fault, start,
+  power_loss, read_file_bytes, remove_file, send_sigterm, set_disk_fault, start,
   start_build, wait, write_file,
 }
 import ./fake_ranks { FakeRank }
-import ./scenes { download, first_timestep, operator, reaches, timestep_path, with_server }
+import ./scenes { download, file_starting_with, first_timestep, operator, reaches, timestep_path, with_server }
 
 with scenarios
 
@@ -142,18 +142,6 @@ test "whatever fails during a re-run, the file is right and no other is left beh
     expect reaches("assembled") and download().body == "<ab>"
     expect becomes_true(5m, () => count_files_containing("<ab>") == 1)
   })
-}
-
-// Returns the path of the one file that begins with this text.
-fn file_starting_with(text: Str) -> Text {
-  [path] = main_host()
-      .edit_disk(disk => disk.files.filter_map((path, bytes) => if bytes.starts_with(text) {
-        some(copy path)
-      } else {
-        none
-      }))
-    else panic("one file has it")
-  path
 }
 
 test "a chunk that the disk has damaged is named, and never assembled" {

@@ -1,5 +1,5 @@
 // Helpers for the tests that run the real server on a simulated network, disk and clock.
-import server/scenarios { Reply, TestClient, anonymous, becomes_true }
+import server/scenarios { Reply, TestClient, anonymous, becomes_true, main_host }
 import ./main
 
 const operator_token = "a-token-for-tests-only"
@@ -25,4 +25,16 @@ pub fn download() -> Reply { anonymous().get("{timestep_path}/file") }
 
 pub fn reaches(status: Str) -> Bool {
   becomes_true(5m, () => first_timestep().text_at("status") == status)
+}
+
+// Returns the path of the one file that begins with this text.
+pub fn file_starting_with(text: Str) -> Text {
+  [path] = main_host()
+      .edit_disk(disk => disk.files.filter_map((path, bytes) => if bytes.starts_with(text) {
+        some(copy path)
+      } else {
+        none
+      }))
+    else panic("one file has it")
+  path
 }
