@@ -2,6 +2,7 @@ import server/scenarios {
   anonymous, becomes_true, checkpoint, count_files_containing, kill, set_disk_fault, start,
   write_file,
 }
+import ./coverage { Span }
 import ./fake_ranks { FakeRank }
 import ./scenes { download, file_starting_with, operator, reaches, timestep_path, with_server }
 
@@ -37,5 +38,87 @@ test "nor is one that was damaged while its assembly was stopped" {
     start([])
     expect reaches("assembled")
     expect_refused_until_rerun("<abcdefg>")
+  })
+}
+
+type Units = Int where 1 <= it <= 3
+type Slab = List<Units> where it.size <= 3  // the size of each chunk
+type Slabs = List<Slab> where it.size <= 3
+type Percent = Int where 0 <= it < 100
+
+// Assembles these slabs and a last one. Returns the file's bytes, and which of them each chunk has.
+fn assemble(slabs: Slabs, unit: Int) -> (List<u8>, List<Span>) {
+  var whole = List<u8>(), spans = List<Span>()
+  for rank, chunks in slabs + [[1]] {
+    sender = FakeRank { rank, of: slabs.size + 1 }
+    expect sender.declare(chunks.sum() * unit).status() == 201
+    slab_start = whole.size
+    for number, units in chunks {
+      span = Span { start: whole.size, end: whole.size + units * unit }
+      for at in span.start..span.end { whole.push(u8(at % 251)) }
+      expect sender.send(9 - number, span.start - slab_start, whole[span.start..]).status() == 201
+      spans.push(span)
+    }
+  }
+
+  expect reaches("assembled")
+  (whole, spans)
+}
+
+// With large chunks, the reply has begun by the time that the damage is reached.
+test "wherever a file is damaged, no wrong byte is sent, and its other chunks can be read" (
+  slabs: Slabs,
+  is_large: Bool,
+  damage: Percent?,
+  range: (Percent, Percent)?,
+) {
+  set_time_limit(120s)
+  with_server(batch_bytes: 1 << 20, () => {
+    (whole, chunks) = assemble(slabs, unit: if is_large { 25_000 } else { 1 })
+    damaged_at = damage.map(percent => whole.size * percent / 100)
+    if damaged_at is some(at) {
+      var damaged = copy whole
+      damaged[at] = ~damaged[at]
+      write_file("data/assembled/{download().header("etag").trim_chars("\"")}", damaged)
+    }
+
+    var client = anonymous(), first = 0, last = whole.size - 1
+    if range is some((a, b)) {
+      (first, last) = (whole.size * min(a, b) / 100, whole.size * max(a, b) / 100)
+      client = client.with_header("range", "bytes={first}-{last}")
+    }
+
+    reply = client.get("{timestep_path}/file")
+    wanted = whole[first..last + 1]
+    needed = chunks.filter(chunk => chunk.start <= last and first < chunk.end)
+    if damaged_at is none or not needed.any(chunk => chunk.has(damaged_at else -1)) {
+      expect reply.status() == (if range is none { 200 } else { 206 }) and reply.bytes() == wanted
+    } else if reply.end is :truncated {
+      expect wanted.starts_with(reply.bytes())
+    } else {
+      expect reply.status() == 503 and reply.text_at("error") == "file_damaged"
+    }
+  })
+}
+
+test "a download answers conditions and odd ranges as HTTP says" {
+  with_server(() => {
+    _ = FakeRank { rank: 0, of: 1 }.upload(["ab", "cd"])
+    expect reaches("assembled")
+    (path, tag) = ("{timestep_path}/file", download().header("etag"))
+    expect download().header("accept-ranges") == "bytes"
+    expect anonymous().call("HEAD", path, "").header("content-length") == "4"
+
+    unchanged = anonymous().with_header("if-none-match", tag).get(path)
+    expect unchanged.status() == 304 and unchanged.header("etag") == tag
+    expect anonymous().with_header("if-match", `"other"`).get(path).status() == 412
+
+    past_the_end = anonymous().with_header("range", "bytes=4-").get(path)
+    expect past_the_end.status() == 416 and past_the_end.header("content-range") == "bytes */4"
+
+    tail = anonymous().with_header("range", "bytes=-3")
+    expect tail.get(path).header("content-range") == "bytes 1-3/4"
+    expect tail.with_header("if-range", tag).get(path).body == "bcd"
+    expect tail.with_header("if-range", `"other"`).get(path).body == "abcd"
   })
 }
