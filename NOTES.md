@@ -1,10 +1,9 @@
 # Notes
 
 ## Open questions
-- **Should a download check the file's bytes, and not just its length?** If the disk or a copy of DATA
-  changes an assembled file's bytes and keeps its length, it's sent as it is, against rule 4. To
-  notice that, the service would have to store hashes of the file, and hash all that it sends. A re-run
-  mends such a file, so re-run the timesteps that matter after a restore that you doubt.
+- **Do scientists read many small ranges of a file?** A download hashes each chunk that it touches, so
+  a few bytes of a 64 MiB chunk take about 70 ms. Smaller chunks make that quicker. So would hashes of
+  small blocks, but the service would have to store those.
 - **How does the service learn how many ranks to wait for?** The spec doesn't say. Each rank gives
   the count when it declares its slab, and the first declaration fixes it for that timestep. So a
   timestep that no rank has begun is unknown, and isn't reported as late.
@@ -21,7 +20,7 @@
    refused.
 3. A chunk that was acknowledged is never lost, whatever restarts, until its run is purged.
 4. A file that I download is the complete slabs joined in rank order, and is as long as their declared
-   sizes together. I never get part of one.
+   sizes together. I never get a wrong byte, or part of a file as if it were the whole.
 5. Once every slab is complete, the timestep gets assembled. After a restart that goes on where it
    stopped, and nobody resends anything.
 6. The status names exactly the ranks that are missing or incomplete.
@@ -45,7 +44,10 @@
 - A re-run starts from the first byte, and replaces an assembly that's under way. The earlier file is
   served until the new one is finished.
 - Chunks are in DATA/chunks and assembled files in DATA/assembled, outside the store, so a backup has
-  to copy DATA/chunks too. A download of an assembled file that's lost, or has the wrong length, gets
-  503 until it's re-run. Its status stays `assembled`.
+  to copy DATA/chunks too.
+- Damage to an assembled file is found when it's downloaded, and its status stays `assembled`. Until
+  it's re-run, a file that's lost or has the wrong length gets 503. So does a download that reaches a
+  chunk whose bytes have changed, or if its reply has begun, it breaks off before that chunk. A purge
+  may break one off too.
 - A purge takes any run, finished or not, and hides it at once. Uploads get 409 until it's done, and
   after that a declaration begins a new run of the same name.

@@ -34,8 +34,8 @@ The status page is at http://127.0.0.1:8080/. An operator can re-run the assembl
 | `OPERATOR_TOKENS` | none | `name:token` pairs, with commas between. Without it, nobody can re-run or purge |
 | `BATCH_BYTES` | 67108864 | How much an assembly writes between saves of its progress |
 
-The log is JSON on standard error. Look for `refused a chunk`, `ranks are late` and
-`a stored chunk is damaged`.
+The log is JSON on standard error. Look for `refused a chunk`, `ranks are late`,
+`a stored chunk is damaged` and `an assembled file is damaged`.
 
 ## Routes
 
@@ -47,7 +47,7 @@ The log is JSON on standard error. Look for `refused a chunk`, `ranks are late` 
 | `PUT STEP/slabs/:rank/chunks/:number?offset=N` | Stores the body at that offset in the slab, in any order |
 | `GET STEP/slabs/:rank` | The slab's `size`, and the `gaps` that have yet to arrive |
 | `GET STEP` | `missing_ranks`, `incomplete_ranks`, and a `status` of waiting, assembling, assembled or failed |
-| `GET STEP/file` | The assembled file, or a range of it. Until there is one, 409. If it's lost or has the wrong length, 503 |
+| `GET STEP/file` | The assembled file, or a range of it. Until there is one, 409. If it's lost or damaged, 503, or the reply breaks off |
 | `POST STEP/assembly` | Assembles it again from its chunks (operators) |
 | `DELETE /runs/:run` | Purges the run (operators) |
 | `GET /`, `/runs`, `/runs/:run` | Pages: the unfinished timesteps, the runs, and one run's timesteps |
@@ -99,8 +99,8 @@ unless they name it. The numbers are those of the rules in NOTES.md.
 **Checked as it runs:**
 - A file is published only if the chunks that were taken add up to the declared sizes. A download is
   refused if the file on disk has any other length, and it's proved that none skips that check (4).
-- A chunk that the disk has damaged stops the assembly (4). **An assembled file's bytes aren't
-  checked again,** so damage that keeps its length isn't noticed.
+- A chunk that the disk has damaged stops the assembly. Each chunk's part of a download is compared
+  with that chunk's SHA-256 before any of it is sent (4).
 - Only an operator begins a purge, and no two runs share a folder of chunks (7).
 
 **Only tested:**

@@ -1,12 +1,8 @@
 // The assembled files, in DATA/assembled.
-import error
 import io
-import server/http { Anyone, Request }
-import server/verbs { Verbs }
 import ./batches { Batch }
 import ./chunk_files { ChunkFile }
 import ./file_settings
-import ./state { AssembledFile, RunName, State, TimestepNumber, database }
 
 fn folder() -> Path { file_settings.get().assembled_folder }
 
@@ -53,48 +49,4 @@ pub fn write_batch(file_id: Str, batch: Batch) {
 
 pub fn remove(file_id: Str) { io.remove(path_of(file_id)) }
 
-pub fn add_routes(edit router: http.Router<Text>) {
-  router.stream("GET /runs/:run/timesteps/:timestep/file", download)
-}
-
-fn download(
-  _: Anyone,
-  edit out: http.Stream,
-  request: Request,
-  run: RunName,
-  timestep: TimestepNumber,
-) {
-  // Nothing is sent until the file on disk is found to be as long as the one that was published.
-  claim before http.Stream.send_file(_, _, _, _) {
-    last State.timestep(_, key) returned some(step)
-      and key == (run, timestep)
-      and step.file is some(published)
-      and last io.File.size returned size
-      and size == published.size
-  }
-
-  found = error.found(database.state().timestep((run, timestep)))
-  file = found.file
-    else fail error.conflict("the timestep hasn't been assembled yet", code: "not_assembled")
-  head = http.download("{run}-{timestep}.bin", []).header("etag", "\"{file.id}\"")
-  out.send_file(request, open_whole(file), head)
-}
-
-fn open_whole(file: AssembledFile) -> io.File {
-  opened = io.open(path_of(file.id)) catch io.Error { reason: :missing, .. } {
-    fail error.unavailable(
-      "the assembled file was just replaced, or is lost and needs a re-run",
-      code: "file_missing",
-    )
-  }
-
-  // An interrupted copy of DATA leaves a file short.
-  if opened.size() != file.size {
-    fail error.unavailable(
-      "the assembled file has the wrong length, and needs a re-run",
-      code: "file_damaged",
-    )
-  }
-
-  opened
-}
+pub fn open(file_id: Str) -> io.File { io.open(path_of(file_id)) }

@@ -1,11 +1,13 @@
 import tasks
 import server/scenarios {
   Reply, anonymous, becomes_true, checkpoint, count_files_containing, count_writes_containing, kill,
-  power_loss, read_file_bytes, remove_file, send_sigterm, set_disk_fault, start,
-  start_build, wait, write_file,
+  power_loss, read_file_bytes, remove_file, send_sigterm, set_disk_fault, start, start_build, wait,
+  write_file,
 }
 import ./fake_ranks { FakeRank }
-import ./scenes { download, file_starting_with, first_timestep, operator, reaches, timestep_path, with_server }
+import ./scenes {
+  download, file_starting_with, first_timestep, operator, reaches, timestep_path, with_server,
+}
 
 with scenarios
 

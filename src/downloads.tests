@@ -2,9 +2,10 @@ import server/scenarios {
   anonymous, becomes_true, checkpoint, count_files_containing, kill, set_disk_fault, start,
   write_file,
 }
-import ./coverage { Span }
 import ./fake_ranks { FakeRank }
 import ./scenes { download, file_starting_with, operator, reaches, timestep_path, with_server }
+import ./slabs { Upload }
+import ./state { Run }
 
 with scenarios
 
@@ -12,7 +13,7 @@ fn expect_refused_until_rerun(right: Str) {
   since = checkpoint()
   reply = download()
   expect reply.status() == 503 and reply.text_at("error") == "file_damaged"
-  expect since.was_logged("needs a re-run")
+  expect since.was_logged(`"an assembled file is damaged","run":"cmip","timestep":0`)
   expect operator().post("{timestep_path}/assembly", "").status() == 202
   expect reaches("assembled") and download().body == right
 }
@@ -47,10 +48,10 @@ type Slabs = List<Slab> where it.size <= 3
 type Percent = Int where 0 <= it < 100
 
 // Assembles these slabs and a last one. Returns the file's bytes, and which of them each chunk has.
-fn assemble(slabs: Slabs, unit: Int) -> (List<u8>, List<Span>) {
+fn assemble(sizes: Slabs, unit: Int) -> (List<u8>, List<Span>) {
   var whole = List<u8>(), spans = List<Span>()
-  for rank, chunks in slabs + [[1]] {
-    sender = FakeRank { rank, of: slabs.size + 1 }
+  for rank, chunks in sizes + [[1]] {
+    sender = FakeRank { rank, of: sizes.size + 1 }
     expect sender.declare(chunks.sum() * unit).status() == 201
     slab_start = whole.size
     for number, units in chunks {
@@ -67,14 +68,14 @@ fn assemble(slabs: Slabs, unit: Int) -> (List<u8>, List<Span>) {
 
 // With large chunks, the reply has begun by the time that the damage is reached.
 test "wherever a file is damaged, no wrong byte is sent, and its other chunks can be read" (
-  slabs: Slabs,
+  sizes: Slabs,
   is_large: Bool,
   damage: Percent?,
   range: (Percent, Percent)?,
 ) {
   set_time_limit(120s)
   with_server(batch_bytes: 1 << 20, () => {
-    (whole, chunks) = assemble(slabs, unit: if is_large { 25_000 } else { 1 })
+    (whole, chunks) = assemble(sizes, unit: if is_large { 25_000 } else { 1 })
     damaged_at = damage.map(percent => whole.size * percent / 100)
     if damaged_at is some(at) {
       var damaged = copy whole
@@ -121,4 +122,24 @@ test "a download answers conditions and odd ranges as HTTP says" {
     expect tail.with_header("if-range", tag).get(path).body == "bcd"
     expect tail.with_header("if-range", `"other"`).get(path).body == "abcd"
   })
+}
+
+test "a download doesn't go on into a run that's purged, or a later one of its name" {
+  var state = State {}
+  _ = slabs.declare(edit state, ("cmip", 0, 0), 1, 2, Moment.epoch(), "first")
+  _ = slabs.add_chunk(edit state, ("cmip", 0, 0, 0), Upload { offset: 0, size: 2, sha256: "ab" })
+  source = Published {
+    key: ("cmip", 0),
+    folder_id: "first",
+    file: AssembledFile { id: "file", size: 2 },
+  }
+
+  span = Span { start: 0, end: 2 }
+  expect next_pieces(state, source, none, span).0 == [Piece { span, sha256: "ab" }]
+
+  state.runs.put(
+    "cmip",
+    each(Run { folder_id: "first", purge_at: Moment.epoch() }, Run { folder_id: "later" }),
+  )
+  expect next_pieces(state, source, none, span) fails error.Error { status: 404, .. }
 }

@@ -13,6 +13,7 @@ import server/saved_state
 import ./assembled_files
 import ./assembly
 import ./chunk_files
+import ./downloads
 import ./file_settings
 import ./late_ranks
 import ./purge
@@ -24,6 +25,9 @@ import ./uploads
 
 // No other route or job can record a chunk with `add_chunk`, and so skip saving its bytes.
 claim never uses slabs.add_chunk except [uploads.store_chunk]
+
+// No other route can send an assembled file, and so skip checking its bytes.
+claim never uses assembled_files.open except [downloads.send_timestep]
 
 // What a rank sends is always safe to repeat, and has to be compared with what it sent before.
 const store_options = saved_state.Options { idempotency_key_ttl: 0s }
@@ -44,7 +48,7 @@ fn add_routes(edit router: http.Router<Text>) {
   uploads.add_routes(edit router)
   status.add_routes(edit router)
   status_page.add_routes(edit router)
-  assembled_files.add_routes(edit router)
+  downloads.add_routes(edit router)
   assembly.add_routes(edit router)
   purge.add_routes(edit router)
   late_ranks.add_reports(edit router)

@@ -114,6 +114,7 @@ def largest_chunk():
     timestep, chunk = "/runs/cmip/timesteps/1", os.urandom(MAX_CHUNK)
     assert upload(timestep, 0, 1, [chunk, b"end"]) == [201, 201, 201]
     check_file(timestep, chunk + b"end")
+    assert call("GET", f"{timestep}/file", headers={"range": "bytes=-5"}) == (206, chunk[-2:] + b"end")
     assert call("PUT", f"{timestep}/slabs/0/chunks/2?offset=0", chunk + b"!")[0] == 413
 
 

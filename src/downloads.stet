@@ -1,0 +1,132 @@
+// Sends assembled files. The disk or a copy of DATA may have damaged one, so each chunk's part of
+// it is compared with that chunk's hash before any of that part is sent.
+import codec
+import error
+import io
+import logging
+import sha256
+import server/http { Anyone, BodyWriter, Request }
+import server/verbs { Verbs }
+import ./assembled_files
+import ./coverage { Span }
+import ./pieces { Piece }
+import ./state { AssembledFile, Position, RunName, State, TimestepKey, TimestepNumber, database }
+
+pub fn add_routes(edit router: http.Router<Text>) {
+  // The largest chunk is hashed between two writes.
+  router.with(http.Options { cpu: 5s }, group => {
+    group.stream("GET /runs/:run/timesteps/:timestep/file", send_timestep)
+  })
+}
+
+fn send_timestep(
+  _: Anyone,
+  edit out: http.Stream,
+  request: Request,
+  run: RunName,
+  timestep: TimestepNumber,
+) {
+  // Nothing is sent until the file on disk is found to be as long as the one that was published.
+  claim before http.Stream.send_with(_, _, _) {
+    last published(_, key) returned found
+      and key == (run, timestep)
+      and last io.File.size returned size
+      and size == found.file.size
+  }
+
+  source = published(database.state(), (run, timestep))
+  opened = open_whole(source)
+  size = source.file.size
+  version = http.Version { tag: source.file.id, size }
+  wanted = request.check_preconditions(version)
+  if wanted is not (:full | :partial(_, _)) { return out.send(wanted.empty_response(version)) }
+
+  head = http.download("{run}-{timestep}.bin", [])
+    .header("etag", version.etag())
+    .header("accept-ranges", "bytes")
+  out.send_with(head, body => {
+    if wanted is :partial(start, end) {
+      body.set_range(start, end, size)
+      send_span(edit body, source, opened, Span { start, end })
+    } else {
+      body.set_length(size)
+      if size > 0 {
+        send_span(edit body, source, opened, Span { start: 0, end: size })
+      }
+    }
+  })
+}
+
+// The folder tells its run from a later one of the same name.
+data Published { key: TimestepKey, folder_id: Text, file: AssembledFile }
+
+fn published(state: State, key: TimestepKey) -> Published {
+  claim if succeeds {
+    result.key == key and state.timestep(key)?.file == result.file
+  }
+
+  file = error.found(state.timestep(key)).file
+    else fail error.conflict("the timestep hasn't been assembled yet", code: "not_assembled")
+  run = state.runs.get(key.0) else panic("a timestep has a run")
+  Published { key, folder_id: run.folder_id, file }
+}
+
+fn open_whole(source: Published) -> io.File {
+  opened = assembled_files.open(source.file.id) catch io.Error { reason: :missing, .. } {
+    fail error.unavailable(
+      "the assembled file was just replaced, or is lost and needs a re-run",
+      code: "file_missing",
+    )
+  }
+
+  // An interrupted copy of DATA leaves a file short.
+  if opened.size() != source.file.size { fail report_damage(source.key) }
+  opened
+}
+
+// A reply that has begun can only be broken off, so the log has to say which timestep to re-run.
+fn report_damage(key: TimestepKey) -> error.Error {
+  logging.log(:error, "an assembled file is damaged", fields: [("run", "{key.0}")], numbers: [
+    ("timestep", key.1),
+  ])
+  error.unavailable("the assembled file is damaged, and needs a re-run", code: "file_damaged")
+}
+
+// A download may last for hours, so this reads the store again for each batch of pieces.
+fn send_span(edit body: BodyWriter, source: Published, file: io.File, span: Span) {
+  var position: Position? = none
+  while (position?.written else 0) < span.end {
+    (batch, end) = next_pieces(database.state(), source, position, span)
+    for piece in batch { send_piece(edit body, source.key, file, piece, span) }
+    position = end
+  }
+}
+
+fn next_pieces(
+  state: State,
+  source: Published,
+  from: Position?,
+  span: Span,
+) -> (List<Piece>, Position) {
+  timestep = error.found(state.timestep(source.key))
+  if state.runs.get(source.key.0)?.folder_id != source.folder_id { fail error.not_found() }
+  start = from else pieces.position_of(state, source.key, span.start)
+  pieces.next(state, source.key, timestep.rank_count, start, span.end)
+}
+
+// The piece is read twice, since many downloads can't each hold a whole chunk in memory.
+fn send_piece(edit body: BodyWriter, key: TimestepKey, file: io.File, piece: Piece, wanted: Span) {
+  claim before BodyWriter.add(_, _) {
+    last hash_of(_, span) returned hash and span == piece.span and hash == piece.sha256
+  }
+
+  if hash_of(file, piece.span) != piece.sha256 { fail report_damage(key) }
+  start = max(piece.span.start, wanted.start)
+  file.read_with(start, min(piece.span.end, wanted.end) - start, bytes => body.add(bytes))
+}
+
+fn hash_of(file: io.File, span: Span) -> Text {
+  var seen = sha256.Sha256.new()
+  file.read_with(span.start, span.end - span.start, bytes => seen.add(bytes))
+  codec.hex(seen.digest())
+}
