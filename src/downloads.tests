@@ -143,3 +143,24 @@ test "a download doesn't go on into a run that's purged, or a later one of its n
   )
   expect next_pieces(state, source, none, span) fails error.Error { status: 404, .. }
 }
+
+fn assemble_one(contents: Str) {
+  expect FakeRank { rank: 0, of: 1 }.upload([contents]) == [201, 201] and reaches("assembled")
+}
+
+fn purge_and_wait() {
+  expect operator().delete("/runs/cmip").status() == 202
+  expect becomes_true(1m, () => not anonymous().get("/runs").contains("cmip"))
+}
+
+test "a download that's resumed isn't finished from a later run of the same name" {
+  with_server(() => {
+    assemble_one("old bytes")
+    purge_and_wait()
+    assemble_one("new stuff")
+
+    // This is what `curl -C -` and `wget -c` send, once they have "old ".
+    rest = anonymous().with_header("range", "bytes=4-").get("{timestep_path}/file")
+    expect rest.status() != 206
+  })
+}
