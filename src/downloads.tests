@@ -148,9 +148,9 @@ fn assemble_one(contents: Str) {
   expect FakeRank { rank: 0, of: 1 }.upload([contents]) == [201, 201] and reaches("assembled")
 }
 
-fn purge_and_wait() {
-  expect operator().delete("/runs/cmip").status() == 202
-  expect becomes_true(1m, () => not anonymous().get("/runs").contains("cmip"))
+fn purge_and_wait(run: Str = "cmip") {
+  expect operator().delete("/runs/{run}").status() == 202
+  expect becomes_true(1m, () => not anonymous().get("/runs").contains("being purged"))
 }
 
 test "a download that's resumed isn't finished from a later run of the same name" {
@@ -162,5 +162,79 @@ test "a download that's resumed isn't finished from a later run of the same name
     // This is what `curl -C -` and `wget -c` send, once they have "old ".
     rest = anonymous().with_header("range", "bytes=4-").get("{timestep_path}/file")
     expect rest.status() != 206
+  })
+}
+
+type Event = rerun | restart | purge_and_resend | purge_another_run
+type Events = List<Event> where it.size <= 4
+
+table Condition | header: Str | names_the_file: Bool {
+  nothing       | "accept"    | false
+  any_file      | "if-match"  | false
+  a_date        | "if-range"  | false
+  if_range      | "if-range"  | true
+  if_match      | "if-match"  | true
+}
+
+fn Condition.value(self, tag: Str) -> Text {
+  match self {
+    :nothing => "*/*"
+    :any_file => "*"
+    :a_date => "Mon, 01 Mar 2027 09:00:00 GMT"
+    :if_range | :if_match => tag
+  }
+}
+
+// The client has `received` bytes of the first run's file, which was "000".
+fn expect_resumed(first_tag: Str, received: Int, condition: Condition, contents: Str) {
+  resumer = anonymous().with_header(condition.header, condition.value(first_tag))
+  rest = resumer.with_header("range", "bytes={received}-").get("{timestep_path}/file")
+  match rest.status() {
+    200 => expect rest.body == contents
+    206 => expect "0".repeat(received) + rest.body == contents
+    416 => expect "0".repeat(received) == contents  // The client takes it to have the whole file.
+    412 => expect condition is :if_match and download().header("etag") != first_tag
+    else => expect rest.status() == 428 and contents != "000" and not condition.names_the_file
+  }
+}
+
+test "whatever happens before a download is resumed, it ends as one run's file or is refused" (
+  events: Events,
+) {
+  set_time_limit(120s)
+  with_server(() => {
+    var contents = "000"
+    assemble_one(contents)
+    first_tag = download().header("etag")
+    for number, event in events {
+      match event {
+        :rerun => {
+          expect operator().post("{timestep_path}/assembly", "").status() == 202
+          expect reaches("assembled")
+        }
+        :restart => {
+          kill()
+          start([])
+        }
+        :purge_and_resend => {
+          purge_and_wait()
+          contents = "{number + 1}".repeat(3)
+          assemble_one(contents)
+        }
+        :purge_another_run => {
+          _ = FakeRank { rank: 0, of: 1, run: "other" }.declare(1)
+          purge_and_wait("other")
+        }
+      }
+    }
+
+    for condition in Condition.all {
+      for received in 1..=3 { expect_resumed(first_tag, received, condition, contents) }
+    }
+
+    // A client that names the current file can always have a range of it.
+    current = anonymous().with_header(each("if-range", "if-match"), download().header("etag"))
+    part = current.with_header("range", "bytes=1-").get("{timestep_path}/file")
+    expect part.status() == 206 and part.body == contents[1..]
   })
 }
