@@ -50,4 +50,4 @@
   chunk whose bytes have changed, or if its reply has begun, it breaks off before that chunk. A purge
   may break one off too.
 - A purge takes any run, finished or not, and hides it at once. Uploads get 409 until it's done, and
-  after that a declaration begins a new run of the same name.
+  after that a declaration begins a new run of the same name. The name itself is kept for good.

@@ -60,6 +60,9 @@ A rank may write its declaration and all of its chunks on one connection, half-c
 the replies. Each chunk needs a `content-length` or chunked encoding, since a half-close alone can't
 be told from a crash. With thousands of chunks, read the replies as they come.
 
+If a purged run had the same name, a request for a range needs the file's `etag` as `if-range` or
+`if-match`, or it gets 428. That keeps a resumed download from joining two runs' files.
+
 A chunk may have 64 MiB, a slab 1 TiB, and a timestep 65,536 ranks. A run's name is up to 100 letters,
 digits, `-`, `_` or `.`. The service needs about 0.3 KB of memory for each chunk that it keeps, and
 1 MB for each rank that sends at once. With less, part of a burst may get 503.
@@ -75,7 +78,7 @@ unless they name it. The numbers are those of the rules in NOTES.md.
 - A chunk's record, a declared size and a number of ranks are never changed or removed. Nor is the
   folder that a run's chunks are in, even by an operator (3).
 - A run's record is removed only by a purge, after all of its other records. A purge can't be called
-  off (3, 7).
+  off, and the name is remembered (3, 4, 7).
 - A timestep is `waiting` exactly as long as some rank's slab isn't complete, and has no file until
   then (4, 5).
 - A new file is begun at its first byte, and is published only by the assembly that wrote it (4).

@@ -39,6 +39,10 @@ fn send_timestep(
   size = source.file.size
   version = http.Version { tag: source.file.id, size }
   wanted = request.check_preconditions(version)
+  if wanted is (:partial(_, _) | :unsatisfiable) and source.is_name_reused {
+    require_tag(request, version)
+  }
+
   if wanted is not (:full | :partial(_, _)) { return out.send(wanted.empty_response(version)) }
 
   head = http.download("{run}-{timestep}.bin", [])
@@ -57,8 +61,25 @@ fn send_timestep(
   })
 }
 
-// The folder tells its run from a later one of the same name.
-data Published { key: TimestepKey, folder_id: Text, file: AssembledFile }
+// Otherwise a client that's resuming would join parts of two runs' files. A re-run needs no such
+// care, since it gives the same bytes.
+fn require_tag(request: Request, version: http.Version) {
+  tag = version.etag()
+  if request.header("if-range") != tag and request.header("if-match") != tag {
+    fail error.new(
+      428,
+      "a purged run had this name, so send the file's etag as if-range",
+      code: "name_reused",
+    )
+  }
+}
+
+data Published {
+  key: TimestepKey,
+  folder_id: Text,  // tells its run from a later one of the same name
+  is_name_reused: Bool,
+  file: AssembledFile,
+}
 
 fn published(state: State, key: TimestepKey) -> Published {
   claim if succeeds {
@@ -68,7 +89,7 @@ fn published(state: State, key: TimestepKey) -> Published {
   file = error.found(state.timestep(key)).file
     else fail error.conflict("the timestep hasn't been assembled yet", code: "not_assembled")
   run = state.runs.get(key.0) else panic("a timestep has a run")
-  Published { key, folder_id: run.folder_id, file }
+  Published { key, folder_id: run.folder_id, is_name_reused: state.purged_names.has(key.0), file }
 }
 
 fn open_whole(source: Published) -> io.File {

@@ -131,6 +131,7 @@ test "a download doesn't go on into a run that's purged, or a later one of its n
   source = Published {
     key: ("cmip", 0),
     folder_id: "first",
+    is_name_reused: false,
     file: AssembledFile { id: "file", size: 2 },
   }
 
@@ -161,7 +162,8 @@ test "a download that's resumed isn't finished from a later run of the same name
 
     // This is what `curl -C -` and `wget -c` send, once they have "old ".
     rest = anonymous().with_header("range", "bytes=4-").get("{timestep_path}/file")
-    expect rest.status() != 206
+    expect rest.status() == 428 and rest.text_at("error") == "name_reused"
+    expect download().body == "new stuff"
   })
 }
 

@@ -44,6 +44,9 @@ fn remove_folder(job: jobs.Job<Text>) {
 
 spec fn differs_only_in(run: Str, state: State, was: State) -> Bool {
   (every name: Text { name == run or state.runs.row(name) == was.runs.row(name) })
+    and (every name: Text {
+      name == run or state.purged_names.row(name) == was.purged_names.row(name)
+    })
     and (every key: TimestepKey {
       key.0 == run or state.timesteps.row(key) == was.timesteps.row(key)
     })
@@ -60,6 +63,7 @@ fn remove_some(edit state: State, edit tx: Tx, run: Str, limit: Int) {
   tx.allow_when_full()
   if remove_rows(edit state, edit tx, run, limit) {
     state.runs.remove(run)
+    state.purged_names.put(run, tx.now)
   } else {
     state.runs.put(run, Run { ..found, purge_at: due + 1ms })
   }

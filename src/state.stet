@@ -65,6 +65,8 @@ pub type State {
     store.Table(),
   pub slabs: store.Table<SlabKey, Coverage, store.InMemory, SlabIndexes> = store.Table(),
   pub chunks: store.Table<ChunkKey, Chunk, store.InMemory, ChunkIndexes> = store.Table(),
+  // When a run of each name was last purged. A later one has other files at the same addresses.
+  pub purged_names: store.Table<Text, Moment> = store.Table(),
 }
 
 pub State is store.Tables
@@ -141,7 +143,7 @@ pub State is saved_state.Stored {
   keeps_jobs = true
 
   fn rules(before: State, after: State, edit tx: Tx) {
-    State { runs, timesteps, slabs, chunks } = after
+    State { runs, timesteps, slabs, chunks, purged_names } = after
 
     operators_purge = runs.all_changes(before.runs, (name, old_run, run) => {
       before.is_purging(name) or tx.user_id != "" or (old_run is none and run?.purge_at is none)
@@ -167,6 +169,14 @@ pub State is saved_state.Stored {
 
     kept_runs = tx.keeps_rule("a run ends only by a whole purge", purges_are_final)
     proved require kept_runs
+
+    purges_are_remembered = runs.all_changes(
+      before.runs,
+      (name, _, run) => run is not none or purged_names.has(name),
+    ) and purged_names.all_changes(before.purged_names, (_, _, purged_at) => purged_at is not none)
+
+    kept_names = tx.keeps_rule("a purged run's name is remembered", purges_are_remembered)
+    proved require kept_names
 
     counts_are_fixed = timesteps.all_changes(before.timesteps, (key, old_step, new_step) => {
       old_step is none or new_step?.rank_count == old_step?.rank_count or before.is_purging(key.0)

@@ -54,9 +54,20 @@ test "a purge can't be called off, or end while its run has rows" {
     if left != "slabs" { state.slabs.clear() }
     if left != "timesteps" { state.timesteps.clear() }
     state.runs.remove("cmip")
+    state.purged_names.put("cmip", Moment.epoch())
   })
 
   expect is_allowed == (left == "nothing")
+}
+
+test "a purged run's name is never forgotten" {
+  var before = State {}
+  begin_purge(edit before, "cmip")
+  expect not allows(before, state => state.runs.remove("cmip"))
+
+  before.purged_names.put("cmip", Moment.epoch())
+  expect allows(before, state => state.runs.remove("cmip"))
+  expect not allows(before, state => state.purged_names.remove("cmip"))
 }
 
 test "what a rank sent is only removed by its own run's purge" {
