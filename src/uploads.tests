@@ -1,6 +1,6 @@
 import tasks
 import server/scenarios {
-  Reply, anonymous, checkpoint, count_files_containing, kill, power_loss, start,
+  Reply, anonymous, checkpoint, count_files_containing, kill, main_host, power_loss, start,
 }
 import ./fake_ranks { FakeRank, raw_put, send_and_half_close }
 import ./scenes { download, first_timestep, reaches, with_server }
@@ -180,5 +180,29 @@ test "a chunk that races its own repeat is stored once, and both are acknowledge
     statuses = simulate(only: [], () => tasks.map_index(2, _ => rank.send(0, 0, "ab").status()))
     expect statuses.sorted() == [200, 201]
     expect reaches("assembled") and download().body == "ab"
+  })
+}
+
+fn used_disk_bytes() -> Int {
+  main_host().edit_disk(disk => disk.files.values().sum(bytes => bytes.trim_chars("\0").size))
+}
+
+// Sends a byte at each offset, and returns how much the disk gained with the last one.
+fn cost_of_last_chunk(timestep: Int, offsets: [Int]) -> Int {
+  rank = FakeRank { rank: 0, of: 2, timestep }
+  _ = rank.declare(1_000_000)
+  var before = 0
+  for number, offset in offsets {
+    if number == offsets.size - 1 { before = used_disk_bytes() }
+    expect rank.send(number, offset, "x").status() == 201
+  }
+
+  used_disk_bytes() - before
+}
+
+test "a chunk costs no more to record when its slab has many gaps" {
+  with_server(() => {
+    alone = cost_of_last_chunk(0, [0])
+    expect 0 < cost_of_last_chunk(1, List.filled_by(300, number => 2 * number)) <= 2 * alone
   })
 }
