@@ -1,3 +1,4 @@
+import random
 import tasks
 import server/scenarios {
   Reply, anonymous, checkpoint, count_files_containing, kill, main_host, power_loss, start,
@@ -204,5 +205,22 @@ test "a chunk costs no more to record when its slab has many gaps" {
   with_server(() => {
     alone = cost_of_last_chunk(0, [0])
     expect 0 < cost_of_last_chunk(1, List.filled_by(300, number => 2 * number)) <= 2 * alone
+  })
+}
+
+type Stride = Int where 1 <= it <= 3
+
+test "in whatever order chunks arrive, recording them costs about the same" (
+  seed: u64,
+  stride: Stride,
+) {
+  set_time_limit(120s)
+  var offsets = List.filled_by(300, number => stride * number), rng = random.new(seed)
+  rng.shuffle(edit offsets)
+  with_server(() => {
+    alone = cost_of_last_chunk(0, [0])
+    before = used_disk_bytes()
+    _ = cost_of_last_chunk(1, offsets)
+    expect used_disk_bytes() - before <= 2 * alone * offsets.size
   })
 }
