@@ -88,6 +88,7 @@ unless they name it. The numbers are those of the rules in NOTES.md.
   of ranks and size. A new one is recorded as it was given. A repeat or a refusal changes nothing.
 - A new chunk is accepted exactly when its slab is declared, it has some bytes and all of them are
   missing. A refusal changes nothing (1).
+- A slab's `gaps` have just the bytes that are in none of its chunks (1).
 - A chunk that arrives again changes nothing. It's acknowledged exactly when its offset, size and
   SHA-256 are the same (2).
 - An upload's chunk is recorded only after its file has been saved (3).
@@ -112,6 +113,7 @@ unless they name it. The numbers are those of the rules in NOTES.md.
 - Copying a chunk's bytes into the file, and that the batches together make the whole file.
 - That acknowledged chunks outlast crashes, power cuts and disk faults, and that an assembly or a
   purge that was begun gets finished.
+- That a chunk costs about the same to record, whatever order they come in.
 - Who may re-run an assembly, and which files a re-run, a purge or a refused chunk removes.
 
 src/main.tests compares the server with a plain model, through restarts, re-runs and purges.

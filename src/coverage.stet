@@ -1,4 +1,4 @@
-// Which bytes of a slab have yet to arrive.
+// How much of a slab has arrived.
 import json { Json }
 import server/store
 
@@ -7,50 +7,63 @@ pub data Span is Json { start: Size, end: Size } where start < end
 
 pub fn Span.has(self, byte: Int) -> Bool { @start <= byte < @end }
 
-// It keeps the gaps and not the chunks, so it stays small however many chunks arrive in order.
-pub type Coverage { pub readonly size: Size, pub readonly gaps: List<Span> }
+// Each chunk rewrites this row, so nothing in it may grow with the chunks. They never overlap, so
+// a count is enough to tell when they cover the slab, as tiling.stet proves.
+pub data Coverage { size: Size, received: Size = 0 }
+
+pub Coverage is store.Row {
+  version = 2
+  fn upgrade(take old: CoverageV1) -> Coverage {
+    claim never panics
+
+    var received = old.size
+    for at, gap in old.gaps {
+      invariant received <= old.size
+      invariant received >= old.size - (if at == 0 { 0 } else { old.gaps[at - 1].end })
+
+      received -= gap.end - gap.start
+    }
+
+    Coverage { size: old.size, received }
+  }
+}
+
+// Earlier releases saved the bytes that had yet to arrive.
+type CoverageV1 { size: Size, gaps: List<Span> }
   claim every gap in @gaps { gap.end <= @size }
   claim every i in 1..@gaps.size { @gaps[i - 1].end < @gaps[i].start }
 
-pub Coverage is store.Row
+pub CoverageV1 is store.Row
 
-pub spec fn Coverage.is_missing(self, byte: Int) -> Bool {
-  any gap in @gaps { gap.has(byte) }
+pub fn Coverage.is_complete(self) -> Bool { @received == @size }
+
+pub spec fn is_in_any(spans: [Span], byte: Int) -> Bool {
+  any span in spans { span.has(byte) }
 }
 
-pub fn Coverage.new(size: Size) -> Coverage {
-  claim result.size == size
-  claim every byte: Int { result.is_missing(byte) == (0 <= byte < size) }
-
-  Coverage { size, gaps: if size == 0 { [] } else { [Span { start: 0, end: size }] } }
-}
-
-pub fn Coverage.is_complete(self) -> Bool {
-  claim result == every byte: Int { not @is_missing(byte) }
-
-  prove if @gaps.size > 0 { @is_missing(@gaps[0].start) }
-  @gaps.is_empty()
-}
-
-// Records that these bytes have arrived. Returns false, and changes nothing, if any of them had
-// already arrived or is outside the slab.
-pub fn Coverage.fill(edit self, span: Span) -> Bool {
-  claim result == every byte in span.start..span.end { (old self).is_missing(byte) }
-  claim if not result { self == old self }
-  claim @size == old @size
-  claim if result {
+// Returns the parts of a slab that aren't in these spans, which are in order and inside it.
+pub fn gaps_between(spans: [Span], size: Size) -> List<Span> {
+  spec is_sorted = every i in 1..spans.size { spans[i - 1].start <= spans[i].start }
+  claim if is_sorted and every span in spans { span.end <= size } {
     every byte: Int {
-      @is_missing(byte) == ((old self).is_missing(byte) and not span.has(byte))
+      is_in_any(result, byte) == (0 <= byte < size and not is_in_any(spans, byte))
     }
   }
 
-  at = @gaps.find_where(gap => gap.has(span.start)) else return false
-  gap = @gaps[at]
-  if span.end > gap.end { return false }
+  var gaps = List<Span>(), start = 0
+  for at, span in spans {
+    invariant start >= 0 and every i in 0..at { spans[i].end <= start }
+    invariant start == 0 or any i in 0..at { spans[i].end == start }
+    invariant if is_sorted {
+      every byte: Int {
+        is_in_any(gaps, byte) == (0 <= byte < start and not is_in_any(spans, byte))
+      }
+    }
 
-  var rest = List<Span>()
-  if gap.start < span.start { rest.push(Span { start: gap.start, end: span.start }) }
-  if span.end < gap.end { rest.push(Span { start: span.end, end: gap.end }) }
-  @gaps = @gaps[..at] + rest + @gaps[at + 1..]
-  true
+    if start < span.start { gaps.push(Span { start, end: span.start }) }
+    start = max(start, span.end)
+  }
+
+  if start < size { gaps.push(Span { start, end: size }) }
+  gaps
 }

@@ -53,9 +53,9 @@ pub proof fn some_chunk_is_next(state: State, key: TimestepKey, position: Positi
   }
 
   spec slab = (key.0, key.1, position.rank)
-  prove position.offset == 0 or tiling.is_stored(state, slab, position.offset - 1)
+  prove position.offset == 0 or tiling.is_stored(state.chunks, slab, position.offset - 1)
   prove position.offset == declared_size(state, key, position.rank)
-    or tiling.is_stored(state, slab, position.offset)
+    or tiling.is_stored(state.chunks, slab, position.offset)
 }
 
 // The file is the one that was saved for a chunk of this timestep.

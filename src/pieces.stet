@@ -1,6 +1,7 @@
 // Finds the chunks that a part of an assembled file was made from. Every slab has to be complete.
 import ./batches
 import ./coverage { Span }
+import ./spans
 import ./state { Position, RankCount, State, TimestepKey }
 
 // Where a chunk is in the file, and the hash that it was acknowledged with.
@@ -12,9 +13,9 @@ pub fn position_of(state: State, key: TimestepKey, byte: Size) -> Position {
   for row in state.slabs.all().under(key) {
     (rank, size) = (row.key().2, row.value().size)
     if byte - slab_start < size {
-      earlier = state.chunks.all_by(it => it.start).through((key.0, key.1, rank, byte - slab_start))
-      [chunk] = earlier.reversed().limit(1).values() else panic("a complete slab has no gap")
-      return Position { rank, offset: chunk.span.start, written: slab_start + chunk.span.start }
+      span = spans.last_before(state.chunks, row.key(), byte - slab_start + 1)
+        else panic("a complete slab has no gap")
+      return Position { rank, offset: span.start, written: slab_start + span.start }
     }
 
     slab_start += size

@@ -1,9 +1,11 @@
 // Decides what to accept from a rank, and records it.
 import error
 import ./coverage { Coverage, Span }
+import ./spans
 import ./state {
   Chunk, ChunkKey, RankCount, Run, SlabKey, SlabSize, State, Timestep, TimestepKey, late_after,
 }
+import ./tiling
 
 // The two ways to acknowledge what a rank sent.
 pub table Receipt | status: u16 {
@@ -54,9 +56,7 @@ pub fn declare(
   claim if succeeds and result is :recorded {
     state.runs.row(key.0) is not none
       and state.timesteps.row((key.0, key.1))?.rank_count == rank_count
-      and state.slabs.row(key) is some(slab)
-      and slab.size == size
-      and every byte in 0..size { slab.is_missing(byte) }
+      and state.slabs.row(key) == Coverage { size, received: 0 }
   }
 
   // It touches nobody else's slab, and no chunk, run or timestep that was already there.
@@ -95,7 +95,7 @@ pub fn declare(
     })
   }
 
-  state.slabs.insert(key, Coverage(size))
+  state.slabs.insert(key, Coverage { size })
   :recorded
 }
 
@@ -120,11 +120,16 @@ pub fn judge(state: State, key: ChunkKey, upload: Upload) -> (Chunk, Coverage)? 
   }
 
   // A new chunk is accepted whenever all of its bytes are still missing.
-  claim if state.chunks.row(key) is none and state.slabs.row((key.0, key.1, key.2)) is some(was) {
+  claim if state.chunks.row(key) is none
+      and state.slabs.row((key.0, key.1, key.2)) is some(was)
+      and tiling.is_tiled(state, (key.0, key.1, key.2)) {
     succeeds
       == (not state.is_purging(key.0)
         and upload.size > 0
-        and every byte in upload.offset..upload.offset + upload.size { was.is_missing(byte) })
+        and upload.offset + upload.size <= was.size
+        and every byte in upload.offset..upload.offset + upload.size {
+          not tiling.is_stored(state.chunks, (key.0, key.1, key.2), byte)
+        })
   }
 
   if state.is_purging(key.0) { fail Refusal.purging }
@@ -142,7 +147,13 @@ pub fn judge(state: State, key: ChunkKey, upload: Upload) -> (Chunk, Coverage)? 
   if upload.size > slab.size - upload.offset { fail Refusal.past_the_end }
 
   span = Span { start: upload.offset, end: upload.offset + upload.size }
-  if not slab.fill(span) { fail Refusal.overlap }
+  nearest = spans.last_before(state.chunks, (key.0, key.1, key.2), span.end)
+  prove if nearest is some(other) and other.end > span.start {
+    tiling.is_stored(state.chunks, (key.0, key.1, key.2), max(other.start, span.start))
+  }
+
+  if nearest is some(other) and other.end > span.start { fail Refusal.overlap }
+  slab.received += upload.size
   (Chunk { span, sha256: upload.sha256 }, slab)
 }
 
@@ -160,8 +171,35 @@ pub fn add_chunk(edit state: State, key: ChunkKey, upload: Upload) -> Receipt {
 
   claim if fails or (old state).chunks.row(key) is not none { identical(state, old state) }
 
+  claim if tiling.is_valid(old state) { tiling.is_valid(state) }
+
   (chunk, slab) = judge(state, key, upload) else return :repeated
   state.slabs.put((key.0, key.1, key.2), slab)
+  spec added = chunk
   state.chunks.insert(key, chunk)
+  proof if tiling.is_valid(old state) { tiling.adding_keeps_valid(old state, state, key, added) }
   :recorded
+}
+
+// Returns the parts of a slab that have yet to arrive.
+pub fn gaps(state: State, key: SlabKey, size: Size) -> List<Span> {
+  claim if tiling.is_tiled(state, key) and state.slabs.row(key)?.size == size {
+    every byte: Int {
+      coverage.is_in_any(result, byte)
+        == (0 <= byte < size and not tiling.is_stored(state.chunks, key, byte))
+    }
+  }
+
+  received = spans.in_order(state.chunks, key)
+  prove every byte: Int {
+    coverage.is_in_any(received, byte) == tiling.is_stored(state.chunks, key, byte)
+  }
+
+  prove if tiling.is_tiled(state, key) and state.slabs.row(key)?.size == size {
+    every span in received { span.end <= size }
+  } by {
+    prove every span in received { tiling.is_stored(state.chunks, key, span.end - 1) }
+  }
+
+  coverage.gaps_between(received, size)
 }

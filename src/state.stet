@@ -59,12 +59,14 @@ fn Timestep.unfinished_file_id(self) -> Text? {
 
 pub data Chunk { span: Span, sha256: Text }
 
+pub type Chunks = store.Table<ChunkKey, Chunk, store.InMemory, ChunkIndexes>
+
 pub type State {
   pub runs: store.Table<Text, Run, store.InMemory, RunIndexes> = store.Table(),
   pub timesteps: store.Table<TimestepKey, Timestep, store.InMemory, TimestepIndexes> =
     store.Table(),
   pub slabs: store.Table<SlabKey, Coverage, store.InMemory, SlabIndexes> = store.Table(),
-  pub chunks: store.Table<ChunkKey, Chunk, store.InMemory, ChunkIndexes> = store.Table(),
+  pub chunks: Chunks = store.Table(),
   // When a run of each name was last purged. A later one has other files at the same addresses.
   pub purged_names: store.Table<Text, Moment> = store.Table(),
 }
@@ -101,7 +103,7 @@ SlabIndexes is store.Indexes<SlabKey, Coverage> {
 
 pub data ChunkIndexes { start: store.Index<(Text, Int, Int, Int)> }  // run, timestep, rank, offset
 
-ChunkIndexes is store.Indexes<ChunkKey, Chunk> {
+pub ChunkIndexes is store.Indexes<ChunkKey, Chunk> {
   fn add_keys(edit self, key: ChunkKey, chunk: Chunk) {
     @start.add_unique((key.0, key.1, key.2, chunk.span.start))
   }
@@ -232,7 +234,9 @@ pub State is saved_state.Stored {
 
     if not tx.skips_proof {
       proved require if tiling.is_valid(before) { tiling.is_valid(after) }
-      proved require if readiness.is_valid(before) { readiness.is_valid(after) }
+      proved require if tiling.is_valid(before) and readiness.is_valid(before) {
+        readiness.is_valid(after)
+      }
     }
   }
 }

@@ -83,7 +83,7 @@ test "what a rank sent is only removed by its own run's purge" {
 test "a chunk and a declared size can't be replaced" {
   other = Chunk { span: Span { start: 0, end: 2 }, sha256: "xy" }
   expect not allows(sample(), state => state.chunks.put(("cmip", 0, 0, 0), other))
-  expect not allows(sample(), state => state.slabs.put(("cmip", 0, 1), Coverage(1)))
+  expect not allows(sample(), state => state.slabs.put(("cmip", 0, 1), Coverage { size: 1 }))
 }
 
 fn set_assembly(edit state: State, take assembly: Assembly, take file: AssembledFile? = none) {

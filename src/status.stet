@@ -5,6 +5,7 @@ import server/http { Anyone, Request }
 import server/verbs { Verbs }
 import ./coverage { Span }
 import ./readiness
+import ./slabs
 import ./state {
   ChunkName, Rank, RankCount, RunName, State, Timestep, TimestepKey, TimestepNumber, database,
 }
@@ -109,6 +110,6 @@ fn show_slab(
   database.read(request, state => {
     if state.is_purging(run) { fail error.not_found() }
     slab = error.found(state.slabs.get((run, timestep, rank)))
-    SlabView { size: slab.size, gaps: slab.gaps }
+    SlabView { size: slab.size, gaps: slabs.gaps(state, (run, timestep, rank), slab.size) }
   })
 }

@@ -126,6 +126,22 @@ def burst_larger_than_memory():
     wait_until(lambda: view(timestep).get("file_bytes") == rank_count * len(chunk))
 
 
+def many_gaps_in_one_slab():
+    timestep, contents = "/runs/cmip/timesteps/3", os.urandom(10_000)
+    slab, size = f"{timestep}/slabs/0", len(contents)
+    assert call("PUT", slab, json.dumps({"ranks": 1, "size": size}), {"content-type": "application/json"})[0] == 201
+
+    def send(at):
+        return call("PUT", f"{slab}/chunks/{at}?offset={at}", contents[at : at + 1])[0]
+
+    with ThreadPoolExecutor(32) as pool:
+        assert set(pool.map(send, range(0, size, 2))) == {201}
+        assert view(slab)["gaps"] == [{"start": at, "end": at + 1} for at in range(1, size, 2)]
+        assert set(pool.map(send, range(size - 1, 0, -2))) == {201}
+    check_file(timestep, contents)
+    assert call("GET", f"{timestep}/file", headers={"range": "bytes=999-3500"}) == (206, contents[999:3501])
+
+
 def most_ranks_on_a_full_page():
     for number in range(50):
         declaration = json.dumps({"ranks": 65_536, "size": 1 << 40})
@@ -144,7 +160,7 @@ def purge():
 
 start()
 try:
-    for step in (hundreds_of_ranks_through_two_kills, largest_chunk, burst_larger_than_memory, most_ranks_on_a_full_page, purge):
+    for step in (hundreds_of_ranks_through_two_kills, largest_chunk, burst_larger_than_memory, many_gaps_in_one_slab, most_ranks_on_a_full_page, purge):
         began = time.monotonic()
         step()
         print(f"{step.__name__}: {time.monotonic() - began:.1f} s")
