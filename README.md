@@ -32,7 +32,7 @@ The status page is at http://127.0.0.1:8080/. An operator can re-run the assembl
 | `HOST`, `PORT` | 127.0.0.1, 8080 | Where it listens. `HOSTS` lists the names that it answers to |
 | `DATA` | data | Its folder. Chunks are kept until a purge, so allow twice the model's output |
 | `OPERATOR_TOKENS` | none | `name:token` pairs, with commas between. Without it, nobody can re-run or purge |
-| `BATCH_BYTES` | 67108864 | How much an assembly writes between saves of its progress |
+| `BATCH_BYTES` | 67108864 | How much an assembly writes between saves of its progress, up to 4 GiB |
 
 The log is JSON on standard error. Look for `refused a chunk`, `ranks are late`,
 `a stored chunk is damaged` and `an assembled file is damaged`.

@@ -1,6 +1,10 @@
 // Where the files go, and how they're written.
 import settings
 
+// A batch that uses up its job's minute of processor time is begun again, for ever. This much takes
+// about 5 s, which leaves room for a slower machine.
+const max_batch_bytes = 4 << 30
+
 pub data Settings { chunks_folder: Path, assembled_folder: Path, batch_bytes: Int }
 
 pub fn read() -> Settings {
@@ -8,7 +12,7 @@ pub fn read() -> Settings {
   Settings {
     chunks_folder: "{data_folder}/chunks",
     assembled_folder: "{data_folder}/assembled",
-    batch_bytes: settings.int("BATCH_BYTES", min: 1) else (64 << 20),
+    batch_bytes: settings.int("BATCH_BYTES", min: 1, max: max_batch_bytes) else (64 << 20),
   }
 }
 
