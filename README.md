@@ -91,7 +91,10 @@ unless they name it. The numbers are those of the rules in NOTES.md.
 - A slab's `gaps` have just the bytes that are in none of its chunks (1).
 - A chunk that arrives again changes nothing. It's acknowledged exactly when its offset, size and
   SHA-256 are the same (2).
-- An upload's chunk is recorded only after its file has been saved (3).
+- An upload's chunk is recorded only after its file has been saved. It's acknowledged only if it's a
+  repeat, or the store has saved its record, under the rank, number and offset that it came with (3).
+- Only a purge's job and a refused upload remove chunks' files. The upload removes just the file that
+  it saved, or its run's folder if that run is being purged or is gone (3, 7).
 - Each batch of an assembly takes just the chunks that hold the next bytes of the slabs in rank order,
   and the last batch ends with the last slab. It reads them in that order (4).
 - A batch begins at the saved position. That moves on only to the end of a batch that was written and
@@ -108,13 +111,14 @@ unless they name it. The numbers are those of the rules in NOTES.md.
 - Only an operator begins a purge, and no two runs share a folder of chunks (7).
 
 **Only tested:**
-- Reading requests, including half-closed uploads, and hashing their bytes. Sending replies, and
+- Reading requests, including half-closed uploads, and that the hash is SHA-256. Sending replies, and
   putting the ranks on a page or in the log.
 - Copying a chunk's bytes into the file, and that the batches together make the whole file.
 - That acknowledged chunks outlast crashes, power cuts and disk faults, and that an assembly or a
   purge that was begun gets finished.
 - That a chunk costs about the same to record, whatever order they come in.
-- Who may re-run an assembly, and which files a re-run, a purge or a refused chunk removes.
+- Who may re-run an assembly, which files a re-run or a purge removes, and that a refused chunk's
+  file is never that of an accepted one.
 
 src/main.tests compares the server with a plain model, through restarts, re-runs and purges.
 test/real_size.py kills the built program under 400 ranks, and slow/large_burst.sh sends it 6 GB at

@@ -91,7 +91,11 @@ fn begin(edit state: State, edit tx: Tx, key: TimestepKey, take timestep: Timest
   job.queue(edit tx)
 }
 
-fn BatchJob.queue(self, edit tx: Tx) { Batches {}.add(edit tx, @run, self) }
+fn BatchJob.queue(self, edit tx: Tx) {
+  claim jobs.Queue.add called
+
+  Batches {}.add(edit tx, @run, self)
+}
 
 fn BatchJob.key(self) -> TimestepKey { (@run, @timestep) }
 

@@ -27,7 +27,12 @@ pub fn prepare() { io.make_folders(file_settings.get().chunks_folder) }
 
 pub fn ChunkFile.save(self, bytes: [u8]) {
   claim if succeeds {
-    last io.save(_, contents, durable) returned _ and contents == bytes and durable
+    last io.save(path, contents, durable) returned _
+      and contents == bytes
+      and durable
+      and last ChunkFile.path(named) returned own
+      and named == self
+      and path == own
   }
 
   io.make_folders(folder(@folder_id))

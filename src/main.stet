@@ -26,6 +26,10 @@ import ./uploads
 // No other route or job can record a chunk with `add_chunk`, and so skip saving its bytes.
 claim never uses slabs.add_chunk except [uploads.store_chunk]
 
+// Nor can one remove a chunk's bytes.
+claim never uses chunk_files.ChunkFile.remove except [uploads.store_chunk]
+claim never uses chunk_files.remove_folder except [uploads.store_chunk, purge.remove_folder]
+
 // No other route can send an assembled file, and so skip checking its bytes.
 claim never uses assembled_files.open except [downloads.send_timestep]
 

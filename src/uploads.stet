@@ -5,6 +5,7 @@ import json { Json }
 import logging
 import server/http { Anyone, NoLimit, Request, Response }
 import server/rules
+import server/saved_state
 import server/verbs { Verbs }
 import ./assembly
 import ./chunk_files { ChunkFile }
@@ -73,6 +74,19 @@ fn receive_chunk(
   placement: Placement,
   body: http.Body,
 ) -> Response {
+  // A chunk is acknowledged only if it's stored as it was sent, and under its own name.
+  claim if succeeds {
+    last store_chunk(key, stored, bytes) returned receipt
+      and result.status == receipt.status
+      and key == (run, timestep, rank, number)
+      and bytes == body.bytes
+      and stored.offset == placement.offset
+      and stored.size == bytes.size
+      and last chunk_files.hash(hashed) returned hash
+      and hashed == bytes
+      and stored.sha256 == hash
+  }
+
   upload = Upload {
     offset: placement.offset,
     size: body.bytes.size,
@@ -105,6 +119,20 @@ fn store_chunk(key: ChunkKey, upload: Upload, bytes: [u8]) -> Receipt {
     }
   }
 
+  // It succeeds only for a repeat, or once the store has saved the chunk's record.
+  claim if succeeds { file_to_write returned none or record_chunk returned _ }
+
+  // A refused chunk removes only its own file, or the folder of its run if that's being purged.
+  claim before ChunkFile.remove(removed) {
+    ChunkFile.save(removed, _) returned _ and record_chunk failed Refusal
+  }
+
+  claim before chunk_files.remove_folder(id) {
+    last ChunkFile.save(saved, _) returned _
+      and saved.folder_id == id
+      and record_chunk failed Refusal.purging
+  }
+
   // A chunk that's acknowledged removes no file.
   claim if succeeds {
     ChunkFile.remove never called and chunk_files.remove_folder never called
@@ -112,18 +140,33 @@ fn store_chunk(key: ChunkKey, upload: Upload, bytes: [u8]) -> Receipt {
 
   file = file_to_write(database.state(), key, upload) else return :repeated
   file.save(bytes)
-
-  // Another chunk or a purge may have come while the file was written, so this judges it again.
-  database.change(rules.no_caller(), (state, tx) => {
-    if state.runs.get(key.0)?.folder_id != file.folder_id { fail Refusal.purging }
-    receipt = slabs.add_chunk(edit state, key, upload)
-    assembly.start_if_ready(edit state, edit tx, (key.0, key.1))
-    receipt
-  }) catch Refusal(refusal) {
+  record_chunk(file, upload) catch Refusal(refusal) {
     // Saving the file may have made a purged run's folder again.
     if refusal is :purging { chunk_files.remove_folder(file.folder_id) } else { file.remove() }
     fail refusal
   }
+}
+
+// Another chunk or a purge may have come while the file was written, so this judges it again.
+fn record_chunk(file: ChunkFile, upload: Upload) -> Receipt {
+  claim if succeeds { saved_state.Database.change returned _ }
+
+  key = file.key
+  database.change(rules.no_caller(), (state, tx) => {
+    // This refusal has the folder removed, so it mustn't be given while a live run uses that.
+    claim if fails Refusal.purging {
+      (old state).is_purging(key.0) or (old state).runs.row(key.0)?.folder_id != file.folder_id
+    }
+
+    claim if succeeds {
+      state.chunks.row(key) is some(kept) and upload.is_same_as(kept)
+    }
+
+    if state.runs.get(key.0)?.folder_id != file.folder_id { fail Refusal.purging }
+    receipt = slabs.add_chunk(edit state, key, upload)
+    assembly.start_if_ready(edit state, edit tx, (key.0, key.1))
+    receipt
+  })
 }
 
 // Returns none for a repeat, which needs no file.

@@ -224,3 +224,19 @@ test "in whatever order chunks arrive, recording them costs about the same" (
     expect used_disk_bytes() - before <= 2 * alone * offsets.size
   })
 }
+
+test "whatever fails, a chunk that loses a race doesn't remove the winner's file" {
+  set_time_limit(120s)
+  with_server(() => {
+    rank = FakeRank { rank: 0, of: 1 }
+    _ = rank.declare(2)
+    contents = ["ab", "xy", "xy"]
+    replies = simulate(() => tasks.map(contents, bytes => rank.send(0, 0, bytes)))
+    winner = if rank.send(0, 0, "xy").status() == 409 { "ab" } else { "xy" }
+    for at, reply in replies {
+      if reply.end is :status(200 | 201) { expect contents[at] == winner }
+    }
+
+    expect reaches("assembled") and download().body == winner
+  })
+}
