@@ -162,3 +162,24 @@ test "a purge of many steps takes nothing from runs with like names, which go on
     }
   })
 }
+
+test "whatever fails as a chunk races a purge, the run keeps all of its bytes or none"
+    with scenarios {
+  set_time_limit(120s)
+  with_server(() => {
+    rank = FakeRank { rank: 0, of: 1 }
+    _ = rank.declare(10)
+    _ = rank.send(0, 0, "old a")
+    simulate(() => {
+      _ = tasks.all(() => rank.send(1, 5, "old b"), () => operator().delete("/runs/cmip"))
+      wait(1s)
+    })
+
+    if first_timestep().status() == 404 {
+      expect is_gone("old ")
+    } else {
+      _ = rank.send(1, 5, "old b")
+      expect reaches("assembled") and download().body == "old aold b"
+    }
+  })
+}
