@@ -9,8 +9,15 @@
   timestep that no rank has begun is unknown, and isn't reported as late.
 - **Can a rank take back a wrong size or a wrong chunk?** Not today, since the spec refuses different
   bytes. The only way out is to purge the run.
+- **Should a resend mend a stored chunk that's damaged or gone?** Today it gets 200 and changes nothing,
+  as the spec says of a repeat, so with no backup the run has to be purged. It could rewrite the file.
+- **Should a compressed chunk be refused?** `content-encoding` is ignored, so a gzipped body is stored
+  as it is, and can't be taken back. It could get 415, or be unpacked.
 - **Who is an operator, and who may upload?** Re-running and purging need a token. Uploading and
   reading are open to whoever can reach the service, which is taken to be on the cluster's network.
+  There are no quotas, so one client can fill the memory or the disk, and stop every run until a purge.
+- **May the service remove files in DATA/chunks that it has no record of?** It doesn't, since after a
+  restore of an older store they could be chunks that it had acknowledged. So a few can be left, as below.
 - **When is a run old?** When an operator says so. Nothing is purged by age.
 
 ## Rules that must always hold
@@ -32,9 +39,9 @@
 - A slab may be empty, and is then complete once it's declared. A chunk may not be.
 - A path whose run name or number is out of range gets 404.
 - An `idempotency-key` header is ignored, so a repeat is always compared with what was stored.
-- On a full disk a new chunk gets 507. Repeats and purging still work.
-- A crash during an upload may leave an unused file in DATA/chunks, until its run is purged. If that
-  purge was already under way, the file may be left for good.
+- With the disk or the memory full, a new chunk or a re-run gets 507. Repeats and purging still work.
+- An upload that gets a 5xx, or that a crash cuts off, may leave an unused file in DATA/chunks, until its
+  run is purged. If that purge was already under way, the file may be left for good.
 - Late ranks are logged a minute after a timestep's first declaration, and then after 2, 4, 8 minutes
   and so on. The status page shows them at once.
 - Four batches are assembled at a time. If the disk fails or is full, an assembly stays `assembling`

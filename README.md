@@ -65,7 +65,8 @@ If a purged run had the same name, a request for a range needs the file's `etag`
 
 A chunk may have 64 MiB, a slab 1 TiB, and a timestep 65,536 ranks. A run's name is up to 100 letters,
 digits, `-`, `_` or `.`. The service needs about 0.3 KB of memory for each chunk that it keeps, and
-1 MB for each rank that sends at once. With less, part of a burst may get 503.
+1 MB for each rank that sends at once. With less, part of a burst may get 503. So may one in chunked
+encoding that's over a quarter of the memory, so send a `content-length` if you can.
 
 ## What's proved, and what's tested
 
@@ -114,6 +115,8 @@ unless they name it. The numbers are those of the rules in NOTES.md.
 - Reading requests, including half-closed uploads, and that the hash is SHA-256. Sending replies, and
   putting the ranks on a page or in the log.
 - Copying a chunk's bytes into the file, and that the batches together make the whole file.
+- Which bytes of the file a download sends, and when a range needs the `etag`.
+- That a slab saved by an earlier release is read with the right count of bytes.
 - That acknowledged chunks outlast crashes, power cuts and disk faults, and that an assembly or a
   purge that was begun gets finished.
 - That a chunk costs about the same to record, whatever order they come in.
