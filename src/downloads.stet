@@ -26,6 +26,8 @@ fn send_timestep(
   run: RunName,
   timestep: TimestepNumber,
 ) {
+  claim never uses files except [files.read]
+
   // Nothing is sent until the file on disk is found to be as long as the one that was published.
   claim before http.Stream.send_with(_, _, _) {
     last published(_, key) returned found

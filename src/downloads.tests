@@ -145,6 +145,17 @@ test "a download doesn't go on into a run that's purged, or a later one of its n
   expect next_pieces(state, source, none, span) fails error.Error { status: 404, .. }
 }
 
+test "a range of an empty file is the whole file, or is past its end" {
+  with_server(() => {
+    _ = FakeRank { rank: 0, of: 1 }.upload([])
+    expect reaches("assembled")
+    for (range, status) in [("0-", 200), ("-3", 200), ("1-", 416)] {
+      reply = anonymous().with_header("range", "bytes={range}").get("{timestep_path}/file")
+      expect reply.status() == status
+    }
+  })
+}
+
 fn assemble_one(contents: Str) {
   expect FakeRank { rank: 0, of: 1 }.upload([contents]) == [201, 201] and reaches("assembled")
 }

@@ -3,6 +3,7 @@
 
 import cores
 import error
+import io
 import logging
 import settings
 import system
@@ -29,6 +30,8 @@ claim never uses slabs.add_chunk except [uploads.store_chunk]
 // Nor can one remove a chunk's bytes.
 claim never uses chunk_files.ChunkFile.remove except [uploads.store_chunk]
 claim never uses chunk_files.remove_folder except [uploads.store_chunk, purge.remove_folder]
+claim never uses io.remove_tree except [chunk_files.remove_folder]
+claim never uses io.remove except [chunk_files.ChunkFile.remove, assembled_files.remove]
 
 // No other route can send an assembled file, and so skip checking its bytes.
 claim never uses assembled_files.open except [downloads.send_timestep]

@@ -120,7 +120,9 @@ fn store_chunk(key: ChunkKey, upload: Upload, bytes: [u8]) -> Receipt {
   }
 
   // It succeeds only for a repeat, or once the store has saved the chunk's record.
-  claim if succeeds { file_to_write returned none or record_chunk returned _ }
+  claim if succeeds {
+    file_to_write(_, key, upload) returned none or record_chunk returned _
+  }
 
   // A refused chunk removes only its own file, or the folder of its run if that's being purged.
   claim before ChunkFile.remove(removed) {
@@ -171,6 +173,10 @@ fn record_chunk(file: ChunkFile, upload: Upload) -> Receipt {
 
 // Returns none for a repeat, which needs no file.
 fn file_to_write(state: State, key: ChunkKey, upload: Upload) -> ChunkFile? {
+  claim if succeeds and result is none {
+    state.chunks.row(key) is some(first) and upload.is_same_as(first)
+  }
+
   _ = try slabs.judge(state, key, upload)
   run = state.runs.get(key.0) else panic("a slab has a run")
   ChunkFile { folder_id: run.folder_id, key, offset: upload.offset, sha256: upload.sha256 }
