@@ -18,7 +18,6 @@ pub Coverage is store.Row {
 
     var received = old.size
     for at, gap in old.gaps {
-      invariant received <= old.size
       invariant received >= old.size - (if at == 0 { 0 } else { old.gaps[at - 1].end })
 
       received -= gap.end - gap.start
@@ -53,7 +52,6 @@ pub fn gaps_between(spans: [Span], size: Size) -> List<Span> {
   var gaps = List<Span>(), start = 0
   for at, span in spans {
     invariant start >= 0 and every i in 0..at { spans[i].end <= start }
-    invariant start == 0 or any i in 0..at { spans[i].end == start }
     invariant if is_sorted {
       every byte: Int {
         is_in_any(gaps, byte) == (0 <= byte < start and not is_in_any(spans, byte))

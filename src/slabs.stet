@@ -191,9 +191,6 @@ pub fn gaps(state: State, key: SlabKey, size: Size) -> List<Span> {
   }
 
   received = spans.in_order(state.chunks, key)
-  prove every byte: Int {
-    coverage.is_in_any(received, byte) == tiling.is_stored(state.chunks, key, byte)
-  }
 
   prove if tiling.is_tiled(state, key) and state.slabs.row(key)?.size == size {
     every span in received { span.end <= size }

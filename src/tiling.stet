@@ -55,7 +55,7 @@ pub proof fn complete_means_covered(state: State, key: SlabKey) {
   }
 }
 
-// If a slab gains just the bytes from `start` up to `end`, which may be none, so does its count.
+// If a slab gains just the bytes from `start` up to `end`, so does its count.
 pub proof fn count_grows(was: Chunks, now: Chunks, key: SlabKey, start: Int, end: Int, size: Int) {
   require 0 <= start <= end
   require every byte in start..end { not is_stored(was, key, byte) }
@@ -94,7 +94,6 @@ pub proof fn adding_keeps_valid(was: State, now: State, key: ChunkKey, chunk: Ch
 
   claim is_valid(now)
 
-  prove every byte in span.start..span.end { chunk_has(now.chunks, slab, key.3, byte) }
   count_grows(was.chunks, now.chunks, slab, span.start, span.end, was.slabs.row(slab)?.size else 0)
   prove is_tiled(now, slab)
   prove every other: SlabKey {
@@ -111,6 +110,4 @@ pub proof fn untouched_stays_tiled(was: State, now: State, key: SlabKey) {
   }
 
   claim is_tiled(now, key)
-
-  count_grows(was.chunks, now.chunks, key, 0, 0, was.slabs.row(key)?.size else 0)
 }
