@@ -1,7 +1,7 @@
 // What a rank does in a scenario test.
 import json
 import server/fakes
-import server/scenarios { Reply, anonymous }
+import server/scenarios { Reply, anonymous, main_host, stored_rows }
 
 pub data FakeRank { rank: Int, of: Int, run: Text = "cmip", timestep: Int = 0 }
 
@@ -21,6 +21,18 @@ pub fn FakeRank.chunk_path(self, number: Int, offset: Int) -> Text {
 
 pub fn FakeRank.send(self, number: Int, offset: Int, bytes: [u8]) -> Reply {
   anonymous().call_with_bytes("PUT", @chunk_path(number, offset), bytes)
+}
+
+// Returns the path of the file that the server keeps this chunk in.
+pub fn FakeRank.chunk_file(self, number: Int) -> Text {
+  [run] = stored_rows("runs").filter(row => row.key.trim_chars("\"") == @run)
+    else panic("the run has one row")
+  paths = main_host().edit_disk(disk => disk.files.keys())
+  [path] = paths.filter(path => path.split('/').list() is [.., "chunks", folder, name]
+      and run.value.contains(folder)
+      and name.starts_with("{@timestep}-{@rank}-{number}-"))
+    else panic("the chunk has one file")
+  path
 }
 
 pub fn raw_put(path: Str, body: Str) -> Text {

@@ -1,0 +1,137 @@
+// What a repeat does for a chunk whose file is lost or damaged.
+import server/scenarios {
+  Checkpoint, becomes_true, checkpoint, consistently, kill, main_host, read_file, remove_file,
+  set_disk_fault, start, write_file,
+}
+import ./fake_ranks { FakeRank }
+import ./scenes { download, first_timestep, operator, reaches, timestep_path, with_server }
+
+with scenarios
+
+const first = FakeRank { rank: 0, of: 2 }
+const second = FakeRank { rank: 1, of: 2 }
+
+fn mend_count(since: Checkpoint) -> Int {
+  since.log_lines().count(line => line.contains("mended a chunk"))
+}
+
+fn has_failed_on(rank: Int) -> Bool {
+  view = first_timestep()
+  view.text_at("status") == "failed"
+    and view.int_at("damaged_chunk.rank") == rank
+    and view.int_at("damaged_chunk.number") == 0
+}
+
+fn fails_on(rank: Int) -> Bool { becomes_true(5m, () => has_failed_on(rank)) }
+
+fn ends_assembled() -> Bool {
+  reaches("assembled")
+    and not first_timestep().contains("damaged_chunk")
+    and download().body == "abcdef"
+}
+
+fn send_both() {
+  expect first.upload(["abcd"]) == [201, 201] and second.upload(["ef"]) == [201, 201]
+  expect ends_assembled()
+}
+
+fn rerun() {
+  expect operator().post("{timestep_path}/assembly", "").status() == 202
+}
+
+test "a repeat mends a lost chunk, and its failed timestep is assembled" {
+  with_server(() => {
+    _ = first.upload(["abcd"])
+    remove_file(first.chunk_file(0))
+    _ = second.upload(["ef"])
+    expect fails_on(0)
+
+    since = checkpoint()
+    expect first.send(0, 0, "abcd").status() == 200
+    expect since.was_logged(`"msg":"mended a chunk","run":"cmip","timestep":0,"rank":0,"chunk":0`)
+    expect ends_assembled() and mend_count(since) == 1
+  })
+}
+
+test "only the first bytes and offset mend a chunk, even one that's not known to be damaged" {
+  with_server(() => {
+    _ = first.upload(["abcd"])
+    path = first.chunk_file(0)
+    write_file(path, "abXd")
+    other_bytes = first.send(0, 0, "abXd")
+    expect other_bytes.status() == 409 and other_bytes.text_at("error") == "different_bytes"
+    other_offset = first.send(0, 1, "abcd")
+    expect other_offset.status() == 409 and other_offset.text_at("error") == "different_offset"
+    expect read_file(path) == "abXd"
+
+    expect first.send(0, 0, "abcd").status() == 200
+    expect first_timestep().text_at("status") == "waiting"
+    expect first_timestep().json_at("missing_ranks") == "[1]"
+    kill()
+    start([])
+    _ = second.upload(["ef"])
+    expect ends_assembled()
+  })
+}
+
+fn fail_a_rerun_with_both_damaged() {
+  send_both()
+  write_file(first.chunk_file(0), "ab")
+  remove_file(second.chunk_file(0))
+  rerun()
+  expect fails_on(0) and download().body == "abcdef"
+}
+
+test "once the named chunk is mended, the timestep names the next damaged one" {
+  with_server(batch_bytes: each(1, 1000), () => {
+    fail_a_rerun_with_both_damaged()
+    expect first.send(0, 0, "abcd").status() == 200
+    expect fails_on(1) and download().body == "abcdef"
+    expect second.send(0, 0, "ef").status() == 200
+    expect ends_assembled()
+  })
+}
+
+test "mending another chunk leaves a failed timestep as it is" {
+  with_server(() => {
+    fail_a_rerun_with_both_damaged()
+    since = checkpoint()
+    expect second.send(0, 0, "ef").status() == 200
+    expect consistently(5s, () => has_failed_on(0)) and not since.was_logged("is damaged")
+    expect first.send(0, 0, "abcd").status() == 200
+    expect ends_assembled()
+  })
+}
+
+// The fault `:full` fails every write. With no free bytes, a file can still reuse its own space.
+fn set_full(is_full: Bool, fails_every_write: Bool) {
+  if fails_every_write {
+    set_disk_fault(if is_full { :full } else { :ok })
+  } else {
+    main_host().edit_disk(disk => disk.free_bytes = if is_full { 0 } else { 1_000_000_000 })
+  }
+}
+
+test "mending leaves an assembled file alone, and a full disk refuses only a damaged chunk" {
+  with_server(() => {
+    fails_every_write = each(true, false)
+    send_both()
+    tag = download().header("etag")
+    since = checkpoint()
+    remove_file(first.chunk_file(0))
+    expect first.send(0, 0, "abcd").status() == 200
+    expect consistently(5s, () => first_timestep().text_at("status") == "assembled")
+    expect download().header("etag") == tag
+
+    set_full(true, fails_every_write)
+    expect second.send(0, 0, "ef").status() == 200 and mend_count(since) == 1
+    remove_file(second.chunk_file(0))
+    set_full(true, fails_every_write)
+    expect second.send(0, 0, "ef").status() == 507 and mend_count(since) == 1
+
+    set_full(false, fails_every_write)
+    expect second.send(0, 0, "ef").status() == 200 and mend_count(since) == 2
+    rerun()
+    expect ends_assembled() and download().header("etag") != tag
+  })
+}
