@@ -1,20 +1,25 @@
 // Compares the whole server with a plain model, which keeps each slab as a list of its bytes.
 import json
-import server/scenarios { anonymous, becomes_true, kill, power_loss, start, wait }
+import server/scenarios {
+  anonymous, becomes_true, checkpoint, kill, power_loss, read_file, start, wait,
+}
 import ./fake_ranks { FakeRank }
-import ./scenes { operator, with_server }
+import ./scenes { Damage, operator, with_server }
 
 with scenarios
 
 // There are few of each, so that steps often repeat, overlap or contradict each other.
 type RunName = cmip | cmip2
 type Small = Int where 0 <= it <= 2
+type Pick = Int where 0 <= it <= 3  // one of a run's chunks
 type Content = a | b | cd | ef
 
 type Step =
   | declare(run: RunName, rank: Small, has_three_ranks: Bool, size: Small)
   | send(run: RunName, rank: Small, number: Small, offset: Small, content: Content)
   | finish(run: RunName, rank: Small)
+  | damage(run: RunName, pick: Pick, kind: Damage)
+  | resend(run: RunName, pick: Pick)
   | rerun(RunName)
   | purge(RunName)
   | restart(loses_power: Bool)
@@ -25,12 +30,44 @@ data PlainSlab { bytes: List<u8?>, chunks: Map<Int, (Int, Text)> = Map() }
 
 fn PlainSlab.is_complete(self) -> Bool { not @bytes.has(none) }
 
+data PlainChunk { rank: Int, number: Int, offset: Int, content: Text }
+
 // A run with one timestep. It has no ranks until one declares its slab.
-data PlainRun { name: Text, slabs: List<PlainSlab?> = [] }
+data PlainRun {
+  name: Text,
+  slabs: List<PlainSlab?> = [],
+  damaged: List<PlainChunk> = [],
+  failed_on: PlainChunk? = none,
+  has_file: Bool = false,
+}
 
 fn PlainRun.path(self) -> Text { "/runs/{@name}/timesteps/0" }
 
 fn PlainRun.is_complete(self) -> Bool { @slabs.all(slab => slab?.is_complete() == true) }
+
+// They're in the order of the assembled file.
+fn PlainRun.chunks(self) -> List<PlainChunk> {
+  var chunks = List<PlainChunk>()
+  for rank, slab in @slabs {
+    declared = slab else continue
+    for number, sent in declared.chunks {
+      chunks.push(PlainChunk { rank, number, offset: sent.0, content: sent.1 })
+    }
+  }
+
+  chunks.sorted_by(chunk => (chunk.rank, chunk.offset))
+}
+
+fn PlainRun.pick(self, pick: Int) -> PlainChunk? {
+  chunks = @chunks()
+  if chunks.is_empty() { none } else { chunks[pick % chunks.size] }
+}
+
+fn PlainRun.assemble_if_complete(edit self) {
+  if not @is_complete() { return }
+  @failed_on = @chunks().filter(chunk => @damaged.has(chunk)).first()
+  if @failed_on is none { @has_file = true }
+}
 
 // This and `send` return the status that the server should give.
 fn PlainRun.declare(edit self, rank: Int, rank_count: Int, size: Int) -> Int {
@@ -42,6 +79,7 @@ fn PlainRun.declare(edit self, rank: Int, rank_count: Int, size: Int) -> Int {
   }
 
   @slabs[rank] = PlainSlab { bytes: List.filled(size, none) }
+  @assemble_if_complete()
   201
 }
 
@@ -49,13 +87,18 @@ fn PlainRun.send(edit self, rank: Int, number: Int, offset: Int, content: Str) -
   if rank >= @slabs.size { return 404 }
   edit slab = @slabs[rank] else return 404
   if slab.chunks.get(number) is some(first) {
-    return if first.0 == offset and first.1 == content { 200 } else { 409 }
+    if first.0 != offset or first.1 != content { return 409 }
+    repeated = PlainChunk { rank, number, offset, content }
+    @damaged.retain(chunk => chunk != repeated)
+    if @failed_on == repeated { @assemble_if_complete() }
+    return 200
   }
 
   end = offset + content.size
   if end > slab.bytes.size or slab.bytes[offset..end].any(byte => byte is not none) { return 409 }
   for at, byte in content.bytes { slab.bytes[offset + at] = byte }
   slab.chunks[number] = (offset, content)
+  @assemble_if_complete()
   201
 }
 
@@ -65,8 +108,17 @@ fn declare_in_both(edit run: PlainRun, rank: Int, rank_count: Int, size: Int) {
 }
 
 fn send_in_both(edit run: PlainRun, rank: Int, number: Int, offset: Int, content: Str) {
-  reply = FakeRank { rank, of: 0, run: run.name }.send(number, offset, content)
-  expect reply.status() == run.send(rank, number, offset, content)
+  sender = FakeRank { rank, of: 0, run: run.name }
+  was_damaged = run.damaged.has(PlainChunk { rank, number, offset, content })
+  since = checkpoint()
+  status = sender.send(number, offset, content).status()
+  expect status == run.send(rank, number, offset, content)
+  if status < 300 { expect read_file(sender.chunk_file(number)) == content }
+  expect since.was_logged("mended a chunk") == was_damaged
+}
+
+fn resend_in_both(edit run: PlainRun, chunk: PlainChunk) {
+  send_in_both(edit run, chunk.rank, chunk.number, chunk.offset, chunk.content)
 }
 
 // Sends what a slab still lacks, from its last byte to its first.
@@ -88,16 +140,28 @@ fn take_step(edit runs: [PlainRun], step: Step) {
     :send(name, rank, number, offset, content) =>
       send_in_both(edit runs[Int(name)], rank, number, offset, content.name)
     :finish(name, rank) => finish_in_both(edit runs[Int(name)], rank)
+    :damage(name, pick, kind) => {
+      edit run = runs[Int(name)]
+      chunk = run.pick(pick) else return
+      if run.damaged.has(chunk) { return }
+      kind.apply(FakeRank { rank: chunk.rank, of: 0, run: run.name }.chunk_file(chunk.number))
+      run.damaged.push(chunk)
+    }
+    :resend(name, pick) => {
+      edit run = runs[Int(name)]
+      resend_in_both(edit run, run.pick(pick) else return)
+    }
     :rerun(name) => {
-      run = runs[Int(name)]
+      edit run = runs[Int(name)]
       expected = if run.slabs.is_empty() { 404 } else if run.is_complete() { 202 } else { 409 }
       expect operator().post("{run.path()}/assembly", "").status() == expected
+      if expected == 202 { run.assemble_if_complete() }
     }
     :purge(name) => {
       edit run = runs[Int(name)]
       expected = if run.slabs.is_empty() { 404 } else { 202 }
       expect operator().delete("/runs/{run.name}").status() == expected
-      run.slabs.clear()
+      run = PlainRun { name: run.name }
       wait(1s)
     }
     :restart(loses_power) => {
@@ -124,17 +188,26 @@ fn expect_served(run: PlainRun) {
   expect view.json_at("missing_ranks") == json.encode(missing)
   expect view.json_at("incomplete_ranks") == json.encode(incomplete)
   if run.is_complete() {
-    expect becomes_true(1m, () => anonymous().get(run.path()).text_at("status") == "assembled")
-    file = anonymous().get("{run.path()}/file")
-    expect file.status() == 200 and file.bytes() == joined
+    status = if run.failed_on is none { "assembled" } else { "failed" }
+    expect becomes_true(1m, () => anonymous().get(run.path()).text_at("status") == status)
   } else {
     expect view.text_at("status") == "waiting"
-    expect anonymous().get("{run.path()}/file").status() == 409
+  }
+
+  if run.failed_on is some(chunk) {
+    expect anonymous().get(run.path()).json_at("damaged_chunk")
+      == json.object().put("rank", chunk.rank).put("number", chunk.number).finish()
+  }
+
+  file = anonymous().get("{run.path()}/file")
+  if run.has_file {
+    expect file.status() == 200 and file.bytes() == joined
+  } else {
+    expect file.status() == 409
   }
 }
 
-test "the server agrees with a plain list of each slab's bytes" (steps: Steps, batch_bytes: Small) {
-  set_time_limit(120s)
+fn expect_agreement(steps: [Step], batch_bytes: Small) {
   with_server(batch_bytes: 1 + 2 * batch_bytes, () => {
     var runs = RunName.all.map(run => PlainRun { name: run.name })
     for step in steps {
@@ -142,11 +215,51 @@ test "the server agrees with a plain list of each slab's bytes" (steps: Steps, b
       for run in runs { expect_served(run) }
     }
 
-    // Few lists of steps complete a timestep, so this completes whatever they left.
+    // Few lists of steps complete a timestep, so this completes and mends whatever they left.
     for edit run in runs {
       for rank in reverse 0..3 { finish_in_both(edit run, rank) }
       expect run.is_complete()
       expect_served(run)
+      while run.damaged.first() is some(chunk) {
+        resend_in_both(edit run, chunk)
+        expect_served(run)
+      }
+
+      expect run.has_file and run.failed_on is none
     }
   })
+}
+
+test "the server agrees with a plain list of each slab's bytes" (steps: Steps, batch_bytes: Small) {
+  set_time_limit(120s)
+  expect_agreement(steps, batch_bytes)
+}
+
+type Mishap =
+  | damage(pick: Pick, kind: Damage)
+  | resend(pick: Pick)
+  | rerun
+  | restart(loses_power: Bool)
+
+type Mishaps = List<Mishap> where it.size <= 12
+
+// Few of the lists above store a chunk and then damage it. These begin with one slab or both.
+test "it agrees as chunks are damaged and resent, in any order" (
+  mishaps: Mishaps,
+  is_waiting: Bool,
+  batch_bytes: Small,
+) {
+  set_time_limit(120s)
+  var steps: List<Step> = [:finish(:cmip, 1)]
+  if not is_waiting { steps.push(:finish(:cmip, 0)) }
+  for mishap in mishaps {
+    steps.push(match mishap {
+      :damage(pick, kind) => :damage(:cmip, pick, kind)
+      :resend(pick) => :resend(:cmip, pick)
+      :rerun => :rerun(:cmip)
+      :restart(loses_power) => :restart(loses_power)
+    })
+  }
+
+  expect_agreement(steps, batch_bytes)
 }

@@ -1,10 +1,11 @@
 // What a repeat does for a chunk whose file is lost or damaged.
+import tasks
 import server/scenarios {
-  Checkpoint, becomes_true, checkpoint, consistently, kill, main_host, read_file, remove_file,
-  set_disk_fault, start, write_file,
+  count_files_containing, power_loss, wait, Checkpoint, becomes_true, checkpoint, consistently,
+  kill, main_host, read_file, remove_file, set_disk_fault, start, write_file,
 }
 import ./fake_ranks { FakeRank }
-import ./scenes { download, first_timestep, operator, reaches, timestep_path, with_server }
+import ./scenes { Damage, download, first_timestep, operator, reaches, timestep_path, with_server }
 
 with scenarios
 
@@ -133,5 +134,80 @@ test "mending leaves an assembled file alone, and a full disk refuses only a dam
     expect second.send(0, 0, "ef").status() == 200 and mend_count(since) == 2
     rerun()
     expect ends_assembled() and download().header("etag") != tag
+  })
+}
+
+test "whatever fails, a repeat that's acknowledged outlasts a power cut" {
+  set_time_limit(120s)
+  with_server(() => {
+    _ = first.upload(["abcd"])
+    path = first.chunk_file(0)
+    each(Damage.lost, Damage.changed).apply(path)
+
+    // The second try may find what the first one left, and take it for a sound chunk.
+    _ = simulate(() => first.send(0, 0, "abcd"))
+    expect first.send(0, 0, "abcd").status() == 200
+    power_loss()
+    start([])
+    expect read_file(path) == "abcd"
+  })
+}
+
+test "whatever fails, a failed timestep is assembled once its chunk's repeat is acknowledged" {
+  set_time_limit(120s)
+  with_server(batch_bytes: 1000, () => {
+    _ = first.upload(["abcd"])
+    remove_file(first.chunk_file(0))
+    _ = second.upload(["ef"])
+    expect fails_on(0)
+    reply = simulate(() => first.send(0, 0, "abcd"))
+    if reply.end is not :status(200) { expect first.send(0, 0, "abcd").status() == 200 }
+    power_loss()
+    start([])
+    expect ends_assembled()
+  })
+}
+
+test "repeats that race an assembly leave it no reason to fail" {
+  set_time_limit(120s)
+  with_server(() => {
+    send_both()
+    Damage.changed.apply(first.chunk_file(0))
+    delay = 500ms * each(0..8)
+    set_disk_fault(:slow(500ms))
+    simulate(only: [], () => {
+      _ = tasks.map_index(3, task => if task == 0 {
+        wait(delay)
+        rerun()
+      } else {
+        wait(2s)
+        expect first.send(0, 0, "abcd").status() == 200
+      })
+    })
+
+    expect consistently(30s, () => not has_failed_on(0))
+    expect ends_assembled()
+  })
+}
+
+test "whatever fails as repeats race a purge, none of the run comes back" {
+  set_time_limit(120s)
+  with_server(() => {
+    rank = FakeRank { rank: 0, of: 2 }
+    _ = rank.upload(["old a", "old b"])
+    remove_file(rank.chunk_file(0))
+    simulate(() => {
+      _ = tasks.all(
+        () => tasks.map_index(2, at => rank.send(at, 5 * at, ["old a", "old b"][at])),
+        () => operator().delete("/runs/cmip"),
+      )
+      wait(1s)
+    })
+
+    if first_timestep().status() == 404 {
+      expect becomes_true(5m, () => count_files_containing("old ") == 0)
+    } else {
+      expect read_file(rank.chunk_file(1)) == "old b"
+    }
   })
 }

@@ -1,5 +1,5 @@
 // Helpers for the tests that run the real server on a simulated network, disk and clock.
-import server/scenarios { Reply, TestClient, anonymous, becomes_true, main_host }
+import server/scenarios { Reply, TestClient, anonymous, becomes_true, main_host, read_file, remove_file, write_file }
 import ./main
 
 const operator_token = "a-token-for-tests-only"
@@ -37,4 +37,16 @@ pub fn file_starting_with(text: Str) -> Text {
       }))
     else panic("one file has it")
   path
+}
+
+pub type Damage = lost | cut_short | changed | lengthened
+
+pub fn Damage.apply(self, path: Str) {
+  text = read_file(path) else panic("the file is there")
+  match self {
+    :lost => remove_file(path)
+    :cut_short => write_file(path, text[..text.size - 1])
+    :changed => write_file(path, "{text[..text.size - 1]}X")
+    :lengthened => write_file(path, "{text}X")
+  }
 }
