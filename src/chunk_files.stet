@@ -3,6 +3,7 @@
 import codec
 import io
 import sha256
+import system
 import ./file_settings
 import ./state { ChunkKey, ChunkName }
 
@@ -22,9 +23,12 @@ fn ChunkFile.path(self) -> Path {
   "{folder(@folder_id)}/{timestep}-{rank}-{number}-{@offset}-{@sha256}"
 }
 
-// `save` only makes sure that the run's own folder is durable, so call this first.
+// `make_folder` only makes sure that the run's own folder is durable, so call this first.
 pub fn prepare() { io.make_folders(file_settings.get().chunks_folder) }
 
+pub fn make_folder(id: Str) { io.make_folders(folder(id)) }
+
+// It fails if the folder is gone. Whatever fails, a file that was sound stays so.
 pub fn ChunkFile.save(self, bytes: [u8]) {
   claim if succeeds {
     last io.save(path, contents, durable) returned _
@@ -35,8 +39,43 @@ pub fn ChunkFile.save(self, bytes: [u8]) {
       and path == own
   }
 
-  io.make_folders(folder(@folder_id))
   io.save(@path(), bytes)
+}
+
+// Whether the file has just these bytes. It hasn't if it's gone, or the disk fails to read it.
+pub fn ChunkFile.holds(self, bytes: [u8]) -> Bool {
+  has_contents(@path(), bytes) catch io.Error { reason: :missing | :other, .. } { false }
+}
+
+fn has_contents(path: Path, bytes: [u8]) -> Bool {
+  claim never uses files except [files.read]
+  claim every contents: List<u8> {
+    if succeeds and io.holds(path.display(), contents) { result == (contents == bytes) }
+  }
+
+  var input = io.reader(path)
+  while input.fill(1) > 0 {
+    invariant input.name == path.display() and input.end == system.no_limit
+    invariant input.position() <= bytes.size
+    invariant every contents: List<u8> {
+      if io.holds(path.display(), contents) {
+        input.position() <= contents.size
+          and contents[..input.position()] == bytes[..input.position()]
+      }
+    }
+
+    if not bytes[input.position()..].starts_with(input.buffered()) { return false }
+    input.skip(input.buffered().size)
+  }
+
+  input.position() == bytes.size
+}
+
+// A file can be read before it's durable, as when the `save` that made it is under way or was cut
+// off.
+pub fn ChunkFile.sync(self) {
+  io.sync(@path())
+  io.sync_parent(@path())
 }
 
 // Damage is found only at the end, so don't rely on what `add` was given until this has returned.

@@ -28,10 +28,11 @@ pub fn FakeRank.chunk_file(self, number: Int) -> Text {
   [run] = stored_rows("runs").filter(row => row.key.trim_chars("\"") == @run)
     else panic("the run has one row")
   paths = main_host().edit_disk(disk => disk.files.keys())
-  [path] = paths.filter(path => path.split('/').list() is [.., "chunks", folder, name]
+  [path] = paths.filter(
+    path => path.split('/').list() is [.., "chunks", folder, name]
       and run.value.contains(folder)
-      and name.starts_with("{@timestep}-{@rank}-{number}-"))
-    else panic("the chunk has one file")
+      and name.starts_with("{@timestep}-{@rank}-{number}-")
+  ) else panic("the chunk has one file")
   path
 }
 

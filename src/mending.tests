@@ -1,8 +1,9 @@
 // What a repeat does for a chunk whose file is lost or damaged.
 import tasks
 import server/scenarios {
-  count_files_containing, power_loss, wait, Checkpoint, becomes_true, checkpoint, consistently,
-  kill, main_host, read_file, remove_file, set_disk_fault, start, write_file,
+  count_files_containing, count_writes_containing, power_loss, wait, Checkpoint, becomes_true,
+  checkpoint, consistently, kill, main_host, read_file, remove_file, set_disk_fault, start,
+  write_file,
 }
 import ./fake_ranks { FakeRank }
 import ./scenes { Damage, download, first_timestep, operator, reaches, timestep_path, with_server }
@@ -127,13 +128,33 @@ test "mending leaves an assembled file alone, and a full disk refuses only a dam
     set_full(true, fails_every_write)
     expect second.send(0, 0, "ef").status() == 200 and mend_count(since) == 1
     remove_file(second.chunk_file(0))
-    set_full(true, fails_every_write)
+    if not fails_every_write { set_full(true, false) }  // That freed its two bytes.
     expect second.send(0, 0, "ef").status() == 507 and mend_count(since) == 1
 
     set_full(false, fails_every_write)
     expect second.send(0, 0, "ef").status() == 200 and mend_count(since) == 2
     rerun()
     expect ends_assembled() and download().header("etag") != tag
+  })
+}
+
+test "a repeat of a sound chunk writes nothing" {
+  with_server(() => {
+    _ = first.upload(["abcd"])
+    writes = count_writes_containing("abcd")
+    expect first.send(0, 0, "abcd").status() == 200 and count_writes_containing("abcd") == writes
+  })
+}
+
+test "a repeat mends a chunk whose whole folder is lost" {
+  with_server(() => {
+    _ = first.upload(["abcd"])
+    path = first.chunk_file(0)
+    folder = path.cut_last('/').0
+    remove_file(path)
+    main_host().edit_disk(disk => disk.folders.retain((name, _) => name != folder))
+    expect not main_host().edit_disk(disk => disk.is_folder(folder))
+    expect first.send(0, 0, "abcd").status() == 200 and read_file(path) == "abcd"
   })
 }
 

@@ -1,5 +1,7 @@
 // Helpers for the tests that run the real server on a simulated network, disk and clock.
-import server/scenarios { Reply, TestClient, anonymous, becomes_true, main_host, read_file, remove_file, write_file }
+import server/scenarios {
+  Reply, TestClient, anonymous, becomes_true, main_host, read_file, remove_file, write_file,
+}
 import ./main
 
 const operator_token = "a-token-for-tests-only"

@@ -121,18 +121,40 @@ fn store_chunk(key: ChunkKey, upload: Upload, bytes: [u8]) -> Receipt {
 
   // It succeeds only for a repeat, or once the store has saved the chunk's record.
   claim if succeeds {
-    file_to_write(_, key, upload) returned none or record_chunk returned _
+    file_for(_, key, upload) returned (_, true) or record_chunk returned _
   }
 
-  // A refused chunk removes only its own file, or the folder of its run if that's being purged.
+  // New or repeated, it succeeds only if its file was saved, or was found to be right and synced.
+  claim if succeeds {
+    last file_for(_, key, upload) returned (own, _)
+      and (ChunkFile.save(own, bytes) returned _
+        or (ChunkFile.holds(own, bytes) returned true and ChunkFile.sync(own) returned _))
+  }
+
+  // It writes only its own bytes, to its own file, while its run is live. A repeat writes only if
+  // that file is wrong.
+  claim before ChunkFile.save(saved, contents) {
+    contents == bytes
+      and last is_live(current, saved) returned true
+      and not current.is_purging(key.0)
+      and current.runs.row(key.0)?.folder_id == saved.folder_id
+      and (file_for(_, key, upload) returned (saved, false)
+        or (file_for(_, key, upload) returned (saved, true)
+          and ChunkFile.holds(saved, bytes) returned false))
+  }
+
+  // Only a new chunk that's refused removes its own file. A folder goes only if its run is purged.
   claim before ChunkFile.remove(removed) {
-    ChunkFile.save(removed, _) returned _ and record_chunk failed Refusal
+    file_for returned (removed, false)
+      and ChunkFile.save(removed, _) returned _
+      and record_chunk failed Refusal
   }
 
   claim before chunk_files.remove_folder(id) {
-    last ChunkFile.save(saved, _) returned _
-      and saved.folder_id == id
-      and record_chunk failed Refusal.purging
+    last is_live(current, own) returned false
+      and file_for returned (own, _)
+      and own.folder_id == id
+      and (current.is_purging(key.0) or current.runs.row(key.0)?.folder_id != id)
   }
 
   // A chunk that's acknowledged removes no file.
@@ -140,13 +162,55 @@ fn store_chunk(key: ChunkKey, upload: Upload, bytes: [u8]) -> Receipt {
     ChunkFile.remove never called and chunk_files.remove_folder never called
   }
 
-  file = file_to_write(database.state(), key, upload) else return :repeated
-  file.save(bytes)
+  (file, is_repeat) = file_for(database.state(), key, upload)
+  (if is_repeat {
+    store_repeat(file, bytes)
+  } else {
+    store_new(file, upload, bytes)
+  }) catch failure {
+    if is_live(database.state(), file) { fail failure }
+
+    // It may have made a purged run's folder again.
+    chunk_files.remove_folder(file.folder_id)
+    fail Refusal.purging
+  }
+}
+
+fn store_new(file: ChunkFile, upload: Upload, bytes: [u8]) -> Receipt {
+  save_file(file, bytes)
   record_chunk(file, upload) catch Refusal(refusal) {
-    // Saving the file may have made a purged run's folder again.
-    if refusal is :purging { chunk_files.remove_folder(file.folder_id) } else { file.remove() }
+    if refusal is not :purging { file.remove() }
     fail refusal
   }
+}
+
+fn store_repeat(file: ChunkFile, bytes: [u8]) -> Receipt {
+  if file.holds(bytes) {
+    file.sync()
+  } else {
+    save_file(file, bytes)
+    (run, timestep, rank, number) = file.key
+    logging.log(:warn, "mended a chunk", fields: [("run", "{run}")], numbers: [
+      ("timestep", timestep),
+      ("rank", rank),
+      ("chunk", number),
+    ])
+  }
+
+  :repeated
+}
+
+// The run is checked once its folder is there. A later purge then removes the folder, with this
+// file or before it can be saved, so that not even a crash leaves the file behind.
+fn save_file(file: ChunkFile, bytes: [u8]) {
+  chunk_files.make_folder(file.folder_id)
+  if not is_live(database.state(), file) { fail Refusal.purging }
+  file.save(bytes)
+}
+
+// It's false once a purge of the file's run has begun, even if a later run has the same name.
+fn is_live(state: State, file: ChunkFile) -> Bool {
+  state.runs.get(file.key.0)?.folder_id == file.folder_id and not state.is_purging(file.key.0)
 }
 
 // Another chunk or a purge may have come while the file was written, so this judges it again.
@@ -155,7 +219,7 @@ fn record_chunk(file: ChunkFile, upload: Upload) -> Receipt {
 
   key = file.key
   database.change(rules.no_caller(), (state, tx) => {
-    // This refusal has the folder removed, so it mustn't be given while a live run uses that.
+    // This refusal leaves the file for a purge to remove, so it mustn't be given in a live run.
     claim if fails Refusal.purging {
       (old state).is_purging(key.0) or (old state).runs.row(key.0)?.folder_id != file.folder_id
     }
@@ -171,15 +235,18 @@ fn record_chunk(file: ChunkFile, upload: Upload) -> Receipt {
   })
 }
 
-// Returns none for a repeat, which needs no file.
-fn file_to_write(state: State, key: ChunkKey, upload: Upload) -> ChunkFile? {
-  claim if succeeds and result is none {
+// Returns the upload's file, and whether its chunk is already recorded. Fails if it's refused.
+fn file_for(state: State, key: ChunkKey, upload: Upload) -> (ChunkFile, Bool) {
+  claim if succeeds and result.1 {
     state.chunks.row(key) is some(first) and upload.is_same_as(first)
   }
 
-  _ = try slabs.judge(state, key, upload)
+  is_repeat = slabs.judge(state, key, upload) is none
   run = state.runs.get(key.0) else panic("a slab has a run")
-  ChunkFile { folder_id: run.folder_id, key, offset: upload.offset, sha256: upload.sha256 }
+  (
+    ChunkFile { folder_id: run.folder_id, key, offset: upload.offset, sha256: upload.sha256 },
+    is_repeat,
+  )
 }
 
 // This is given every failed request, so it also sees the chunks that never reach `receive_chunk`,
