@@ -14,8 +14,8 @@ import ./batches
 import ./chunk_files { Damaged }
 import ./file_settings
 import ./state {
-  AssembledFile, ChunkName, Position, RunName, State, Timestep, TimestepKey, TimestepNumber,
-  database,
+  AssembledFile, ChunkKey, ChunkName, Position, RunName, State, Timestep, TimestepKey,
+  TimestepNumber, database,
 }
 
 const worker_count = 4
@@ -75,6 +75,18 @@ pub fn start_if_ready(edit state: State, edit tx: Tx, key: TimestepKey) {
   if timestep.assembly is :waiting and state.is_ready(key, timestep.rank_count) {
     begin(edit state, edit tx, key, timestep)
   }
+}
+
+pub fn blames(state: State, key: ChunkKey) -> Bool {
+  state.timestep((key.0, key.1))?.blames(ChunkName { rank: key.2, number: key.3 }) == true
+}
+
+// Call this once the chunk's file is known to be sound.
+pub fn clear_blame(edit state: State, edit tx: Tx, key: ChunkKey) {
+  if not blames(state, key) { return }
+  timestep = state.timesteps.get((key.0, key.1)) else panic("it blames the chunk")
+  tx.allow_when_full()  // as the repeat of a sound chunk is acknowledged even then
+  begin(edit state, edit tx, (key.0, key.1), timestep)
 }
 
 // Each assembly writes a new file, so that an earlier one can be downloaded until it's replaced.

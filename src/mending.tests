@@ -138,6 +138,28 @@ test "mending leaves an assembled file alone, and a full disk refuses only a dam
   })
 }
 
+test "a repeat of the named chunk starts its assembly if it's sound again, even on a full disk" {
+  with_server(() => {
+    _ = first.upload(["abcd"])
+    path = first.chunk_file(0)
+    remove_file(path)
+    _ = second.upload(["ef"])
+    expect fails_on(0)
+
+    write_file(path, "abcd")
+    fails_every_write = each(false, true)
+    set_full(true, fails_every_write)
+    since = checkpoint()
+
+    // If not even the store's reserve can be written, a 200 would leave the timestep failed.
+    expect first.send(0, 0, "abcd").status() == if fails_every_write { 507 } else { 200 }
+    wait(5s)
+    set_full(false, fails_every_write)
+    if fails_every_write { expect first.send(0, 0, "abcd").status() == 200 }
+    expect ends_assembled() and mend_count(since) == 0
+  })
+}
+
 test "a repeat of a sound chunk writes nothing" {
   with_server(() => {
     _ = first.upload(["abcd"])

@@ -53,6 +53,9 @@ pub data Timestep {
   file: AssembledFile? = none,
 }
 
+// Whether its assembly has found this chunk damaged, and has heard of no repeat of it since.
+pub fn Timestep.blames(self, chunk: ChunkName) -> Bool { @assembly == :failed(chunk) }
+
 fn Timestep.unfinished_file_id(self) -> Text? {
   if @assembly is :running(file_id, _) { file_id } else { none }
 }

@@ -163,17 +163,19 @@ fn store_chunk(key: ChunkKey, upload: Upload, bytes: [u8]) -> Receipt {
   }
 
   (file, is_repeat) = file_for(database.state(), key, upload)
-  (if is_repeat {
-    store_repeat(file, bytes)
-  } else {
-    store_new(file, upload, bytes)
-  }) catch failure {
+  store_file(file, is_repeat, upload, bytes) catch failure {
     if is_live(database.state(), file) { fail failure }
 
     // It may have made a purged run's folder again.
     chunk_files.remove_folder(file.folder_id)
     fail Refusal.purging
   }
+}
+
+fn store_file(file: ChunkFile, is_repeat: Bool, upload: Upload, bytes: [u8]) -> Receipt {
+  receipt = if is_repeat { store_repeat(file, bytes) } else { store_new(file, upload, bytes) }
+  if receipt is :repeated { resume_assembly(file) }
+  receipt
 }
 
 fn store_new(file: ChunkFile, upload: Upload, bytes: [u8]) -> Receipt {
@@ -198,6 +200,15 @@ fn store_repeat(file: ChunkFile, bytes: [u8]) -> Receipt {
   }
 
   :repeated
+}
+
+// A sound file may be blamed too, as after a restore, or a crash that followed its mending.
+fn resume_assembly(file: ChunkFile) {
+  if not assembly.blames(database.state(), file.key) { return }
+  database.change(rules.no_caller(), (state, tx) => {
+    if not is_live(state, file) { fail Refusal.purging }
+    assembly.clear_blame(edit state, edit tx, file.key)
+  })
 }
 
 // The run is checked once its folder is there. A later purge then removes the folder, with this
