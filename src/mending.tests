@@ -233,6 +233,22 @@ test "repeats that race an assembly leave it no reason to fail" {
   })
 }
 
+test "an assembly that read a chunk before it was mended doesn't fail on it afterwards" {
+  set_time_limit(120s)
+  with_server(() => {
+    _ = first.upload(["abcd"])
+    _ = second.declare(2)
+    each(Damage.lost, Damage.changed).apply(first.chunk_file(0))
+    simulate(only: [:slow], () => {
+      expect second.send(0, 0, "ef").status() == 201
+      expect first.send(0, 0, "abcd").status() == 200
+      expect consistently(30s, () => not has_failed_on(0))
+    })
+
+    expect ends_assembled()
+  })
+}
+
 test "whatever fails as repeats race a purge, none of the run comes back" {
   set_time_limit(120s)
   with_server(() => {
