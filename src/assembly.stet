@@ -83,10 +83,29 @@ pub fn blames(state: State, key: ChunkKey) -> Bool {
 
 // Call this once the chunk's file is known to be sound.
 pub fn clear_blame(edit state: State, edit tx: Tx, key: ChunkKey) {
+  // Only a timestep that has failed on this chunk begins again. No other assembly is disturbed.
+  claim if (old state).timestep((key.0, key.1)) is some(was) {
+    state.timesteps.row((key.0, key.1)) is some(now)
+      and now.file == was.file
+      and if was.assembly == :failed(ChunkName { rank: key.2, number: key.3 }) {
+        now.assembly is :running(_, _) and begin called
+      } else {
+        now.assembly == was.assembly
+      }
+  }
+
+  claim not blames(state, key)
+  claim identical(state, State { ..old state, timesteps: state.timesteps })
+
   if not blames(state, key) { return }
-  timestep = state.timesteps.get((key.0, key.1)) else panic("it blames the chunk")
-  tx.allow_when_full()  // as the repeat of a sound chunk is acknowledged even then
-  begin(edit state, edit tx, (key.0, key.1), timestep)
+  tx.allow_when_full()  // since a sound chunk's repeat is acknowledged even then
+  step = (key.0, key.1)
+  timestep = state.timesteps.get(step) else panic("it blames the chunk")
+  if timestep.assembly == :failed(ChunkName { rank: key.2, number: key.3 }) {
+    begin(edit state, edit tx, step, timestep)
+  } else {
+    state.timesteps.put(step, Timestep { ..timestep, suspect: none })
+  }
 }
 
 // Each assembly writes a new file, so that an earlier one can be downloaded until it's replaced.
@@ -99,7 +118,12 @@ fn begin(edit state: State, edit tx: Tx, key: TimestepKey, take timestep: Timest
     and BatchJob.queue(BatchJob { run: key.0, timestep: key.1, file_id }, _) called
 
   job = BatchJob { run: key.0, timestep: key.1, file_id: tx.new_id() }
-  state.timesteps.put(key, Timestep { ..timestep, assembly: :running(job.file_id, Position {}) })
+  state.timesteps.put(key, Timestep {
+    ..timestep,
+    assembly: :running(job.file_id, Position {}),
+    suspect: none,
+  })
+
   job.queue(edit tx)
 }
 
@@ -175,10 +199,20 @@ fn record_batch(edit state: State, edit tx: Tx, job: BatchJob, outcome: Outcome)
       }
   }
 
+  // Damage to a chunk that isn't the suspect only has the same batch tried again.
+  claim if job.progress(old state) is some((was, _)) and outcome is :damaged(chunk) {
+    state.timesteps.row(job.key()) is some(saved)
+      and if was.suspect == chunk {
+        saved.assembly == :failed(chunk)
+      } else {
+        saved.assembly == was.assembly and saved.suspect == chunk and BatchJob.queue(job, _) called
+      }
+  }
+
   claim if job.progress(old state) is none { identical(state, old state) }
 
   (found, _) = job.progress(state) else return Removals {}.add(edit tx, job.run, job.file_id)
-  var timestep = found
+  var timestep = Timestep { ..found, suspect: none }
   match outcome {
     :reached(end) if end.rank < timestep.rank_count => {
       timestep.assembly = :running(job.file_id, end)
@@ -188,6 +222,10 @@ fn record_batch(edit state: State, edit tx: Tx, job: BatchJob, outcome: Outcome)
       discard_file(edit tx, job.run, timestep)
       timestep.assembly = :finished
       timestep.file = AssembledFile { id: job.file_id, size: end.written }
+    }
+    :damaged(chunk) if found.suspect != chunk => {
+      timestep.suspect = chunk
+      job.queue(edit tx)
     }
     :damaged(chunk) => {
       Removals {}.add(edit tx, job.run, job.file_id)

@@ -44,6 +44,12 @@ pub fn ChunkFile.save(self, bytes: [u8]) {
 
 // Whether the file has just these bytes. It hasn't if it's gone, or the disk fails to read it.
 pub fn ChunkFile.holds(self, bytes: [u8]) -> Bool {
+  claim if succeeds and result {
+    last ChunkFile.path(named) returned own
+      and named == self
+      and has_contents(own, bytes) returned true
+  }
+
   has_contents(@path(), bytes) catch io.Error { reason: :missing | :other, .. } { false }
 }
 
@@ -71,11 +77,18 @@ fn has_contents(path: Path, bytes: [u8]) -> Bool {
   input.position() == bytes.size
 }
 
-// A file can be read before it's durable, as when the `save` that made it is under way or was cut
-// off.
+// A file can be read before it's durable, as when its `save` is under way or was cut off.
 pub fn ChunkFile.sync(self) {
-  io.sync(@path())
-  io.sync_parent(@path())
+  claim if succeeds {
+    last ChunkFile.path(named) returned own
+      and named == self
+      and io.sync(own) returned _
+      and io.sync_parent(own) returned _
+  }
+
+  path = @path()
+  io.sync(path)
+  io.sync_parent(path)
 }
 
 // Damage is found only at the end, so don't rely on what `add` was given until this has returned.

@@ -51,10 +51,15 @@ pub data Timestep {
   report_at: Moment,  // when to log its late ranks next, if it's still waiting
   assembly: Assembly = :waiting,
   file: AssembledFile? = none,
+  // A chunk that the running assembly has found damaged once, and is to read again. A repeat may
+  // have mended it meanwhile, so it only fails on a suspect, and a repeat clears that.
+  suspect: ChunkName? = none,
 }
 
 // Whether its assembly has found this chunk damaged, and has heard of no repeat of it since.
-pub fn Timestep.blames(self, chunk: ChunkName) -> Bool { @assembly == :failed(chunk) }
+pub fn Timestep.blames(self, chunk: ChunkName) -> Bool {
+  @suspect == chunk or @assembly == :failed(chunk)
+}
 
 fn Timestep.unfinished_file_id(self) -> Text? {
   if @assembly is :running(file_id, _) { file_id } else { none }
@@ -234,6 +239,15 @@ pub State is saved_state.Stored {
     kept_files =
       tx.keeps_rule("only an assembly that finishes changes a file", files_were_assembled)
     proved require kept_files
+
+    failures_were_suspected = timesteps.all_changes(before.timesteps, (_, old_step, new_step) => {
+      some(:failed(chunk)) = new_step?.assembly else return true
+      old_step?.blames(chunk) == true
+    })
+
+    kept_failures =
+      tx.keeps_rule("an assembly fails only on a chunk that it suspected", failures_were_suspected)
+    proved require kept_failures
 
     if not tx.skips_proof {
       proved require if tiling.is_valid(before) { tiling.is_valid(after) }

@@ -128,3 +128,11 @@ test "a file is published only by its own assembly, and stays through a re-run" 
   expect allows(state, after => set_assembly(edit after, :running("new", Position {}), file))
   expect not allows(state, after => set_assembly(edit after, :running("new", Position {})))
 }
+
+test "an assembly fails only on the chunk that it suspects" {
+  chunk = ChunkName { rank: 0, number: 0 }
+  suspect = each(none, some(chunk), some(ChunkName { rank: 0, number: 1 }))
+  var before = assembling(sample())
+  _ = before.timesteps.update(("cmip", 0), timestep => { timestep.suspect = suspect })
+  expect allows(before, state => set_assembly(edit state, :failed(chunk))) == (suspect == chunk)
+}

@@ -135,7 +135,7 @@ fn store_chunk(key: ChunkKey, upload: Upload, bytes: [u8]) -> Receipt {
   // that file is wrong.
   claim before ChunkFile.save(saved, contents) {
     contents == bytes
-      and last is_live(current, saved) returned true
+      and last saved_state.Database<State>.state returned current
       and not current.is_purging(key.0)
       and current.runs.row(key.0)?.folder_id == saved.folder_id
       and (file_for(_, key, upload) returned (saved, false)
@@ -151,8 +151,8 @@ fn store_chunk(key: ChunkKey, upload: Upload, bytes: [u8]) -> Receipt {
   }
 
   claim before chunk_files.remove_folder(id) {
-    last is_live(current, own) returned false
-      and file_for returned (own, _)
+    last saved_state.Database<State>.state returned current
+      and last file_for returned (own, _)
       and own.folder_id == id
       and (current.is_purging(key.0) or current.runs.row(key.0)?.folder_id != id)
   }
@@ -173,6 +173,10 @@ fn store_chunk(key: ChunkKey, upload: Upload, bytes: [u8]) -> Receipt {
 }
 
 fn store_file(file: ChunkFile, is_repeat: Bool, upload: Upload, bytes: [u8]) -> Receipt {
+  // The assembly is looked at once the file is sound, so any later read of it finds it so.
+  claim before resume_assembly(_) { store_repeat returned _ or store_new returned _ }
+  claim if succeeds and result is :repeated { resume_assembly(file) returned _ }
+
   receipt = if is_repeat { store_repeat(file, bytes) } else { store_new(file, upload, bytes) }
   if receipt is :repeated { resume_assembly(file) }
   receipt
@@ -204,6 +208,11 @@ fn store_repeat(file: ChunkFile, bytes: [u8]) -> Receipt {
 
 // A sound file may be blamed too, as after a restore, or a crash that followed its mending.
 fn resume_assembly(file: ChunkFile) {
+  claim if succeeds {
+    assembly.blames(_, file.key) returned false
+      or (assembly.clear_blame(_, _, file.key) called and saved_state.Database.change returned _)
+  }
+
   if not assembly.blames(database.state(), file.key) { return }
   database.change(rules.no_caller(), (state, tx) => {
     if not is_live(state, file) { fail Refusal.purging }
@@ -248,16 +257,21 @@ fn record_chunk(file: ChunkFile, upload: Upload) -> Receipt {
 
 // Returns the upload's file, and whether its chunk is already recorded. Fails if it's refused.
 fn file_for(state: State, key: ChunkKey, upload: Upload) -> (ChunkFile, Bool) {
+  claim if succeeds {
+    result.0.key == key
+      and result.0.offset == upload.offset
+      and result.0.sha256 == upload.sha256
+      and state.runs.row(key.0)?.folder_id == result.0.folder_id
+  }
+
   claim if succeeds and result.1 {
     state.chunks.row(key) is some(first) and upload.is_same_as(first)
   }
 
   is_repeat = slabs.judge(state, key, upload) is none
   run = state.runs.get(key.0) else panic("a slab has a run")
-  (
-    ChunkFile { folder_id: run.folder_id, key, offset: upload.offset, sha256: upload.sha256 },
-    is_repeat,
-  )
+  file = ChunkFile { folder_id: run.folder_id, key, offset: upload.offset, sha256: upload.sha256 }
+  (file, is_repeat)
 }
 
 // This is given every failed request, so it also sees the chunks that never reach `receive_chunk`,
