@@ -36,8 +36,9 @@ pub fn FakeRank.chunk_file(self, number: Int) -> Text {
   path
 }
 
-pub fn raw_put(path: Str, body: Str) -> Text {
-  "PUT {path} HTTP/1.1\r\nhost: localhost\r\ncontent-type: application/json\r\ncontent-length: {body.size}\r\n\r\n{body}"
+// Each line of `headers` ends with CR LF.
+pub fn raw_put(path: Str, body: Str, headers: Str = "") -> Text {
+  "PUT {path} HTTP/1.1\r\nhost: localhost\r\n{headers}content-type: application/json\r\ncontent-length: {body.size}\r\n\r\n{body}"
 }
 
 // Sends the requests on one connection, half-closes it, and returns the status of each reply.

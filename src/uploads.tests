@@ -1,3 +1,4 @@
+import codec
 import random
 import tasks
 import server/scenarios {
@@ -238,5 +239,59 @@ test "whatever fails, a chunk that loses a race doesn't remove the winner's file
     }
 
     expect reaches("assembled") and download().body == winner
+  })
+}
+
+fn FakeRank.send_encoded(self, encoding: Str, bytes: [u8]) -> Reply {
+  anonymous()
+    .with_header("content-encoding", encoding)
+    .call_with_bytes("PUT", @chunk_path(0, 0), bytes)
+}
+
+fn gzipped_zeros() -> List<u8> {
+  codec.from_hex("1f8b080000000000020363601805a360140c77000080170b06e8030000")
+    else panic("it's hex")
+}
+
+test "a compressed chunk is refused and logged, whatever is stored" {
+  with_server(() => {
+    rank = FakeRank { rank: 0, of: 1 }
+    zeros = List.filled(1000, u8(0))
+    _ = rank.declare(1000)
+    since = checkpoint()
+    refused = rank.send_encoded("gzip", gzipped_zeros())
+    expect refused.status() == 415 and refused.text_at("error") == "encoded_chunk"
+    expect since.was_logged(
+      `"msg":"refused a chunk","run":"cmip","timestep":"0","rank":"0","chunk":"0","reason":"encoded_chunk"`
+    )
+    expect anonymous().get(rank.slab_path()).json_at("gaps") == `[{"start":0,"end":1000}]`
+
+    expect rank.send(0, 0, zeros).status() == 201
+    expect reaches("assembled") and download().bytes() == zeros
+    expect rank.send_encoded("br", zeros).status() == 415
+    expect FakeRank { rank: 0, of: 1, timestep: 1 }.send_encoded("gzip", gzipped_zeros()).status()
+      == 415
+  })
+}
+
+test "the requests that follow an encoded chunk on a half-closed connection are answered" {
+  with_server(() => {
+    rank = FakeRank { rank: 0, of: 1 }
+    requests = raw_put(rank.slab_path(), `{"ranks":1,"size":4}`)
+      + raw_put(rank.chunk_path(0, 0), "ab", "content-encoding: identity, gzip\r\n")
+      + raw_put(rank.chunk_path(0, 0), "ab", "content-encoding: Identity\r\n")
+      + raw_put(rank.chunk_path(1, 2), "cd")
+    expect send_and_half_close(requests) == [201, 415, 201, 201]
+    expect reaches("assembled") and download().body == "abcd"
+  })
+}
+
+test "compressed bytes with no header are ordinary bytes, and a declaration's header is ignored" {
+  with_server(() => {
+    rank = FakeRank { rank: 0, of: 1 }
+    client = anonymous().with_header("content-encoding", "gzip")
+    expect client.put(rank.slab_path(), `{"ranks":1,"size":29}`).status() == 201
+    expect rank.send(0, 0, gzipped_zeros()).status() == 201
+    expect reaches("assembled") and download().bytes() == gzipped_zeros()
   })
 }
