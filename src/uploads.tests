@@ -5,7 +5,7 @@ import server/scenarios {
   Reply, anonymous, checkpoint, count_files_containing, kill, main_host, power_loss, start,
 }
 import ./fake_ranks { FakeRank, raw_put, send_and_half_close }
-import ./scenes { download, first_timestep, reaches, with_server }
+import ./scenes { Damage, download, first_timestep, reaches, with_server }
 
 with scenarios
 
@@ -293,5 +293,52 @@ test "compressed bytes with no header are ordinary bytes, and a declaration's he
     expect client.put(rank.slab_path(), `{"ranks":1,"size":29}`).status() == 201
     expect rank.send(0, 0, gzipped_zeros()).status() == 201
     expect reaches("assembled") and download().bytes() == gzipped_zeros()
+  })
+}
+
+table Coding     | text: Str       | is_plain: Bool {
+  empty          | ""              | true
+  identity       | "identity"      | true
+  shouted        | " IDENTITY\t"   | true
+  gzip           | "GZip"          | false
+  unknown        | "identity2"     | false
+  with_parameter | "identity;q=1"  | false
+  two_words      | "identity gzip" | false
+  not_ascii      | "é"             | false
+}
+
+type Codings = List<Coding> where it.size <= 2
+type EncodingLines = List<Codings> where it.size <= 3
+
+// What the service has of the chunk, and its status if it isn't encoded.
+table Held    | status: Int {
+  no_slab     | 404
+  nothing     | 201
+  the_same    | 200
+  damaged     | 200
+  other_bytes | 409
+}
+
+test "a chunk gets 415 and changes no file exactly when some coding isn't identity" (
+  lines: EncodingLines,
+  held: Held,
+) {
+  with_server(() => {
+    rank = FakeRank { rank: 0, of: 2 }
+    if held is not :no_slab { _ = rank.declare(4) }
+    if held is :the_same | :damaged { _ = rank.send(0, 0, "<ab>") }
+    if held is :damaged { Damage.changed.apply(rank.chunk_file(0)) }
+    if held is :other_bytes { _ = rank.send(0, 0, "<xy>") }
+
+    var headers = ""
+    for line in lines {
+      headers += "Content-Encoding: {line.map(coding => coding.text).join(",")}\r\n"
+    }
+
+    request = raw_put(rank.chunk_path(0, 0), "<ab>", headers)
+    is_plain = lines.all(line => line.all(coding => coding.is_plain))
+    expect send_and_half_close(request) == [if is_plain { held.status } else { 415 }]
+    is_kept = held is :the_same or (is_plain and held.status < 300)
+    expect count_files_containing("<ab>") == if is_kept { 1 } else { 0 }
   })
 }
