@@ -20,6 +20,7 @@ pub table Refusal   | status: u16 | reason: Literal {
   different_size    | 409         | "the slab was declared with another size"
   undeclared        | 404         | "the slab has to be declared before its chunks are sent"
   empty_chunk       | 400         | "a chunk needs at least one byte"
+  encoded_chunk     | 415         | "a chunk has to be sent as it is, with no content-encoding"
   different_offset  | 409         | "a chunk with this number was received at another offset"
   different_bytes   | 409         | "a chunk with this number was received with other bytes"
   past_the_end      | 409         | "the chunk goes past the slab's declared size"

@@ -67,6 +67,7 @@ data Placement is http.Query { offset: SlabSize }
 
 fn receive_chunk(
   _: Anyone<NoLimit>,
+  request: Request,
   run: RunName,
   timestep: TimestepNumber,
   rank: Rank,
@@ -87,6 +88,10 @@ fn receive_chunk(
       and stored.sha256 == hash
   }
 
+  // Nothing that's stored is looked at or changed for a chunk that's encoded.
+  claim before store_chunk(_, _, _) { is_encoded returned false }
+
+  if is_encoded(request) { fail Refusal.encoded_chunk.error() }
   upload = Upload {
     offset: placement.offset,
     size: body.bytes.size,
@@ -103,6 +108,13 @@ fn receive_chunk(
   }
 
   http.empty(receipt.status)
+}
+
+// The header is a list, whose empty items name nothing.
+fn is_encoded(request: Request) -> Bool {
+  codings = request.header_bytes("content-encoding") else return false
+  codings.split(',')
+    .any(coding => not (coding.trim().is_empty() or coding.trim().equals_no_case_ascii("identity")))
 }
 
 fn store_chunk(key: ChunkKey, upload: Upload, bytes: [u8]) -> Receipt {
