@@ -5,7 +5,9 @@ import hashlib
 import http.client
 import json
 import os
+import pathlib
 import random
+import shutil
 import socket
 import subprocess
 import time
@@ -45,6 +47,10 @@ def start():
 def kill():
     server.kill()
     server.wait()
+
+
+def as_operator(method, path):
+    return call(method, path, headers={"authorization": f"Bearer {TOKEN}"})[0]
 
 
 def raw_put(path, body):
@@ -118,6 +124,62 @@ def largest_chunk():
     assert call("PUT", f"{timestep}/slabs/0/chunks/2?offset=0", chunk + b"!")[0] == 413
 
 
+def mending_the_largest_chunk():
+    timestep, chunk = "/runs/cmip/timesteps/4", os.urandom(MAX_CHUNK)
+    chunk_path = f"{timestep}/slabs/0/chunks/0?offset=0"
+    assert upload(timestep, 0, 1, [chunk]) == [201, 201]
+    check_file(timestep, chunk)
+    [stored] = map(pathlib.Path, glob.glob("data/chunks/*/4-0-0-*"))
+    inode = stored.stat().st_ino
+    assert call("PUT", chunk_path, chunk)[0] == 200 and stored.stat().st_ino == inode
+
+    stored.write_bytes(chunk[:-1] + bytes([chunk[-1] ^ 1]))
+    for coding in (b"gzip", b"\xff"):
+        assert call("PUT", chunk_path, chunk, {"content-encoding": coding})[0] == 415
+    assert as_operator("POST", f"{timestep}/assembly") == 202
+    wait_until(lambda: view(timestep)["status"] == "failed")
+    assert call("PUT", chunk_path, chunk)[0] == 200
+    kill()
+    assert stored.read_bytes() == chunk
+    start()
+    check_file(timestep, chunk)
+
+    # The assembly is still reading this longer file when the repeat is acknowledged.
+    os.truncate(stored, 8 * MAX_CHUNK)
+    assert as_operator("POST", f"{timestep}/assembly") == 202
+    assert call("PUT", chunk_path, chunk)[0] == 200
+    check_file(timestep, chunk)
+
+
+def hundreds_of_ranks_mend_a_lost_folder():
+    timestep, rank_count = "/runs/lost/timesteps/0", 400
+    slabs = [[os.urandom(10_000), os.urandom(1_000)] for _ in range(rank_count)]
+    expected = b"".join(chunk for slab in slabs for chunk in slab)
+    others = set(glob.glob("data/chunks/*"))
+
+    def send(rank):
+        return upload(timestep, rank, rank_count, slabs[rank])
+
+    with ThreadPoolExecutor(rank_count) as pool:
+        assert list(pool.map(send, range(rank_count))) == [[201] * 3] * rank_count
+        check_file(timestep, expected)
+        [folder] = set(glob.glob("data/chunks/*")) - others
+        shutil.rmtree(folder)
+        assert as_operator("POST", f"{timestep}/assembly") == 202
+        assert list(pool.map(send, range(rank_count))) == [[200] * 3] * rank_count
+        check_file(timestep, expected)
+
+        def resend(rank):
+            if rank == rank_count // 2:
+                assert as_operator("DELETE", "/runs/lost") == 202
+            return call("PUT", f"{timestep}/slabs/{rank}/chunks/0?offset=0", slabs[rank][0])[0]
+
+        shutil.rmtree(folder)
+        statuses = set(pool.map(resend, range(rank_count)))
+        assert statuses <= {200, 404, 409}, statuses
+    wait_until(lambda: not os.path.exists(folder))
+
+
 def burst_larger_than_memory():
     timestep, rank_count, chunk = "/runs/cmip/timesteps/2", BURST_RANKS, os.urandom(BURST_CHUNK)
     with ThreadPoolExecutor(rank_count) as pool:
@@ -153,14 +215,14 @@ def most_ranks_on_a_full_page():
 
 
 def purge():
-    assert call("DELETE", "/runs/cmip", headers={"authorization": f"Bearer {TOKEN}"})[0] == 202
+    assert as_operator("DELETE", "/runs/cmip") == 202
     wait_until(lambda: not os.listdir("data/assembled"))
     wait_until(lambda: not os.listdir("data/chunks"))
 
 
 start()
 try:
-    for step in (hundreds_of_ranks_through_two_kills, largest_chunk, burst_larger_than_memory, many_gaps_in_one_slab, most_ranks_on_a_full_page, purge):
+    for step in (hundreds_of_ranks_through_two_kills, largest_chunk, mending_the_largest_chunk, hundreds_of_ranks_mend_a_lost_folder, burst_larger_than_memory, many_gaps_in_one_slab, most_ranks_on_a_full_page, purge):
         began = time.monotonic()
         step()
         print(f"{step.__name__}: {time.monotonic() - began:.1f} s")
