@@ -78,6 +78,11 @@ pub fn start_if_ready(edit state: State, edit tx: Tx, key: TimestepKey) {
 }
 
 pub fn blames(state: State, key: ChunkKey) -> Bool {
+  claim result
+    == (state.timestep((key.0, key.1)) is some(timestep)
+      and (timestep.suspect == ChunkName { rank: key.2, number: key.3 }
+        or timestep.assembly == :failed(ChunkName { rank: key.2, number: key.3 })))
+
   state.timestep((key.0, key.1))?.blames(ChunkName { rank: key.2, number: key.3 }) == true
 }
 

@@ -44,10 +44,11 @@ pub fn ChunkFile.save(self, bytes: [u8]) {
 
 // Whether the file has just these bytes. It hasn't if it's gone, or the disk fails to read it.
 pub fn ChunkFile.holds(self, bytes: [u8]) -> Bool {
-  claim if succeeds and result {
+  claim if succeeds {
     last ChunkFile.path(named) returned own
       and named == self
-      and has_contents(own, bytes) returned true
+      and has_contents(own, bytes) called
+      and result == (has_contents(own, bytes) returned true)
   }
 
   has_contents(@path(), bytes) catch io.Error { reason: :missing | :other, .. } { false }

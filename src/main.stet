@@ -27,7 +27,9 @@ import ./uploads
 // No other route or job can record a chunk with `add_chunk`, and so skip saving its bytes.
 claim never uses slabs.add_chunk except [uploads.store_chunk]
 
-// Nor can one remove a chunk's bytes.
+// Nor can one replace or remove a chunk's bytes.
+claim never uses io.save except [chunk_files.ChunkFile.save]
+claim never uses chunk_files.ChunkFile.save except [uploads.store_chunk]
 claim never uses chunk_files.ChunkFile.remove except [uploads.store_chunk]
 claim never uses chunk_files.remove_folder except [uploads.store_chunk, purge.remove_folder]
 claim never uses io.remove_tree except [chunk_files.remove_folder]

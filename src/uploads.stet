@@ -187,7 +187,7 @@ fn store_chunk(key: ChunkKey, upload: Upload, bytes: [u8]) -> Receipt {
 fn store_file(file: ChunkFile, is_repeat: Bool, upload: Upload, bytes: [u8]) -> Receipt {
   // The assembly is looked at once the file is sound, so any later read of it finds it so.
   claim before resume_assembly(_) { store_repeat returned _ or store_new returned _ }
-  claim if succeeds and result is :repeated { resume_assembly(file) returned _ }
+  claim if succeeds and (is_repeat or result is :repeated) { resume_assembly(file) returned _ }
 
   receipt = if is_repeat { store_repeat(file, bytes) } else { store_new(file, upload, bytes) }
   if receipt is :repeated { resume_assembly(file) }
@@ -221,12 +221,15 @@ fn store_repeat(file: ChunkFile, bytes: [u8]) -> Receipt {
 // A sound file may be blamed too, as after a restore, or a crash that followed its mending.
 fn resume_assembly(file: ChunkFile) {
   claim if succeeds {
-    assembly.blames(_, file.key) returned false
-      or (assembly.clear_blame(_, _, file.key) called and saved_state.Database.change returned _)
+    (last saved_state.Database<State>.state returned current
+        and not assembly.blames(current, file.key))
+      or saved_state.Database.change returned _
   }
 
   if not assembly.blames(database.state(), file.key) { return }
   database.change(rules.no_caller(), (state, tx) => {
+    claim if succeeds { assembly.clear_blame(_, _, file.key) called }
+
     if not is_live(state, file) { fail Refusal.purging }
     assembly.clear_blame(edit state, edit tx, file.key)
   })
