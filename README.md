@@ -34,7 +34,7 @@ The status page is at http://127.0.0.1:8080/. An operator can re-run the assembl
 | `OPERATOR_TOKENS` | none | `name:token` pairs, with commas between. Without it, nobody can re-run or purge |
 | `BATCH_BYTES` | 67108864 | How much an assembly writes between saves of its progress, up to 4 GiB |
 
-The log is JSON on standard error. Look for `refused a chunk`, `ranks are late`,
+The log is JSON on standard error. Look for `refused a chunk`, `mended a chunk`, `ranks are late`,
 `a stored chunk is damaged` and `an assembled file is damaged`.
 
 ## Routes
@@ -55,6 +55,10 @@ The log is JSON on standard error. Look for `refused a chunk`, `ranks are late`,
 
 A `PUT` gets 201 once it's on disk, or 200 if it's a repeat. A refusal is a 4xx with a code such as
 `{"error":"overlap",…}`, which src/slabs.stet lists. After a 408, a 5xx or no reply, send it again.
+Nothing is unpacked, so a chunk whose `content-encoding` names anything but `identity` gets 415.
+
+If a timestep has `failed`, its `damaged_chunk` names a chunk whose file is lost or damaged. Send that
+chunk again as it was first sent. That mends it, and the timestep is assembled again with no operator.
 
 A rank may write its declaration and all of its chunks on one connection, half-close it, and then read
 the replies. Each chunk needs a `content-length` or chunked encoding, since a half-close alone can't
@@ -83,6 +87,7 @@ unless they name it. The numbers are those of the rules in NOTES.md.
 - A timestep is `waiting` exactly as long as some rank's slab isn't complete, and has no file until
   then (4, 5).
 - A new file is begun at its first byte, and is published only by the assembly that wrote it (4).
+- An assembly fails only on a chunk that it had already marked as its suspect (9).
 
 **Proved, of the functions that the routes and jobs call:**
 - A declaration is accepted exactly when its rank is in range, and it agrees with any earlier number
@@ -90,12 +95,20 @@ unless they name it. The numbers are those of the rules in NOTES.md.
 - A new chunk is accepted exactly when its slab is declared, it has some bytes and all of them are
   missing. A refusal changes nothing (1).
 - A slab's `gaps` have just the bytes that are in none of its chunks (1).
-- A chunk that arrives again changes nothing. It's acknowledged exactly when its offset, size and
-  SHA-256 are the same (2).
+- A chunk that arrives again changes no record of a chunk or a slab. It counts as a repeat exactly when
+  its offset, size and SHA-256 are the same, and is otherwise refused (2).
 - An upload's chunk is recorded only after its file has been saved. It's acknowledged only if it's a
   repeat, or the store has saved its record, under the rank, number and offset that it came with (3).
-- Only a purge's job and a refused upload remove chunks' files. The upload removes just the file that
-  it saved, or its run's folder if that run is being purged or is gone (3, 7).
+- A chunk, new or repeated, is acknowledged only after its bytes were saved to its file, or that file
+  was read, had just those bytes, and was synced (8).
+- Only an upload saves a chunk's file. It saves its own bytes to its own file, after finding that no
+  purge of its run has begun. A repeat does so only if it didn't find those bytes there (10).
+- Only a purge's job and a refused upload remove chunks' files. A new chunk removes just the file that
+  it saved, and a repeat never does. Either removes its run's folder only if that run is being purged
+  or is gone (3, 7, 10).
+- Once its file is sound, and before it's acknowledged, a repeat checks whether its timestep suspects it
+  or has failed on it, and if so clears that. Clearing a failure begins a new assembly. Clearing a
+  suspect leaves the assembly where it was (9).
 - Each batch of an assembly takes just the chunks that hold the next bytes of the slabs in rank order,
   and the last batch ends with the last slab. It reads them in that order (4).
 - A batch begins at the saved position. That moves on only to the end of a batch that was written and
@@ -112,17 +125,19 @@ unless they name it. The numbers are those of the rules in NOTES.md.
 - Only an operator begins a purge, and no two runs share a folder of chunks (7).
 
 **Only tested:**
-- Reading requests, including half-closed uploads, and that the hash is SHA-256. Sending replies, and
-  putting the ranks on a page or in the log.
+- Reading requests, including half-closed uploads and `content-encoding`, and that the hash is SHA-256.
+  Sending replies, and what's put on a page or in the log.
 - Copying a chunk's bytes into the file, and that the batches together make the whole file.
 - Which bytes of the file a download sends, and when a range needs the `etag`.
 - That a slab saved by an earlier release is read with the right count of bytes.
 - That acknowledged chunks outlast crashes, power cuts and disk faults, and that an assembly or a
   purge that was begun gets finished.
+- That a repeat which races an assembly still gets its timestep assembled, and that one which races a
+  purge leaves none of the run's bytes (9, 10).
 - That a chunk costs about the same to record, whatever order they come in.
 - Who may re-run an assembly, which files a re-run or a purge removes, and that a refused chunk's
   file is never that of an accepted one.
 
-src/main.tests compares the server with a plain model, through restarts, re-runs and purges.
+src/main.tests compares the server with a plain model, through damage, restarts, re-runs and purges.
 test/real_size.py kills the built program under 400 ranks, and slow/large_burst.sh sends it 6 GB at
 once.
