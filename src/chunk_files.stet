@@ -3,7 +3,6 @@
 import codec
 import io
 import sha256
-import system
 import ./file_settings
 import ./state { ChunkKey, ChunkName }
 
@@ -62,8 +61,6 @@ fn has_contents(path: Path, bytes: [u8]) -> Bool {
 
   var input = io.reader(path)
   while input.fill(1) > 0 {
-    invariant input.name == path.display() and input.end == system.no_limit
-    invariant input.position() <= bytes.size
     invariant every contents: List<u8> {
       if io.holds(path.display(), contents) {
         input.position() <= contents.size
