@@ -168,6 +168,18 @@ test "a repeat of a sound chunk writes nothing" {
   })
 }
 
+test "a repeat mends a chunk that the disk fails to read" {
+  with_server(() => {
+    _ = first.upload(["abcd"])
+    since = checkpoint()
+    reply = simulate(
+      replay: "error(Disk.read_at_yielding, 1, failed(other))",
+      () => first.send(0, 0, "abcd"),
+    )
+    expect reply.status() == 200 and mend_count(since) == 1
+  })
+}
+
 test "a repeat mends a chunk whose whole folder is lost" {
   with_server(() => {
     _ = first.upload(["abcd"])
