@@ -10,12 +10,12 @@ import server/jobs
 import server/saved_state { Tx }
 import server/verbs { Verbs }
 import ./assembled_files { LostProgress }
+import ./attempts { TimestepNumber }
 import ./batches
 import ./chunk_files { Damaged }
 import ./file_settings
 import ./state {
-  AssembledFile, ChunkKey, ChunkName, Position, RunName, State, Timestep, TimestepKey,
-  TimestepNumber, database,
+  AssembledFile, ChunkKey, ChunkName, Position, RunName, State, Timestep, TimestepKey, database,
 }
 
 const worker_count = 4

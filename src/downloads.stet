@@ -8,9 +8,10 @@ import sha256
 import server/http { Anyone, BodyWriter, Request }
 import server/verbs { Verbs }
 import ./assembled_files
+import ./attempts { TimestepNumber }
 import ./coverage { Span }
 import ./pieces { Piece }
-import ./state { AssembledFile, Position, RunName, State, TimestepKey, TimestepNumber, database }
+import ./state { AssembledFile, Position, RunName, State, TimestepKey, database }
 
 pub fn add_routes(edit router: http.Router<Text>) {
   // The largest chunk is hashed between two writes.

@@ -3,20 +3,31 @@ import json
 import server/fakes
 import server/scenarios { Reply, anonymous, main_host, stored_rows }
 
-pub data FakeRank { rank: Int, of: Int, run: Text = "cmip", timestep: Int = 0 }
+pub data FakeRank {
+  rank: Int,
+  of: Int,
+  run: Text = "cmip",
+  timestep: Int = 0,
+  attempt: Int? = none,
+}
 
 pub fn FakeRank.slab_path(self) -> Text { "/runs/{@run}/timesteps/{@timestep}/slabs/{@rank}" }
+
+fn FakeRank.declaration_path(self) -> Text {
+  @slab_path() + (@attempt.map(number => "?attempt={number}") else "")
+}
 
 fn FakeRank.declaration(self, size: Int) -> Text {
   json.object().put("ranks", @of).put("size", size).finish()
 }
 
 pub fn FakeRank.declare(self, size: Int) -> Reply {
-  anonymous().put(@slab_path(), @declaration(size))
+  anonymous().put(@declaration_path(), @declaration(size))
 }
 
 pub fn FakeRank.chunk_path(self, number: Int, offset: Int) -> Text {
   "{@slab_path()}/chunks/{number}?offset={offset}"
+    + (@attempt.map(attempt => "&attempt={attempt}") else "")
 }
 
 pub fn FakeRank.send(self, number: Int, offset: Int, bytes: [u8]) -> Reply {
@@ -49,7 +60,8 @@ pub fn send_and_half_close(requests: Str) -> List<Int> {
 
 // Declares a slab and sends it in these chunks, without waiting for a reply, and then half-closes.
 pub fn FakeRank.upload(self, chunks: [Str]) -> List<Int> {
-  var requests = raw_put(@slab_path(), @declaration(chunks.sum(chunk => chunk.size))), offset = 0
+  var requests = raw_put(@declaration_path(), @declaration(chunks.sum(chunk => chunk.size)))
+  var offset = 0
   for number, chunk in chunks {
     requests += raw_put(@chunk_path(number, offset), chunk)
     offset += chunk.size

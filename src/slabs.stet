@@ -1,5 +1,6 @@
 // Decides what to accept from a rank, and records it.
 import error
+import ./attempts { Attempt }
 import ./coverage { Coverage, Span }
 import ./spans
 import ./state {
@@ -30,6 +31,20 @@ pub table Refusal   | status: u16 | reason: Literal {
 
 pub fn Refusal.error(self) -> error.Error { error.new(@status, "{@reason}", code: "{self}") }
 
+// The upload isn't from the attempt that its timestep belongs to.
+pub data WrongAttempt { current: Attempt }
+
+pub fn WrongAttempt.error(self) -> error.Error {
+  error.conflict("the timestep belongs to attempt {@current}", code: "wrong_attempt")
+}
+
+// Fails unless the timestep takes uploads from this attempt.
+pub fn admit(state: State, key: TimestepKey, attempt: Attempt) {
+  if state.is_purging(key.0) { fail Refusal.purging }
+  current = state.attempt(key)
+  if attempt != current { fail WrongAttempt { current } }
+}
+
 // Records a slab's size. The first slab of a timestep also fixes how many ranks that has.
 pub fn declare(
   edit state: State,
@@ -38,6 +53,7 @@ pub fn declare(
   size: SlabSize,
   now: Moment,
   new_id: Str,
+  attempt: Attempt = 1,
 ) -> Receipt {
   // It's accepted unless it's out of range, contradicts an earlier one, or meets a purge.
   claim succeeds
@@ -77,7 +93,7 @@ pub fn declare(
   }
 
   (run, number, rank) = key
-  if state.is_purging(run) { fail Refusal.purging }
+  admit(state, (run, number), attempt)
   if rank >= rank_count { fail Refusal.rank_out_of_range }
 
   timestep = state.timesteps.get((run, number))
@@ -101,7 +117,7 @@ pub fn declare(
 }
 
 // A chunk as it arrived.
-pub data Upload { offset: SlabSize, size: Size, sha256: Text }
+pub data Upload { offset: SlabSize, size: Size, sha256: Text, attempt: Attempt = 1 }
 
 pub spec fn Upload.is_same_as(self, chunk: Chunk) -> Bool {
   chunk.span.start == @offset and chunk.span.end == @offset + @size and chunk.sha256 == @sha256
@@ -133,7 +149,7 @@ pub fn judge(state: State, key: ChunkKey, upload: Upload) -> (Chunk, Coverage)? 
         })
   }
 
-  if state.is_purging(key.0) { fail Refusal.purging }
+  admit(state, (key.0, key.1), upload.attempt)
   if state.chunks.get(key) is some(first) {
     if first.span.start != upload.offset { fail Refusal.different_offset }
     if first.span.end - first.span.start != upload.size or first.sha256 != upload.sha256 {

@@ -2,6 +2,7 @@
 import json { Json }
 import server/saved_state { Tx }
 import server/store
+import ./attempts { Attempt, Range }
 import ./coverage { Coverage, Span }
 import ./readiness
 import ./tiling
@@ -16,7 +17,6 @@ const run_name_characters =
   ascii_set_where(c => c is 'a'..='z' | 'A'..='Z' | '0'..='9' | '-' | '_' | '.')
 
 pub type RunName = Text where 1 <= it.size <= 100 and it.skip(0, run_name_characters) == it.size
-pub type TimestepNumber = Int where 0 <= it
 pub type Rank = Int where 0 <= it < max_ranks
 pub type RankCount = Int where 1 <= it <= max_ranks
 pub type SlabSize = Int where 0 <= it <= max_slab_bytes
@@ -28,6 +28,7 @@ pub type ChunkKey = (Text, Int, Int, Int)  // run, timestep, rank, chunk number
 pub data Run {
   folder_id: Text,  // where its chunks are, which a later run of the same name doesn't share
   purge_at: Moment? = none,  // once a purge has been asked for, when its next step is due
+  rewinds: List<Range> = [],  // what attempt 2 took back, then attempt 3, and so on
 }
 
 // The next byte to assemble is at `offset` in the slab of `rank`, and goes at `written` in the
@@ -118,6 +119,11 @@ pub ChunkIndexes is store.Indexes<ChunkKey, Chunk> {
 }
 
 pub fn State.is_purging(self, run: Str) -> Bool { @runs.get(run)?.purge_at is not none }
+
+pub fn State.attempt(self, key: TimestepKey) -> Attempt {
+  run = @runs.get(key.0) else return 1
+  attempts.owner(run.rewinds, key.1)
+}
 
 // A purge takes several changes, so read through this, which hides what one has yet to remove.
 pub fn State.timestep(self, key: TimestepKey) -> Timestep? {

@@ -3,12 +3,11 @@ import error
 import json { Json }
 import server/http { Anyone, Request }
 import server/verbs { Verbs }
+import ./attempts { TimestepNumber }
 import ./coverage { Span }
 import ./readiness
 import ./slabs
-import ./state {
-  ChunkName, Rank, RankCount, RunName, State, Timestep, TimestepKey, TimestepNumber, database,
-}
+import ./state { ChunkName, Rank, RankCount, RunName, State, Timestep, TimestepKey, database }
 
 pub fn add_routes(edit router: http.Router<Text>) {
   router.read("GET /runs/:run/timesteps/:timestep", show_timestep)
@@ -71,6 +70,7 @@ fn stage_of(timestep: Timestep) -> Stage {
 
 data TimestepView is Json {
   status: Stage,
+  attempt: Int,
   file_bytes: Int?,
   damaged_chunk: ChunkName?,
   ranks: Int,
@@ -89,6 +89,7 @@ fn show_timestep(
     awaited = awaited_ranks(state, (run, timestep), found.rank_count)
     TimestepView {
       status: stage_of(found),
+      attempt: state.attempt((run, timestep)),
       file_bytes: found.file?.size,
       damaged_chunk: if found.assembly is :failed(chunk) { chunk } else { none },
       ranks: found.rank_count,

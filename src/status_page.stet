@@ -64,7 +64,7 @@ fn timestep_table(rows: [Html]) -> Html {
   if rows.is_empty() { return nothing }
   """
     <table>
-    <tr><th>Run</th><th>Timestep</th><th>Status</th><th>Missing ranks</th><th>Incomplete ranks</th><th>File</th></tr>
+    <tr><th>Run</th><th>Timestep</th><th>Attempt</th><th>Status</th><th>Missing ranks</th><th>Incomplete ranks</th><th>File</th></tr>
     {rows}
     </table>
     """
@@ -81,7 +81,8 @@ fn timestep_row(state: State, key: TimestepKey) -> Html? {
   }
 
   row: Html = """
-    <tr><td>{run_link(run)}</td><td>{number}</td><td>{progress(state, key, timestep)}</td>
+    <tr><td>{run_link(run)}</td><td>{number}</td><td>{state.attempt(key)}</td>
+    <td>{progress(state, key, timestep)}</td>
     <td class='ranks'>{rank_list.text(awaited.missing)}</td><td class='ranks'>{rank_list.text(awaited.incomplete)}</td>
     <td>{download}</td></tr>
     """

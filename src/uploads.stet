@@ -8,9 +8,10 @@ import server/rules
 import server/saved_state
 import server/verbs { Verbs }
 import ./assembly
+import ./attempts { Attempt, TimestepNumber }
 import ./chunk_files { ChunkFile }
-import ./slabs { Receipt, Refusal, Upload }
-import ./state { ChunkKey, Rank, RankCount, RunName, SlabSize, State, TimestepNumber, database }
+import ./slabs { Receipt, Refusal, Upload, WrongAttempt }
+import ./state { ChunkKey, Rank, RankCount, RunName, SlabSize, State, database }
 
 const max_chunk_bytes = 64 << 20
 
@@ -34,6 +35,8 @@ pub fn add_routes(edit router: http.Router<Text>) {
   })
 }
 
+data Sender is http.Query { attempt: Attempt = 1 }
+
 data Declaration is Json { ranks: RankCount, size: SlabSize }
 
 fn declare_slab(
@@ -42,6 +45,7 @@ fn declare_slab(
   run: RunName,
   timestep: TimestepNumber,
   rank: Rank,
+  sender: Sender,
   declared: Declaration,
 ) -> Response {
   database.write(request, rules.no_caller(), (state, tx) => {
@@ -52,8 +56,12 @@ fn declare_slab(
       declared.size,
       tx.now,
       tx.new_id(),
-    ) catch refusal {
-      fail refusal.error()
+      sender.attempt,
+    ) catch failure {
+      match failure {
+        Refusal(refusal) => fail refusal.error()
+        WrongAttempt(wrong) => fail wrong.error()
+      }
     }
 
     assembly.start_if_ready(edit state, edit tx, (run, timestep))
@@ -63,7 +71,7 @@ fn declare_slab(
 
 type ChunkNumber = Int where 0 <= it
 
-data Placement is http.Query { offset: SlabSize }
+data Placement is http.Query { offset: SlabSize, attempt: Attempt = 1 }
 
 fn receive_chunk(
   _: Anyone<NoLimit>,
@@ -96,11 +104,13 @@ fn receive_chunk(
     offset: placement.offset,
     size: body.bytes.size,
     sha256: chunk_files.hash(body.bytes),
+    attempt: placement.attempt,
   }
 
   receipt = store_chunk((run, timestep, rank, number), upload, body.bytes) catch failure {
     match failure {
       Refusal(refusal) => fail refusal.error()
+      WrongAttempt(wrong) => fail wrong.error()
       io.Error(e) if e.reason is :full => fail error.new(507, "the disk is full", code: "full")
       io.Error(e) => fail e.no_effect_error()
       error.Error(e) => fail e

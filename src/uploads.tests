@@ -342,3 +342,28 @@ test "a chunk gets 415 and changes no file exactly when some coding isn't identi
     expect count_files_containing("<ab>") == if is_kept { 1 } else { 0 }
   })
 }
+
+test "a run begins as attempt 1, and takes no other attempt's uploads" {
+  with_server(() => {
+    (first, later) =
+      (FakeRank { rank: 0, of: 1, attempt: 1 }, FakeRank { rank: 0, of: 1, attempt: 2 })
+    expect later.declare(2).text_at("error") == "wrong_attempt"
+    expect later.send(0, 0, "ab").text_at("message") == "the timestep belongs to attempt 1"
+    expect anonymous().get("/runs/cmip").status() == 404
+
+    expect first.upload(["ab"]) == [201, 201] and later.upload(["ab"]) == [409, 409]
+    expect FakeRank { rank: 0, of: 1 }.upload(["ab"]) == [200, 200]
+    expect first_timestep().int_at("attempt") == 1
+  })
+}
+
+test "an attempt has to be a whole number from 1 up" {
+  with_server(() => {
+    rank = FakeRank { rank: 0, of: 1 }
+    for attempt in ["0", "-1", "", "1.0", "1e0", "one", "%201", "1&attempt=2"] {
+      declared = anonymous().put("{rank.slab_path()}?attempt={attempt}", `{"ranks":1,"size":2}`)
+      sent = anonymous().call_with_bytes("PUT", "{rank.chunk_path(0, 0)}&attempt={attempt}", "ab")
+      expect declared.status() == 400 and sent.status() == 400
+    }
+  })
+}
