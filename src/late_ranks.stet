@@ -18,7 +18,7 @@ pub fn add_reports(edit router: http.Router<Text>) {
 
 fn report(edit state: State, edit tx: Tx, key: TimestepKey) {
   var timestep = state.timesteps.get(key) else panic("a row that's due is there")
-  if not state.is_purging(key.0) {
+  if not state.is_hidden(key) {
     log(key, status.awaited_ranks(state, key, timestep.rank_count))
   }
 

@@ -18,6 +18,7 @@ import ./downloads
 import ./file_settings
 import ./late_ranks
 import ./purge
+import ./rewind
 import ./slabs
 import ./state { database }
 import ./status
@@ -60,6 +61,7 @@ fn add_routes(edit router: http.Router<Text>) {
   downloads.add_routes(edit router)
   assembly.add_routes(edit router)
   purge.add_routes(edit router)
+  rewind.add_routes(edit router)
   late_ranks.add_reports(edit router)
   router.health("/healthz", () => true)
 }

@@ -1,7 +1,9 @@
 // Helpers for the tests that run the real server on a simulated network, disk and clock.
+import json
 import server/scenarios {
-  Reply, TestClient, anonymous, becomes_true, main_host, read_file, remove_file, write_file,
+  Reply, TestClient, anonymous, becomes_true, main_host, read_file, remove_file, wait, write_file,
 }
+import ./fake_ranks { FakeRank }
 import ./main
 
 const operator_token = "a-token-for-tests-only"
@@ -27,6 +29,52 @@ pub fn download() -> Reply { anonymous().get("{timestep_path}/file") }
 
 pub fn reaches(status: Str) -> Bool {
   becomes_true(5m, () => first_timestep().text_at("status") == status)
+}
+
+pub fn status_of(timestep: Int) -> Reply { anonymous().get("/runs/cmip/timesteps/{timestep}") }
+
+pub fn file_of(timestep: Int) -> Reply { anonymous().get("/runs/cmip/timesteps/{timestep}/file") }
+
+pub fn is_unknown(timestep: Int) -> Bool {
+  path = "/runs/cmip/timesteps/{timestep}"
+  ["", "/slabs/0", "/file"].all(part => anonymous().get("{path}{part}").status() == 404)
+    and operator().post("{path}/assembly", "").status() == 404
+}
+
+pub fn is_rewinding(reply: Reply) -> Bool {
+  reply.status() == 503 and reply.text_at("error") == "rewinding"
+}
+
+// Sends the request again for as long as a rewind puts it off.
+pub fn resent(send: fn() -> Reply) -> Reply {
+  for _ in 0..1000 {
+    reply = send()
+    if not is_rewinding(reply) { return reply }
+    wait(100ms)
+  }
+
+  panic("the rewind never ended")
+}
+
+// Sends each rank's slab as one chunk, and waits for the file.
+pub fn fill(timestep: Int, slabs: [Str], attempt: Int? = none) {
+  for rank, slab in slabs {
+    sender = FakeRank { rank, of: slabs.size, timestep, attempt }
+    expect resent(() => sender.declare(slab.size)).status() == 201
+    expect sender.send(0, 0, slab).status() == 201
+  }
+
+  expect becomes_true(5m, () => status_of(timestep).text_at("status") == "assembled")
+}
+
+pub fn ask_to_rewind(attempt: Int, from: Int, through: Int? = none) -> Reply {
+  range = json.object().put("from", from)
+  body = if through is some(last) { range.put("through", last).finish() } else { range.finish() }
+  operator().put("/runs/cmip/attempts/{attempt}", body)
+}
+
+pub fn begin_attempt(attempt: Int, from: Int, through: Int? = none) {
+  expect resent(() => ask_to_rewind(attempt, from, through)).status() == 201
 }
 
 // Returns the path of the one file that begins with this text.

@@ -27,9 +27,12 @@ pub table Refusal   | status: u16 | reason: Literal {
   past_the_end      | 409         | "the chunk goes past the slab's declared size"
   overlap           | 409         | "the chunk overlaps one that was already received"
   purging           | 409         | "the run is being purged"
+  rewinding         | 503         | "a rewind is still removing what it took back"
 }
 
-pub fn Refusal.error(self) -> error.Error { error.new(@status, "{@reason}", code: "{self}") }
+pub fn Refusal.error(self) -> error.Error {
+  error.with_client_message(error.new(@status, "{@reason}", code: "{self}"), @reason)
+}
 
 // The upload isn't from the attempt that its timestep belongs to.
 pub data WrongAttempt { current: Attempt }
@@ -43,6 +46,7 @@ pub fn admit(state: State, key: TimestepKey, attempt: Attempt) {
   if state.is_purging(key.0) { fail Refusal.purging }
   current = state.attempt(key)
   if attempt != current { fail WrongAttempt { current } }
+  if state.is_rewinding(key) { fail Refusal.rewinding }
 }
 
 // Records a slab's size. The first slab of a timestep also fixes how many ranks that has.

@@ -29,6 +29,12 @@ pub data Run {
   folder_id: Text,  // where its chunks are, which a later run of the same name doesn't share
   purge_at: Moment? = none,  // once a purge has been asked for, when its next step is due
   rewinds: List<Range> = [],  // what attempt 2 took back, then attempt 3, and so on
+  rewind_at: Moment? = none,  // until the last of those has no rows left, when its next step is due
+}
+
+// The timesteps that were taken back, while a rewind is removing their rows.
+fn Run.rewinding(self) -> Range? {
+  if @rewind_at is none { none } else { @rewinds.last() }
 }
 
 // The next byte to assemble is at `offset` in the slab of `rank`, and goes at `written` in the
@@ -84,11 +90,13 @@ pub State is store.Tables
 
 pub const database = saved_state.Database<State>.new()
 
-pub data RunIndexes { purges: store.Due, folder: store.Index<Text> }
+pub data RewindStep {}
+pub data RunIndexes { purges: store.Due, rewinds: store.Due<RewindStep>, folder: store.Index<Text> }
 
 RunIndexes is store.Indexes<Text, Run> {
   fn add_keys(edit self, _name: Text, run: Run) {
     @purges.add(run.purge_at)
+    @rewinds.add(run.rewind_at)
     @folder.add_unique(run.folder_id)  // so that a purge can't remove another run's chunks
   }
 }
@@ -120,14 +128,22 @@ pub ChunkIndexes is store.Indexes<ChunkKey, Chunk> {
 
 pub fn State.is_purging(self, run: Str) -> Bool { @runs.get(run)?.purge_at is not none }
 
+pub fn State.is_rewinding(self, key: TimestepKey) -> Bool {
+  @runs.get(key.0)?.rewinding()?.has(key.1) == true
+}
+
+// Whether a purge or a rewind is removing this timestep's rows.
+pub fn State.is_hidden(self, key: TimestepKey) -> Bool { @is_purging(key.0) or @is_rewinding(key) }
+
 pub fn State.attempt(self, key: TimestepKey) -> Attempt {
   run = @runs.get(key.0) else return 1
   attempts.owner(run.rewinds, key.1)
 }
 
-// A purge takes several changes, so read through this, which hides what one has yet to remove.
+// A purge or a rewind takes several changes, so read through this, which hides what one has yet to
+// remove.
 pub fn State.timestep(self, key: TimestepKey) -> Timestep? {
-  if @is_purging(key.0) { none } else { @timesteps.get(key) }
+  if @is_hidden(key) { none } else { @timesteps.get(key) }
 }
 
 pub fn State.complete_slab_count(self, key: TimestepKey) -> Int {
@@ -161,11 +177,17 @@ pub State is saved_state.Stored {
   fn rules(before: State, after: State, edit tx: Tx) {
     State { runs, timesteps, slabs, chunks, purged_names } = after
 
-    operators_purge = runs.all_changes(before.runs, (name, old_run, run) => {
-      before.is_purging(name) or tx.user_id != "" or (old_run is none and run?.purge_at is none)
+    operators_purge = runs.all_changes(before.runs, (name, _, run) => {
+      before.is_purging(name) or tx.user_id != "" or (run is not none and run?.purge_at is none)
     })
 
     tx.guard_rule("only an operator can begin a purge", operators_purge)
+
+    operators_rewind = runs.all_changes(before.runs, (_, old_run, run) => {
+      tx.user_id != "" or run is none or run?.rewinds == (old_run?.rewinds else [])
+    })
+
+    tx.guard_rule("only an operator can begin a rewind", operators_rewind)
 
     // Not even an operator may move a run, since its chunks' records would then lead nowhere.
     folders_are_fixed = runs.all_changes(before.runs, (_, old_run, run) => {
@@ -195,24 +217,25 @@ pub State is saved_state.Stored {
     proved require kept_names
 
     counts_are_fixed = timesteps.all_changes(before.timesteps, (key, old_step, new_step) => {
-      old_step is none or new_step?.rank_count == old_step?.rank_count or before.is_purging(key.0)
+      old_step is none or new_step?.rank_count == old_step?.rank_count or before.is_hidden(key)
     })
 
-    kept_counts = tx.keeps_rule("a number of ranks lasts until a purge", counts_are_fixed)
+    kept_counts =
+      tx.keeps_rule("a number of ranks lasts until a purge or a rewind", counts_are_fixed)
     proved require kept_counts
 
     sizes_are_fixed = slabs.all_changes(before.slabs, (key, old_slab, new_slab) => {
-      old_slab is none or new_slab?.size == old_slab?.size or before.is_purging(key.0)
+      old_slab is none or new_slab?.size == old_slab?.size or before.is_hidden((key.0, key.1))
     })
 
-    kept_sizes = tx.keeps_rule("a declared size lasts until a purge", sizes_are_fixed)
+    kept_sizes = tx.keeps_rule("a declared size lasts until a purge or a rewind", sizes_are_fixed)
     proved require kept_sizes
 
     chunks_are_fixed = chunks.all_changes(before.chunks, (key, old_chunk, _) => {
-      old_chunk is none or before.is_purging(key.0)
+      old_chunk is none or before.is_hidden((key.0, key.1))
     })
 
-    kept_chunks = tx.keeps_rule("a stored chunk lasts until a purge", chunks_are_fixed)
+    kept_chunks = tx.keeps_rule("a stored chunk lasts until a purge or a rewind", chunks_are_fixed)
     proved require kept_chunks
 
     files_are_whole = timesteps.all_changes(before.timesteps, (key, old_step, new_step) => {

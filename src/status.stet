@@ -109,7 +109,7 @@ fn show_slab(
   rank: Rank,
 ) -> SlabView {
   database.read(request, state => {
-    if state.is_purging(run) { fail error.not_found() }
+    if state.is_hidden((run, timestep)) { fail error.not_found() }
     slab = error.found(state.slabs.get((run, timestep, rank)))
     SlabView { size: slab.size, gaps: slabs.gaps(state, (run, timestep, rank), slab.size) }
   })
