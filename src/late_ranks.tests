@@ -1,14 +1,16 @@
+import system { FakeLog }
 import server/scenarios { Checkpoint, becomes_true, checkpoint, kill, start, wait }
+import ./attempts { Range }
 import ./fake_ranks { FakeRank }
 import ./scenes { with_server }
-
-with scenarios
+import ./slabs
+import ./state { Run }
 
 fn reports(since: Checkpoint) -> List<Text> {
   since.log_lines().filter(line => line.contains("ranks are late"))
 }
 
-test "late ranks are logged less and less often, until they arrive" {
+test "late ranks are logged less and less often, until they arrive" with scenarios {
   with_server(() => {
     since = checkpoint()
     _ = FakeRank { rank: 2, of: 4 }.declare(1)
@@ -31,10 +33,24 @@ test "late ranks are logged less and less often, until they arrive" {
   })
 }
 
-test "a long list of ranks is logged whole" {
+test "a long list of ranks is logged whole" with scenarios {
   with_server(() => {
     since = checkpoint()
     for rank in 0..600 by 2 { _ = FakeRank { rank, of: 600 }.declare(0) }
     expect becomes_true(2m, () => since.was_logged(`,597,599"`))
   })
+}
+
+test "a timestep isn't logged as late while a rewind is removing it" with Log = FakeLog.new() {
+  var state = State {}, tx = saved_state.fake_tx("", Moment.epoch())
+  timestep = each(0, 1)
+  _ = slabs.declare(edit state, ("cmip", timestep, 0), 2, 1, tx.now, "id")
+  state.runs.put("cmip", Run {
+    folder_id: "id",
+    rewinds: [Range { from: 1 }],
+    rewind_at: Moment.epoch(),
+  })
+
+  report(edit state, edit tx, ("cmip", timestep))
+  expect Log.lines.size == if timestep == 0 { 1 } else { 0 }
 }

@@ -1,8 +1,13 @@
-import server/scenarios { anonymous, checkpoint, kill, start }
+import server/scenarios {
+  anonymous, becomes_true, checkpoint, count_files_containing, kill, power_loss, set_disk_fault,
+  start, wait,
+}
 import ./fake_ranks { FakeRank }
 import ./scenes {
-  ask_to_rewind, begin_attempt, file_of, fill, is_unknown, operator, status_of, with_server,
+  ask_to_rewind, begin_attempt, file_of, fill, is_rewinding, is_unknown, operator, status_of,
+  with_server,
 }
+import ./slabs { Upload, WrongAttempt }
 
 with scenarios
 
@@ -115,5 +120,93 @@ test "each timestep belongs to the latest attempt whose range holds it, even aft
         expect if attempt == owner { reply.status() < 300 } else { reply.status() == 409 }
       }
     }
+  })
+}
+
+const largest = Int.max_value()
+
+test "between the steps of a rewind, its range is hidden and put off, and the rest carries on" {
+  var state = State {}, tx = saved_state.fake_tx("olga", Moment.epoch())
+  (runs, timesteps) = (["cmi", "cmip", "cmip-"], [0, 1, 2, 3, 4, largest - 1, largest])
+  chunk = Upload { offset: 0, size: 1, sha256: "a" }
+  for run in runs {
+    for timestep in timesteps {
+      for rank in 0..3 {
+        _ = slabs.declare(edit state, (run, timestep, rank), 3, 2, tx.now, run)
+        _ = slabs.add_chunk(edit state, (run, timestep, rank, 0), chunk)
+      }
+    }
+  }
+
+  (from, through) = each<(Int, Int?)>((1, 3), (3, 3), (1, none), (largest, none), (5, 9))
+  range = Range { from, through }
+  (taken, kept) = (timesteps.filter(it => range.has(it)), timesteps.filter(it => not range.has(it)))
+  expect begin(edit state, edit tx, "cmip", 2, range) is :recorded
+  while state.is_rewinding(("cmip", from)) {
+    for timestep in taken {
+      slab = ("cmip", timestep, 0)
+      expect state.timestep(("cmip", timestep)) is none
+      expect slabs.declare(edit state, slab, 3, 2, tx.now, "") fails WrongAttempt { current: 2 }
+      expect slabs.declare(edit state, slab, 3, 2, tx.now, "", attempt: 2) fails Refusal.rewinding
+      expect slabs.add_chunk(edit state, ("cmip", timestep, 0, 0), Upload {
+        ..chunk,
+        attempt: 2,
+      }) fails Refusal.rewinding
+    }
+
+    for timestep in kept {
+      expect slabs.add_chunk(edit state, ("cmip", timestep, 0, 0), chunk) is :repeated
+    }
+
+    expect begin(edit state, edit tx, "cmip", 2, range) is :repeated
+    expect begin(edit state, edit tx, "cmip", 3, range) fails error.Error { status: 503, .. }
+    expect begin(edit state, edit tx, "cmip", 4, range) fails error.Error { status: 409, .. }
+    remove_some(edit state, edit tx, "cmip", limit: 2)
+  }
+
+  for run in runs {
+    for timestep in timesteps {
+      left = if run == "cmip" and taken.has(timestep) { 0 } else { 3 }
+      expect state.timesteps.has((run, timestep)) == (left > 0)
+      expect state.slabs.count_under((run, timestep)) == left
+      expect state.chunks.count_under((run, timestep)) == left
+    }
+  }
+}
+
+test "a rewind of many steps hides its range throughout, and ends after a power cut or in a purge" {
+  set_time_limit(120s)
+  with_server(() => {
+    for timestep in 0..=rows_per_step {
+      expect FakeRank { rank: 0, of: 2, timestep }.upload(["old part"]) == [201, 201]
+    }
+
+    fill(rows_per_step + 1, ["old ", "file"])
+    set_disk_fault(:slow(10s))
+    expect ask_to_rewind(2, from: 1).status() == 201
+    since = checkpoint()
+    next = FakeRank { rank: 0, of: 1, timestep: rows_per_step, attempt: 2 }
+    expect is_rewinding(next.send(0, 0, "new"))
+    expect anonymous().get(next.slab_path()).status() == 404
+    expect anonymous().get("/").body.count("slabs complete") == 1
+    expect anonymous().get("/runs/cmip").body.count("<tr><td>") == 1
+
+    is_purged = each(false, true)
+    if is_purged {
+      expect operator().delete("/runs/cmip").status() == 202
+      expect anonymous().get("/runs/cmip/attempts").status() == 404
+      expect ask_to_rewind(2, from: 1).text_at("error") == "purging"
+      expect FakeRank { ..next, attempt: 1 }.send(0, 0, "old").text_at("error") == "purging"
+    }
+
+    power_loss()
+    set_disk_fault(:ok)
+    start([])
+    expect becomes_true(1m, () => count_files_containing("old file") == 0)
+    wait(10s)
+    expect is_unknown(1) and is_unknown(rows_per_step) and is_unknown(0) == is_purged
+    fill(rows_per_step, ["new"], attempt: if is_purged { 1 } else { 2 })
+    expect since.log_lines()
+      .all(line => not line.contains("ranks are late") or line.contains(`"timestep":0,`))
   })
 }

@@ -171,6 +171,18 @@ fn State.has_no_rows_of(self, run: Str) -> Bool {
     and @chunks.count_under(run) == 0
 }
 
+// `:between` leaves out its last timestep, which may be the largest Int.
+fn State.has_no_rows_in(self, run: Str, range: Range) -> Bool {
+  first: TimestepKey = (run, range.from)
+  last: TimestepKey = (run, range.last())
+  @timesteps.keys_in(:between(first, last)).is_empty()
+    and not @timesteps.has(last)
+    and @slabs.keys_in(:between(first, last)).is_empty()
+    and @slabs.count_under(last) == 0
+    and @chunks.keys_in(:between(first, last)).is_empty()
+    and @chunks.count_under(last) == 0
+}
+
 pub State is saved_state.Stored {
   keeps_jobs = true
 
@@ -215,6 +227,31 @@ pub State is saved_state.Stored {
 
     kept_names = tx.keeps_rule("a purged run's name is remembered", purges_are_remembered)
     proved require kept_names
+
+    // So a range is hidden in the change that gives it to a new attempt, and never again for that
+    // one.
+    attempts_are_added = runs.all_changes(before.runs, (_, old_run, new_run) => {
+      run = new_run else return true
+      was = old_run else return run.rewinds.is_empty() and run.rewind_at is none
+      if was.rewind_at is none and run.rewind_at is not none {
+        run.rewinds.size == was.rewinds.size + 1 and run.rewinds[..was.rewinds.size] == was.rewinds
+      } else {
+        run.rewinds == was.rewinds
+      }
+    })
+
+    kept_attempts =
+      tx.keeps_rule("a run's attempts only gain one, as its rewind begins", attempts_are_added)
+    proved require kept_attempts
+
+    rewinds_are_final = runs.all_changes(before.runs, (name, old_run, new_run) => {
+      range = old_run?.rewinding() else return true
+      run = new_run else return true
+      run.rewind_at is not none or after.has_no_rows_in(name, range)
+    })
+
+    kept_rewinds = tx.keeps_rule("a rewind ends only once its range has no rows", rewinds_are_final)
+    proved require kept_rewinds
 
     counts_are_fixed = timesteps.all_changes(before.timesteps, (key, old_step, new_step) => {
       old_step is none or new_step?.rank_count == old_step?.rank_count or before.is_hidden(key)

@@ -136,3 +136,55 @@ test "an assembly fails only on the chunk that it suspects" {
   _ = before.timesteps.update(("cmip", 0), timestep => { timestep.suspect = suspect })
   expect allows(before, state => set_assembly(edit state, :failed(chunk))) == (suspect == chunk)
 }
+
+fn set_rewinds(edit state: State, take rewinds: List<Range>, is_under_way: Bool) {
+  rewind_at = if is_under_way { some(Moment.epoch()) } else { none }
+  state.runs.put("cmip", Run { folder_id: "id", rewinds, rewind_at })
+}
+
+const everything = Range { from: 0 }
+const later = Range { from: 1 }
+
+test "only an operator can begin a rewind" {
+  expect allows(sample(), "olga", state => set_rewinds(edit state, [everything], true))
+  expect not allows(sample(), state => set_rewinds(edit state, [everything], true))
+}
+
+test "an attempt is never changed, and its range is hidden once, when it begins" {
+  var before = sample()
+  is_under_way = each(false, true)
+  set_rewinds(edit before, [later], is_under_way)
+  for rewinds in [[everything], [everything, later], [later, later, later], List<Range>()] {
+    expect not allows(before, "olga", state => set_rewinds(edit state, rewinds, each(false, true)))
+  }
+
+  expect not allows(before, "olga", state => set_rewinds(edit state, [later, everything], false))
+  expect allows(before, "olga", state => set_rewinds(edit state, [later], true)) == is_under_way
+  expect allows(before, "olga", state => set_rewinds(edit state, [later, everything], true))
+    == not is_under_way
+  expect not allows(State {}, "olga", state => set_rewinds(edit state, [later], is_under_way))
+}
+
+test "a rewind can't end while its range has rows" {
+  var before = sample()
+  set_rewinds(edit before, [each(everything, Range { from: 0, through: 0 })], true)
+  left = each("chunks", "slabs", "timesteps", "nothing")
+  is_allowed = allows(before, state => {
+    if left != "chunks" { state.chunks.clear() }
+    if left != "slabs" { state.slabs.clear() }
+    if left != "timesteps" { state.timesteps.clear() }
+    _ = state.runs.update("cmip", run => { run.rewind_at = none })
+  })
+
+  expect is_allowed == (left == "nothing")
+}
+
+test "a rewind removes only what's in its range, and only while it's under way" {
+  var before = sample()
+  (range, is_under_way) = (each(everything, later), each(false, true))
+  set_rewinds(edit before, [everything, range], is_under_way)
+  may_remove = range == everything and is_under_way
+  expect allows(before, state => state.chunks.remove(("cmip", 0, 0, 0))) == may_remove
+  expect allows(before, state => state.slabs.remove(("cmip", 0, 0))) == may_remove
+  expect allows(before, state => state.timesteps.remove(("cmip", 0))) == may_remove
+}
