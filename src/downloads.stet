@@ -8,7 +8,7 @@ import sha256
 import server/http { Anyone, BodyWriter, Request }
 import server/verbs { Verbs }
 import ./assembled_files
-import ./attempts { TimestepNumber }
+import ./attempts { Attempt, TimestepNumber }
 import ./coverage { Span }
 import ./pieces { Piece }
 import ./state { AssembledFile, Position, RunName, State, TimestepKey, database }
@@ -42,7 +42,7 @@ fn send_timestep(
   size = source.file.size
   version = http.Version { tag: source.file.id, size }
   wanted = request.check_preconditions(version)
-  if wanted is (:partial(_, _) | :unsatisfiable) and source.is_name_reused {
+  if wanted is (:partial(_, _) | :unsatisfiable) and (source.is_name_reused or source.attempt > 1) {
     require_tag(request, version)
   }
 
@@ -64,14 +64,14 @@ fn send_timestep(
   })
 }
 
-// Otherwise a client that's resuming would join parts of two runs' files. A re-run needs no such
-// care, since it gives the same bytes.
+// Otherwise a client that's resuming would join parts of two runs' or two attempts' files. A re-run
+// needs no such care, since it gives the same bytes.
 fn require_tag(request: Request, version: http.Version) {
   tag = version.etag()
   if request.header("if-range") != tag and request.header("if-match") != tag {
     fail error.new(
       428,
-      "a purged run had this name, so send the file's etag as if-range",
+      "a purge or a rewind may have replaced this file, so send its etag as if-range",
       code: "name_reused",
     )
   }
@@ -81,6 +81,7 @@ data Published {
   key: TimestepKey,
   folder_id: Text,  // tells its run from a later one of the same name
   is_name_reused: Bool,
+  attempt: Attempt,
   file: AssembledFile,
 }
 
@@ -92,7 +93,13 @@ fn published(state: State, key: TimestepKey) -> Published {
   file = error.found(state.timestep(key)).file
     else fail error.conflict("the timestep hasn't been assembled yet", code: "not_assembled")
   run = state.runs.get(key.0) else panic("a timestep has a run")
-  Published { key, folder_id: run.folder_id, is_name_reused: state.purged_names.has(key.0), file }
+  Published {
+    key,
+    folder_id: run.folder_id,
+    is_name_reused: state.purged_names.has(key.0),
+    attempt: state.attempt(key),
+    file,
+  }
 }
 
 fn open_whole(source: Published) -> io.File {
@@ -134,6 +141,7 @@ fn next_pieces(
 ) -> (List<Piece>, Position) {
   timestep = error.found(state.timestep(source.key))
   if state.runs.get(source.key.0)?.folder_id != source.folder_id { fail error.not_found() }
+  if state.attempt(source.key) != source.attempt { fail error.not_found() }
   start = from else pieces.position_of(state, source.key, span.start)
   pieces.next(state, source.key, timestep.rank_count, start, span.end)
 }

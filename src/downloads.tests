@@ -1,9 +1,14 @@
+import tasks
 import server/scenarios {
   anonymous, becomes_true, checkpoint, count_files_containing, kill, set_disk_fault, start,
   write_file,
 }
+import ./attempts { Range }
 import ./fake_ranks { FakeRank }
-import ./scenes { download, file_starting_with, operator, reaches, timestep_path, with_server }
+import ./scenes {
+  begin_attempt, download, file_of, file_starting_with, fill, operator, reaches, timestep_path,
+  with_server,
+}
 import ./slabs { Upload }
 import ./state { Run }
 
@@ -124,7 +129,7 @@ test "a download answers conditions and odd ranges as HTTP says" {
   })
 }
 
-test "a download doesn't go on into a run that's purged, or a later one of its name" {
+test "a download doesn't go on into a run that's purged, a later one of its name, or a later attempt" {
   var state = State {}
   _ = slabs.declare(edit state, ("cmip", 0, 0), 1, 2, Moment.epoch(), "first")
   _ = slabs.add_chunk(edit state, ("cmip", 0, 0, 0), Upload { offset: 0, size: 2, sha256: "ab" })
@@ -132,15 +137,23 @@ test "a download doesn't go on into a run that's purged, or a later one of its n
     key: ("cmip", 0),
     folder_id: "first",
     is_name_reused: false,
+    attempt: 1,
     file: AssembledFile { id: "file", size: 2 },
   }
 
   span = Span { start: 0, end: 2 }
   expect next_pieces(state, source, none, span).0 == [Piece { span, sha256: "ab" }]
 
+  state.runs.put("cmip", Run { folder_id: "first", rewinds: [Range { from: 1 }] })
+  expect next_pieces(state, source, none, span).0 == [Piece { span, sha256: "ab" }]
+
   state.runs.put(
     "cmip",
-    each(Run { folder_id: "first", purge_at: Moment.epoch() }, Run { folder_id: "later" }),
+    each(
+      Run { folder_id: "first", purge_at: Moment.epoch() },
+      Run { folder_id: "later" },
+      Run { folder_id: "first", rewinds: [Range { from: 0 }] },
+    ),
   )
   expect next_pieces(state, source, none, span) fails error.Error { status: 404, .. }
 }
@@ -178,7 +191,14 @@ test "a download that's resumed isn't finished from a later run of the same name
   })
 }
 
-type Event = rerun | restart | purge_and_resend | purge_another_run
+type Event =
+  | rerun
+  | restart
+  | purge_and_resend
+  | purge_another_run
+  | rewind_and_resend
+  | rewind_others
+
 type Events = List<Event> where it.size <= 4
 
 table Condition | header: Str | names_the_file: Bool {
@@ -211,12 +231,12 @@ fn expect_resumed(first_tag: Str, received: Int, condition: Condition, contents:
   }
 }
 
-test "whatever happens before a download is resumed, it ends as one run's file or is refused" (
+test "whatever happens before a download is resumed, it ends as one attempt's file or is refused" (
   events: Events,
 ) {
   set_time_limit(120s)
   with_server(() => {
-    var contents = "000"
+    var contents = "000", latest_attempt = 1
     assemble_one(contents)
     first_tag = download().header("etag")
     for number, event in events {
@@ -231,12 +251,23 @@ test "whatever happens before a download is resumed, it ends as one run's file o
         }
         :purge_and_resend => {
           purge_and_wait()
+          latest_attempt = 1
           contents = "{number + 1}".repeat(3)
           assemble_one(contents)
         }
         :purge_another_run => {
           _ = FakeRank { rank: 0, of: 1, run: "other" }.declare(1)
           purge_and_wait("other")
+        }
+        :rewind_and_resend => {
+          latest_attempt += 1
+          begin_attempt(latest_attempt, from: 0)
+          contents = "{number + 1}".repeat(3)
+          fill(0, [contents], attempt: latest_attempt)
+        }
+        :rewind_others => {
+          latest_attempt += 1
+          begin_attempt(latest_attempt, from: 1)
         }
       }
     }
@@ -249,5 +280,49 @@ test "whatever happens before a download is resumed, it ends as one run's file o
     current = anonymous().with_header(each("if-range", "if-match"), download().header("etag"))
     part = current.with_header("range", "bytes=1-").get("{timestep_path}/file")
     expect part.status() == 206 and part.body == contents[1..]
+  })
+}
+
+test "a range of a later attempt's file needs its etag" {
+  with_server(() => {
+    for timestep in 0..2 { fill(timestep, ["aa", "aa"]) }
+    old_tag = file_of(1).header("etag")
+    begin_attempt(2, from: 1)
+    fill(1, ["BB", "CC"], attempt: 2)
+
+    (client, path) = (anonymous().with_header("range", "bytes=2-3"), "/runs/cmip/timesteps/1/file")
+    expect client.get(path).status() == 428
+    whole = client.with_header("if-range", old_tag).get(path)
+    expect whole.status() == 200 and whole.body == "BBCC"
+    part = client.with_header("if-range", file_of(1).header("etag")).get(path)
+    expect part.status() == 206 and part.body == "CC"
+    untouched = client.get("{timestep_path}/file")
+    expect untouched.status() == 206 and untouched.body == "aa"
+  })
+}
+
+test "a download that races a rewind is one attempt's file, or is refused" {
+  set_time_limit(120s)
+  with_server(() => {
+    fill(0, ["aa", "aa"])
+    since = checkpoint()
+    (reply, _) = simulate(
+      only: [:slow],
+      () => tasks.all(
+        () => download(),
+        () => {
+          begin_attempt(2, from: 0)
+          fill(0, ["B", "CCC"], attempt: 2)
+        },
+      ),
+    )
+
+    match reply.end {
+      :status(200) => expect reply.body is "aaaa" | "BCCC"
+      :truncated => expect "aaaa".starts_with(reply.body)
+      else => expect reply.text_at("error") is "not_found" | "not_assembled" | "file_missing"
+    }
+
+    expect not since.was_logged("is damaged")
   })
 }
