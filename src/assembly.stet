@@ -189,7 +189,7 @@ fn next_batch(state: State, job: BatchJob, wanted_bytes: Int) -> batches.Batch? 
   batches.next(state, job.key(), timestep.rank_count, position, wanted_bytes)
 }
 
-// Only its own job removes an unfinished file, since only that knows when the writing has stopped.
+// Its own job has to remove an unfinished file, since only that knows when the writing has stopped.
 fn record_batch(edit state: State, edit tx: Tx, job: BatchJob, outcome: Outcome) {
   // It saves where a batch ended and adds the next job, or after the last one publishes the file.
   claim if job.progress(old state) is some((was, _)) and outcome is :reached(end) {
@@ -216,7 +216,11 @@ fn record_batch(edit state: State, edit tx: Tx, job: BatchJob, outcome: Outcome)
 
   claim if job.progress(old state) is none { identical(state, old state) }
 
-  (found, _) = job.progress(state) else return Removals {}.add(edit tx, job.run, job.file_id)
+  (found, _) = job.progress(state) else {
+    tx.allow_when_full()
+    return Removals {}.add(edit tx, job.run, job.file_id)
+  }
+
   var timestep = Timestep { ..found, suspect: none }
   match outcome {
     :reached(end) if end.rank < timestep.rank_count => {
@@ -250,6 +254,11 @@ fn record_batch(edit state: State, edit tx: Tx, job: BatchJob, outcome: Outcome)
 // Call this in the change that replaces or removes a timestep's finished file.
 pub fn discard_file(edit tx: Tx, run: Str, timestep: Timestep) {
   if timestep.file is some(file) { Removals {}.add(edit tx, run, file.id) }
+}
+
+// Its own job removes it too, but on a full disk that may be a minute from its next try.
+pub fn discard_unfinished_file(edit tx: Tx, run: Str, timestep: Timestep) {
+  if timestep.assembly is :running(file_id, _) { Removals {}.add(edit tx, run, file_id) }
 }
 
 fn run_removal(job: jobs.Job<Text>) {

@@ -39,6 +39,7 @@ pub fn next(
   }
 
   run = state.runs.get(key.0) else panic("a timestep has a run")
+  attempt = state.attempt(key)
   var chunks = List<ChunkFile>(), end = start
   while end.rank < rank_count {
     invariant every file in chunks { layout.is_stored(state, key, file) }
@@ -63,6 +64,7 @@ pub fn next(
       key: chunk_key,
       offset: chunk.span.start,
       sha256: chunk.sha256,
+      attempt,
     })
 
     end.offset = chunk.span.end

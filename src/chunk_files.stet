@@ -1,14 +1,19 @@
 // The chunks' bytes, in a folder of DATA/chunks for each run. A file is synced before its row is
 // saved, so a crash can leave a file with no row, but never the reverse.
 import codec
+import file_changes
 import io
+import json { Json }
 import sha256
+import tasks
+import ./attempts { Attempt, Range }
 import ./file_settings
 import ./state { ChunkKey, ChunkName }
 
 // All of this is in the file's name, so two uploads share a file only if they're the same chunk
-// with the same bytes. A refused one then can't overwrite or remove one that was accepted.
-pub data ChunkFile { folder_id: Text, key: ChunkKey, offset: Int, sha256: Text }
+// of the same attempt, with the same bytes. A refused one then can't overwrite or remove one that
+// was accepted, and nor can a rewind that came before it.
+pub data ChunkFile { folder_id: Text, key: ChunkKey, offset: Int, sha256: Text, attempt: Attempt }
 
 // The chunk's file is gone, or no longer has the bytes that were acknowledged.
 pub data Damaged { chunk: ChunkName }
@@ -17,10 +22,23 @@ pub fn hash(bytes: [u8]) -> Text { codec.hex(sha256.sha256(bytes)) }
 
 fn folder(id: Str) -> Path { "{file_settings.get().chunks_folder}/{id}" }
 
-fn ChunkFile.path(self) -> Path {
+// Attempt 1 isn't named, since its files may be from before there were attempts.
+fn ChunkFile.name(self) -> Text {
   (_, timestep, rank, number) = @key
-  "{folder(@folder_id)}/{timestep}-{rank}-{number}-{@offset}-{@sha256}"
+  name = "{timestep}-{rank}-{number}-{@offset}-{@sha256}"
+  if @attempt == 1 { name } else { "{name}-{@attempt}" }
 }
+
+// Returns the timestep and the attempt of the chunk's file with this name, or none if it isn't one.
+fn origin_of(name: Str) -> (Int, Int)? {
+  match name.split('-').list() {
+    [timestep, _, _, _, _] => (try timestep.to_int(), 1)
+    [timestep, _, _, _, _, attempt] => (try timestep.to_int(), try attempt.to_int())
+    else => none
+  }
+}
+
+fn ChunkFile.path(self) -> Path { "{folder(@folder_id)}/{@name()}" }
 
 // `make_folder` only makes sure that the run's own folder is durable, so call this first.
 pub fn prepare() { io.make_folders(file_settings.get().chunks_folder) }
@@ -105,3 +123,29 @@ pub fn ChunkFile.read(self, add: fn([u8]) fails io.Error) {
 pub fn ChunkFile.remove(self) { io.remove(@path()) }
 
 pub fn remove_folder(id: Str) { io.remove_tree(folder(id)) }
+
+// The files that the rewind which began `attempt` takes back.
+pub data TakenBack { folder_id: Text, range: Range, attempt: Attempt }
+pub TakenBack is Json { is_saved = true }
+
+fn TakenBack.has(self, timestep: Int, attempt: Int) -> Bool {
+  @range.has(timestep) and attempt < @attempt
+}
+
+// It goes by the files' names, so that it also finds those that a crash left with no row.
+pub fn TakenBack.remove(self) {
+  run_folder = folder(@folder_id)
+  {
+    for name in io.list_names(run_folder) {
+      _ = tasks.yield_now()
+      (timestep, attempt) = origin_of(name) else continue
+      if @has(timestep, attempt) { io.remove("{run_folder}/{name}", durable: false) }
+    }
+
+    _ = file_changes.remove_temps(run_folder)  // what's left of any save that a crash cut off
+  } catch io.Error { reason: :missing, .. } {
+    return  // The run has no chunks yet, or has been purged.
+  }
+
+  io.sync(run_folder)
+}

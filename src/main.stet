@@ -33,8 +33,14 @@ claim never uses io.save except [chunk_files.ChunkFile.save]
 claim never uses chunk_files.ChunkFile.save except [uploads.store_chunk]
 claim never uses chunk_files.ChunkFile.remove except [uploads.store_chunk]
 claim never uses chunk_files.remove_folder except [uploads.store_chunk, purge.remove_folder]
+claim never uses chunk_files.TakenBack.remove except [rewind.remove_files]
 claim never uses io.remove_tree except [chunk_files.remove_folder]
-claim never uses io.remove except [chunk_files.ChunkFile.remove, assembled_files.remove]
+
+claim never uses io.remove except [
+  chunk_files.ChunkFile.remove,
+  chunk_files.TakenBack.remove,
+  assembled_files.remove,
+]
 
 // No other route can send an assembled file, and so skip checking its bytes.
 claim never uses assembled_files.open except [downloads.send_timestep]

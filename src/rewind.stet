@@ -3,20 +3,37 @@
 import error
 import json { Json }
 import logging
+import tasks
 import server/http { Anyone, Request, Response, SignedIn }
 import server/jobs
 import server/saved_state { Tx }
 import server/verbs { Verbs }
 import ./assembly
 import ./attempts { Range }
+import ./chunk_files { TakenBack }
 import ./slabs { Receipt, Refusal }
 import ./state { Run, RunName, State, TimestepKey, database }
 
 const rows_per_step = 1000
 
+data ChunkRemovals {}
+
+ChunkRemovals is jobs.Queue {
+  name = "chunk_removals"
+  Value = TakenBack
+}
+
 pub fn add_routes(edit router: http.Router<Text>) {
   router.write("PUT /runs/:run/attempts/:attempt", rewind)
   router.read("GET /runs/:run/attempts", list_attempts)
+  options = jobs.Options {
+    waits: jobs.doubling(1s, 1m),
+    give_up: :not_ever,
+    try_timeout: 30m,
+    limits: tasks.Limits { cpu: :total(1m) },
+  }
+
+  router.background(() => ChunkRemovals {}.run_calls(database, :exact, remove_files, options))
   router.background(
     () => jobs.when_due(
       database,
@@ -59,6 +76,7 @@ fn begin(edit state: State, edit tx: Tx, run: Str, attempt: Int, range: Range) -
   found.rewinds.push(range)
   found.rewind_at = tx.now
   state.runs.put(run, found)
+  ChunkRemovals {}.add(edit tx, run, TakenBack { folder_id: found.folder_id, range, attempt })
   :recorded
 }
 
@@ -66,6 +84,10 @@ fn log(run: Str, attempt: Int, range: Range) {
   var numbers: List<(LogLine, Int)> = [("attempt", attempt), ("from", range.from)]
   if range.through is some(last) { numbers.push(("through", last)) }
   logging.log(:info, "rewound a run", fields: [("run", "{run}")], numbers: numbers)
+}
+
+fn remove_files(job: jobs.Job<TakenBack>) {
+  job.value.remove() catch e { fail e.error() }
 }
 
 fn remove_some(edit state: State, edit tx: Tx, run: Str, limit: Int) {
@@ -89,7 +111,11 @@ fn remove_rows(edit state: State, edit tx: Tx, run: Str, range: Range, limit: In
 
   timesteps = state.timesteps.remove_range(:between(first, last), limit)
     + state.timesteps.remove_range(:exactly(last))
-  for (_, timestep) in timesteps { assembly.discard_file(edit tx, run, timestep) }
+  for (_, timestep) in timesteps {
+    assembly.discard_file(edit tx, run, timestep)
+    assembly.discard_unfinished_file(edit tx, run, timestep)
+  }
+
   timesteps.size < limit
 }
 

@@ -1,11 +1,11 @@
 import server/scenarios {
-  anonymous, becomes_true, checkpoint, count_files_containing, kill, power_loss, set_disk_fault,
-  start, wait,
+  main_host, remove_file, write_bytes, anonymous, becomes_true, checkpoint, count_files_containing,
+  kill, power_loss, set_disk_fault, start, wait,
 }
-import ./fake_ranks { FakeRank }
+import ./fake_ranks { FakeRank, raw_put }
 import ./scenes {
-  ask_to_rewind, begin_attempt, file_of, fill, is_rewinding, is_unknown, operator, status_of,
-  with_server,
+  file_count, reaches, resent, timestep_path, ask_to_rewind, begin_attempt, file_of, fill,
+  is_rewinding, is_unknown, operator, status_of, with_server,
 }
 import ./slabs { Upload, WrongAttempt }
 
@@ -202,11 +202,88 @@ test "a rewind of many steps hides its range throughout, and ends after a power 
     power_loss()
     set_disk_fault(:ok)
     start([])
-    expect becomes_true(1m, () => count_files_containing("old file") == 0)
+    expect becomes_true(1m, () => count_files_containing("old ") == (if is_purged { 0 } else { 1 }))
     wait(10s)
     expect is_unknown(1) and is_unknown(rows_per_step) and is_unknown(0) == is_purged
     fill(rows_per_step, ["new"], attempt: if is_purged { 1 } else { 2 })
     expect since.log_lines()
       .all(line => not line.contains("ranks are late") or line.contains(`"timestep":0,`))
+  })
+}
+
+fn ends_with_files(chunks: Int, assembled: Int, time: Duration = 5s) -> Bool {
+  becomes_true(time, () => file_count("chunks") == chunks and file_count("assembled") == assembled)
+}
+
+test "a rewind outlasts a kill, and leaves the next attempt's files even if they have the same bytes" {
+  with_server(() => {
+    fill(0, ["ab", "cd"])
+    set_disk_fault(each<scenarios.DiskFault>(:ok, :slow(1s)))
+    begin_attempt(2, from: 0)
+    kill()
+    set_disk_fault(:ok)
+    start([])
+    expect is_unknown(0)
+
+    fill(0, ["ab", "cd"], attempt: 2)
+    wait(5s)
+    expect operator().post("{timestep_path}/assembly", "").status() == 202
+    expect reaches("assembled") and file_of(0).body == "abcd" and ends_with_files(2, 1)
+  })
+}
+
+test "a chunk that was begun before a rewind isn't taken by the next attempt's slab" {
+  with_server(() => {
+    rank = FakeRank { rank: 0, of: 1 }
+    expect rank.declare(4).status() == 201
+    first_half = raw_put(rank.chunk_path(0, 0), "abcd").trim_suffix("cd")
+    expect write_bytes("stale", first_half, 1s).bytes().is_empty()
+    begin_attempt(2, from: 0)
+    expect resent(() => FakeRank { ..rank, attempt: 2 }.declare(4)).status() == 201
+
+    reply = write_bytes("stale", "cd", 1s).bytes()
+    expect reply.starts_with("HTTP/1.1 409") and reply.contains("wrong_attempt")
+    expect anonymous().get(rank.slab_path()).json_at("gaps") == `[{"start":0,"end":4}]`
+    expect file_count("chunks") == 0
+  })
+}
+
+fn set_free_bytes(bytes: Int) { main_host().edit_disk(disk => disk.free_bytes = bytes) }
+
+test "a failed timestep is taken back on a full disk, and a purge forgets the attempts" {
+  with_server(() => {
+    fill(0, ["ab", "cd"])
+    rank = FakeRank { rank: 0, of: 2 }
+    remove_file(rank.chunk_file(0))
+    expect operator().post("{timestep_path}/assembly", "").status() == 202 and reaches("failed")
+
+    set_free_bytes(0)
+    expect ask_to_rewind(2, from: 0).status() == 201 and ends_with_files(0, 0)
+    set_free_bytes(1_000_000_000)
+    since = checkpoint()
+    expect rank.send(0, 0, "ab").text_at("error") == "wrong_attempt"
+    expect not since.was_logged("mended") and file_count("chunks") == 0
+
+    expect operator().delete("/runs/cmip").status() == 202
+    expect becomes_true(1m, () => not anonymous().get("/runs").contains("cmip"))
+    expect FakeRank { ..rank, attempt: 2 }.declare(2).text_at("error") == "wrong_attempt"
+    expect rank.declare(2).status() == 201
+    expect anonymous().get("/runs/cmip/attempts").body == `{"attempts":[{"attempt":1,"from":0}]}`
+  })
+}
+
+test "an assembly that a full disk has long held up gives back its file at once" {
+  with_server(() => {
+    _ = FakeRank { rank: 0, of: 2 }.upload(["<a", "b", "c", "d", "e", "f", "g>"])
+    set_disk_fault(:slow(1s))
+    _ = FakeRank { rank: 1, of: 2 }.declare(0)
+    expect becomes_true(1m, () => count_files_containing("<abc") == 1)
+    set_free_bytes(0)
+    set_disk_fault(:ok)
+    wait(10m)
+    expect reaches("assembling")
+
+    expect ask_to_rewind(2, from: 0).status() == 201 and ends_with_files(0, 0)
+    expect is_unknown(0)
   })
 }

@@ -89,6 +89,11 @@ pub fn file_starting_with(text: Str) -> Text {
   path
 }
 
+// How many files are below DATA/chunks or DATA/assembled.
+pub fn file_count(folder: Str) -> Int {
+  main_host().edit_disk(disk => disk.files.keys()).count(path => path.contains("data/{folder}/"))
+}
+
 pub type Damage = lost | cut_short | changed | lengthened
 
 pub fn Damage.apply(self, path: Str) {

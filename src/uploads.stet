@@ -240,7 +240,7 @@ fn resume_assembly(file: ChunkFile) {
   database.change(rules.no_caller(), (state, tx) => {
     claim if succeeds { assembly.clear_blame(_, _, file.key) called }
 
-    if not is_live(state, file) { fail Refusal.purging }
+    check_wanted(state, file)
     assembly.clear_blame(edit state, edit tx, file.key)
   })
 }
@@ -249,8 +249,14 @@ fn resume_assembly(file: ChunkFile) {
 // file or before it can be saved, so that not even a crash leaves the file behind.
 fn save_file(file: ChunkFile, bytes: [u8]) {
   chunk_files.make_folder(file.folder_id)
-  if not is_live(database.state(), file) { fail Refusal.purging }
+  check_wanted(database.state(), file)
   file.save(bytes)
+}
+
+// Fails once a purge of the file's run, or a rewind of its timestep, has begun.
+fn check_wanted(state: State, file: ChunkFile) {
+  if not is_live(state, file) { fail Refusal.purging }
+  slabs.admit(state, (file.key.0, file.key.1), file.attempt)
 }
 
 // It's false once a purge of the file's run has begun, even if a later run has the same name.
@@ -258,7 +264,8 @@ fn is_live(state: State, file: ChunkFile) -> Bool {
   state.runs.get(file.key.0)?.folder_id == file.folder_id and not state.is_purging(file.key.0)
 }
 
-// Another chunk or a purge may have come while the file was written, so this judges it again.
+// Another chunk, a purge or a rewind may have come while the file was written, so this judges it
+// again.
 fn record_chunk(file: ChunkFile, upload: Upload) -> Receipt {
   claim if succeeds { saved_state.Database.change returned _ }
 
@@ -295,7 +302,14 @@ fn file_for(state: State, key: ChunkKey, upload: Upload) -> (ChunkFile, Bool) {
 
   is_repeat = slabs.judge(state, key, upload) is none
   run = state.runs.get(key.0) else panic("a slab has a run")
-  file = ChunkFile { folder_id: run.folder_id, key, offset: upload.offset, sha256: upload.sha256 }
+  file = ChunkFile {
+    folder_id: run.folder_id,
+    key,
+    offset: upload.offset,
+    sha256: upload.sha256,
+    attempt: upload.attempt,
+  }
+
   (file, is_repeat)
 }
 
