@@ -132,6 +132,10 @@ fn TakenBack.has(self, timestep: Int, attempt: Int) -> Bool {
   @range.has(timestep) and attempt < @attempt
 }
 
+pub fn TakenBack.has_file(self, file: ChunkFile) -> Bool {
+  file.folder_id == @folder_id and @has(file.key.1, file.attempt)
+}
+
 // It goes by the files' names, so that it also finds those that a crash left with no row.
 pub fn TakenBack.remove(self) {
   run_folder = folder(@folder_id)

@@ -19,6 +19,7 @@ import ./file_settings
 import ./late_ranks
 import ./purge
 import ./rewind
+import ./saves { OpenSaves, Saves }
 import ./slabs
 import ./state { database }
 import ./status
@@ -95,7 +96,9 @@ fn serve() {
 
   // Check the settings first, since opening the data may upgrade it, and that can't be undone.
   http_config.validate(host)
-  with saved_state.Store = database.open(store_options), settings.Given = settings.give(files) {
+  with saved_state.Store = database.open(store_options),
+      settings.Given = settings.give(files),
+      Saves = OpenSaves.new() {
     chunk_files.prepare()
     cores.each(config.core_count(port), _ => {
       http.serve(

@@ -11,6 +11,7 @@ import server/verbs { Verbs }
 import ./assembly
 import ./attempts { Range }
 import ./chunk_files { TakenBack }
+import ./saves
 import ./slabs { Receipt, Refusal }
 import ./state { Run, RunName, State, TimestepKey, database }
 
@@ -87,6 +88,7 @@ fn log(run: Str, attempt: Int, range: Range) {
 }
 
 fn remove_files(job: jobs.Job<TakenBack>) {
+  saves.wait_for(job.value)
   job.value.remove() catch e { fail e.error() }
 }
 

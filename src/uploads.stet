@@ -10,6 +10,7 @@ import server/verbs { Verbs }
 import ./assembly
 import ./attempts { Attempt, TimestepNumber }
 import ./chunk_files { ChunkFile }
+import ./saves
 import ./slabs { Receipt, Refusal, Upload, WrongAttempt }
 import ./state { ChunkKey, Rank, RankCount, RunName, SlabSize, State, database }
 
@@ -246,9 +247,11 @@ fn resume_assembly(file: ChunkFile) {
 }
 
 // The run is checked once its folder is there. A later purge then removes the folder, with this
-// file or before it can be saved, so that not even a crash leaves the file behind.
+// file or before it can be saved, so that not even a crash leaves the file behind. A later
+// rewind finds this save on the list, and waits for it to end before it removes any file.
 fn save_file(file: ChunkFile, bytes: [u8]) {
   chunk_files.make_folder(file.folder_id)
+  _save = saves.begin(file)
   check_wanted(database.state(), file)
   file.save(bytes)
 }
