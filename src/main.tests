@@ -4,7 +4,7 @@ import server/scenarios {
   anonymous, becomes_true, checkpoint, kill, power_loss, read_file, start, wait,
 }
 import ./fake_ranks { FakeRank }
-import ./scenes { Damage, operator, with_server }
+import ./scenes { Damage, ask_to_rewind, operator, with_server }
 
 with scenarios
 
@@ -22,6 +22,7 @@ type Step =
   | resend(run: RunName, pick: Pick)
   | rerun(RunName)
   | purge(RunName)
+  | rewind(run: RunName, from: Small)
   | restart(loses_power: Bool)
 
 type Steps = List<Step> where it.size <= 20
@@ -39,6 +40,13 @@ data PlainRun {
   damaged: List<PlainChunk> = [],
   failed_on: PlainChunk? = none,
   has_file: Bool = false,
+  is_begun: Bool = false,
+  latest_attempt: Int = 1,
+  attempt: Int = 1,  // its timestep's
+}
+
+fn PlainRun.sender(self, rank: Int, rank_count: Int = 0) -> FakeRank {
+  FakeRank { rank, of: rank_count, run: @name, attempt: @attempt }
 }
 
 fn PlainRun.path(self) -> Text { "/runs/{@name}/timesteps/0" }
@@ -72,6 +80,7 @@ fn PlainRun.assemble_if_complete(edit self) {
 // This and `send` return the status that the server should give.
 fn PlainRun.declare(edit self, rank: Int, rank_count: Int, size: Int) -> Int {
   if rank >= rank_count { return 400 }
+  @is_begun = true
   if @slabs.is_empty() { @slabs = List.filled(rank_count, none) }
   if @slabs.size != rank_count { return 409 }
   if @slabs[rank] is some(slab) {
@@ -103,12 +112,12 @@ fn PlainRun.send(edit self, rank: Int, number: Int, offset: Int, content: Str) -
 }
 
 fn declare_in_both(edit run: PlainRun, rank: Int, rank_count: Int, size: Int) {
-  reply = FakeRank { rank, of: rank_count, run: run.name }.declare(size)
+  reply = run.sender(rank, rank_count).declare(size)
   expect reply.status() == run.declare(rank, rank_count, size)
 }
 
 fn send_in_both(edit run: PlainRun, rank: Int, number: Int, offset: Int, content: Str) {
-  sender = FakeRank { rank, of: 0, run: run.name }
+  sender = run.sender(rank)
   was_damaged = run.damaged.has(PlainChunk { rank, number, offset, content })
   since = checkpoint()
   status = sender.send(number, offset, content).status()
@@ -133,6 +142,24 @@ fn finish_in_both(edit run: PlainRun, rank: Int) {
   }
 }
 
+fn rewind_in_both(edit run: PlainRun, from: Int) {
+  reply = ask_to_rewind(run.latest_attempt + 1, from, run: run.name)
+  expect reply.status() == if run.is_begun { 201 } else { 404 }
+  if not run.is_begun { return }
+  run.latest_attempt += 1
+  wait(1s)
+  if from > 0 { return }
+
+  // The crashed job's ranks are still sending.
+  for chunk in run.chunks() {
+    resent = run.sender(chunk.rank).send(chunk.number, chunk.offset, chunk.content)
+    expect resent.text_at("error") == "wrong_attempt"
+  }
+
+  attempt = run.latest_attempt
+  run = PlainRun { name: run.name, is_begun: true, latest_attempt: attempt, attempt }
+}
+
 fn take_step(edit runs: [PlainRun], step: Step) {
   match step {
     :declare(name, rank, has_three_ranks, size) =>
@@ -144,7 +171,7 @@ fn take_step(edit runs: [PlainRun], step: Step) {
       edit run = runs[Int(name)]
       chunk = run.pick(pick) else return
       if run.damaged.has(chunk) { return }
-      kind.apply(FakeRank { rank: chunk.rank, of: 0, run: run.name }.chunk_file(chunk.number))
+      kind.apply(run.sender(chunk.rank).chunk_file(chunk.number))
       run.damaged.push(chunk)
     }
     :resend(name, pick) => {
@@ -159,11 +186,12 @@ fn take_step(edit runs: [PlainRun], step: Step) {
     }
     :purge(name) => {
       edit run = runs[Int(name)]
-      expected = if run.slabs.is_empty() { 404 } else { 202 }
+      expected = if run.is_begun { 202 } else { 404 }
       expect operator().delete("/runs/{run.name}").status() == expected
       run = PlainRun { name: run.name }
       wait(1s)
     }
+    :rewind(name, from) => rewind_in_both(edit runs[Int(name)], from)
     :restart(loses_power) => {
       if loses_power { power_loss() } else { kill() }
       start([])
@@ -185,6 +213,7 @@ fn expect_served(run: PlainRun) {
     if slab is some(declared) { joined += declared.bytes.filter_map(byte => byte) }
   }
 
+  expect view.int_at("attempt") == run.attempt
   expect view.json_at("missing_ranks") == json.encode(missing)
   expect view.json_at("incomplete_ranks") == json.encode(incomplete)
   if run.is_complete() {
@@ -239,6 +268,7 @@ type Mishap =
   | damage(pick: Pick, kind: Damage)
   | resend(pick: Pick)
   | rerun
+  | rewind_and_finish
   | restart(loses_power: Bool)
 
 type Mishaps = List<Mishap> where it.size <= 12
@@ -253,10 +283,12 @@ test "it agrees as chunks are damaged and resent, in any order" (
   var steps: List<Step> = [:finish(:cmip, 1)]
   if not is_waiting { steps.push(:finish(:cmip, 0)) }
   for mishap in mishaps {
+    if mishap is :rewind_and_finish { steps += [:rewind(:cmip, 0), :finish(:cmip, 0)] }
     steps.push(match mishap {
       :damage(pick, kind) => :damage(:cmip, pick, kind)
       :resend(pick) => :resend(:cmip, pick)
       :rerun => :rerun(:cmip)
+      :rewind_and_finish => :finish(:cmip, 1)
       :restart(loses_power) => :restart(loses_power)
     })
   }

@@ -287,3 +287,76 @@ test "an assembly that a full disk has long held up gives back its file at once"
     expect is_unknown(0)
   })
 }
+
+type Timestep = Int where 0 <= it <= 3
+type SmallAttempt = Int where 1 <= it <= 4
+
+type Step =
+  | send(timestep: Timestep, attempt: SmallAttempt?)  // With none, it's the right attempt.
+  | rewind(attempt: SmallAttempt?, from: Timestep, through: Timestep?)
+  | restart
+
+type Steps = List<Step> where it.size <= 16
+
+// A plain model, in which each rewind writes its number over the timesteps of its range.
+data PlainRun { owners: List<Int>, is_filled: List<Bool>, ranges: Map<Int, (Int, Int?)> = Map() }
+
+fn PlainRun.rewind(edit self, attempt: Int, from: Int, through: Int?) -> Int {
+  if through is some(last) and last < from { return 400 }
+  if @ranges.get(attempt) == (from, through) { return 200 }
+  if attempt != @ranges.size + 2 { return 409 }
+  @ranges[attempt] = (from, through)
+  for timestep in from..=(through else 3) {
+    @owners[timestep] = attempt
+    @is_filled[timestep] = false
+  }
+
+  201
+}
+
+fn PlainRun.send(edit self, timestep: Int, attempt: Int) -> Int {
+  if attempt != @owners[timestep] { return 409 }
+  if replace(edit @is_filled[timestep], true) { 200 } else { 201 }
+}
+
+test "any rewinds and uploads leave each timestep with its own attempt's file, and no others" (
+  steps: Steps,
+) {
+  set_time_limit(120s)
+  with_server(() => {
+    for timestep in 0..4 { fill(timestep, ["{timestep} of 1"]) }
+    var run = PlainRun { owners: List.filled(4, 1), is_filled: List.filled(4, true) }
+    for step in steps {
+      match step {
+        :send(timestep, given) => {
+          attempt = given else run.owners[timestep]
+          (rank, bytes) =
+            (FakeRank { rank: 0, of: 1, timestep, attempt }, "{timestep} of {attempt}")
+          status = run.send(timestep, attempt)
+          expect resent(() => rank.declare(bytes.size)).status() == status
+          expect rank.send(0, 0, bytes).status() == status
+        }
+        :rewind(given, from, through) => {
+          attempt = given else (run.ranges.size + 2)
+          expect resent(() => ask_to_rewind(attempt, from, through)).status()
+            == run.rewind(attempt, from, through)
+        }
+        :restart => {
+          power_loss()
+          start([])
+        }
+      }
+
+      for timestep, attempt in run.owners {
+        if run.is_filled[timestep] {
+          expect becomes_true(1m, () => file_of(timestep).body == "{timestep} of {attempt}")
+        } else {
+          expect is_unknown(timestep)
+        }
+      }
+    }
+
+    filled = run.is_filled.count(it => it)
+    expect ends_with_files(filled, filled)
+  })
+}

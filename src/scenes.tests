@@ -67,10 +67,10 @@ pub fn fill(timestep: Int, slabs: [Str], attempt: Int? = none) {
   expect becomes_true(5m, () => status_of(timestep).text_at("status") == "assembled")
 }
 
-pub fn ask_to_rewind(attempt: Int, from: Int, through: Int? = none) -> Reply {
+pub fn ask_to_rewind(attempt: Int, from: Int, through: Int? = none, run: Str = "cmip") -> Reply {
   range = json.object().put("from", from)
   body = if through is some(last) { range.put("through", last).finish() } else { range.finish() }
-  operator().put("/runs/cmip/attempts/{attempt}", body)
+  operator().put("/runs/{run}/attempts/{attempt}", body)
 }
 
 pub fn begin_attempt(attempt: Int, from: Int, through: Int? = none) {
