@@ -53,21 +53,32 @@ def as_operator(method, path):
     return call(method, path, headers={"authorization": f"Bearer {TOKEN}"})[0]
 
 
+def rewind(run, attempt, first, last=None):
+    headers = {"authorization": f"Bearer {TOKEN}", "content-type": "application/json"}
+
+    def begins():
+        status, _ = call("PUT", f"/runs/{run}/attempts/{attempt}", json.dumps({"from": first, "through": last}), headers)
+        assert status in (201, 503), status
+        return status == 201
+
+    wait_until(begins)
+
+
 def raw_put(path, body):
     head = f"PUT {path} HTTP/1.1\r\nhost: localhost\r\ncontent-type: application/json\r\n"
     return f"{head}content-length: {len(body)}\r\n\r\n".encode() + body
 
 
-def upload(timestep, rank, rank_count, chunks):
+def upload(timestep, rank, rank_count, chunks, attempt=1):
     """Sends a whole slab, half-closes, and returns the statuses that came before any failure."""
     slab = f"{timestep}/slabs/{rank}"
     declaration = json.dumps({"ranks": rank_count, "size": sum(map(len, chunks))}).encode()
     statuses, offset = [], 0
     try:
         with socket.create_connection(("127.0.0.1", PORT), timeout=120) as connection:
-            connection.sendall(raw_put(slab, declaration))
+            connection.sendall(raw_put(f"{slab}?attempt={attempt}", declaration))
             for number, chunk in enumerate(chunks):
-                connection.sendall(raw_put(f"{slab}/chunks/{number}?offset={offset}", chunk))
+                connection.sendall(raw_put(f"{slab}/chunks/{number}?offset={offset}&attempt={attempt}", chunk))
                 offset += len(chunk)
             connection.shutdown(socket.SHUT_WR)
             for line in connection.makefile("rb"):
@@ -180,6 +191,69 @@ def hundreds_of_ranks_mend_a_lost_folder():
     wait_until(lambda: not os.path.exists(folder))
 
 
+def hundreds_of_ranks_race_a_rewind():
+    run, rank_count = "/runs/rewound", 400
+    old, new = ([[os.urandom(10_000) for _ in range(5)] for _ in range(rank_count)] for _ in range(2))
+    others = set(glob.glob("data/chunks/*"))
+
+    def send(number, slabs, attempt):
+        return list(pool.map(lambda rank: upload(f"{run}/timesteps/{number}", rank, rank_count, slabs[rank], attempt), range(rank_count)))
+
+    with ThreadPoolExecutor(rank_count) as pool, ThreadPoolExecutor(2) as jobs:
+        assert send(1, old, 1) == [[201] * 6] * rank_count
+        [folder] = set(glob.glob("data/chunks/*")) - others
+        crashed, untouched = jobs.submit(send, 2, old, 1), jobs.submit(send, 0, old, 1)
+        wait_until(lambda: len(glob.glob(f"{folder}/2-*")) > rank_count)
+        rewind("rewound", 2, 1)
+        for statuses in crashed.result():
+            assert len(statuses) == 6 and statuses == sorted(statuses) and set(statuses) <= {201, 409}, statuses
+        assert untouched.result() == [[201] * 6] * rank_count
+        wait_until(lambda: len(os.listdir(folder)) == 5 * rank_count)
+
+        wait_until(lambda: upload(f"{run}/timesteps/1", 0, rank_count, old[0], 2) == [201] * 6)
+        crashed = jobs.submit(send, 1, old, 2)
+        wait_until(lambda: len(glob.glob(f"{folder}/1-*")) > 3 * rank_count)
+        rewind("rewound", 3, 1, 1)
+        kill()
+        crashed.result()
+        start()
+        assert call("GET", f"{run}/timesteps/1")[0] == 404
+        wait_until(lambda: call("PUT", f"{run}/timesteps/1/slabs/0/chunks/0?offset=0&attempt=3", b"a")[0] == 404)
+        assert send(1, new, 3) == [[201] * 6] * rank_count
+
+    check_file(f"{run}/timesteps/0", b"".join(map(b"".join, old)))
+    check_file(f"{run}/timesteps/1", b"".join(map(b"".join, new)))
+    wait_until(lambda: len(os.listdir(folder)) == 10 * rank_count)
+    assert as_operator("DELETE", run) == 202
+
+
+def download_during_a_rewind():
+    # A download reads the records of 1000 chunks at a time, and the first of these fills the socket.
+    timestep, chunks = "/runs/cmip/timesteps/5", [os.urandom(MAX_CHUNK)] + [os.urandom(10) for _ in range(1100)]
+    assert set(upload(timestep, 0, 1, chunks)) == {201}
+    check_file(timestep, b"".join(chunks))
+    connection = http.client.HTTPConnection("127.0.0.1", PORT, timeout=120)
+    connection.request("GET", f"{timestep}/file")
+    reply = connection.getresponse()
+
+    rewind("cmip", 2, 5, 5)
+    wait_until(lambda: upload(timestep, 0, 1, [], 2) == [201])
+    try:
+        reply.read()
+        assert False, "it should have broken off"
+    except http.client.IncompleteRead as broken:
+        assert b"".join(chunks).startswith(broken.partial)
+
+
+def a_thousand_attempts():
+    assert upload("/runs/often/timesteps/0", 0, 2, []) == [201]
+    for attempt in range(2, 1001):
+        rewind("often", attempt, attempt, attempt)
+    assert len(view("/runs/often/attempts")["attempts"]) == 1000
+    assert upload("/runs/often/timesteps/2", 0, 2, [], 2) == [201]
+    assert as_operator("DELETE", "/runs/often") == 202
+
+
 def burst_larger_than_memory():
     timestep, rank_count, chunk = "/runs/cmip/timesteps/2", BURST_RANKS, os.urandom(BURST_CHUNK)
     with ThreadPoolExecutor(rank_count) as pool:
@@ -222,7 +296,7 @@ def purge():
 
 start()
 try:
-    for step in (hundreds_of_ranks_through_two_kills, largest_chunk, mending_the_largest_chunk, hundreds_of_ranks_mend_a_lost_folder, burst_larger_than_memory, many_gaps_in_one_slab, most_ranks_on_a_full_page, purge):
+    for step in (hundreds_of_ranks_through_two_kills, largest_chunk, mending_the_largest_chunk, hundreds_of_ranks_mend_a_lost_folder, hundreds_of_ranks_race_a_rewind, download_during_a_rewind, a_thousand_attempts, burst_larger_than_memory, many_gaps_in_one_slab, most_ranks_on_a_full_page, purge):
         began = time.monotonic()
         step()
         print(f"{step.__name__}: {time.monotonic() - began:.1f} s")
