@@ -1,6 +1,7 @@
 // The chunks' bytes, in a folder of DATA/chunks for each run. A file is synced before its row is
 // saved, so a crash can leave a file with no row, but never the reverse.
 import codec
+import error
 import file_changes
 import io
 import json { Json }
@@ -141,7 +142,7 @@ pub fn TakenBack.remove(self) {
   run_folder = folder(@folder_id)
   {
     for name in io.list_names(run_folder) {
-      _ = tasks.yield_now()
+      if not tasks.yield_now() { fail error.unavailable("the removal was stopped") }
       (timestep, attempt) = origin_of(name) else continue
       if @has(timestep, attempt) { io.remove("{run_folder}/{name}", durable: false) }
     }

@@ -1,6 +1,7 @@
 // Takes back a range of a run's timesteps, for a new attempt to send again. As in a purge, they're
 // hidden at once, and then removed in small changes.
 import error
+import io
 import json { Json }
 import logging
 import tasks
@@ -27,7 +28,11 @@ ChunkRemovals is jobs.Queue {
 pub fn add_routes(edit router: http.Router<Text>) {
   router.write("PUT /runs/:run/attempts/:attempt", rewind)
   router.read("GET /runs/:run/attempts", list_attempts)
+
+  // Each job holds the names of all of its run's files, so only a few run at once.
   options = jobs.Options {
+    max_concurrent: 2,
+    max_concurrent_per_owner: 1,
     waits: jobs.doubling(1s, 1m),
     give_up: :not_ever,
     try_timeout: 30m,
@@ -89,7 +94,7 @@ fn log(run: Str, attempt: Int, range: Range) {
 
 fn remove_files(job: jobs.Job<TakenBack>) {
   saves.wait_for(job.value)
-  job.value.remove() catch e { fail e.error() }
+  job.value.remove() catch io.Error(e) { fail e.error() }
 }
 
 fn remove_some(edit state: State, edit tx: Tx, run: Str, limit: Int) {
