@@ -139,6 +139,13 @@ pub fn TakenBack.has_file(self, file: ChunkFile) -> Bool {
 
 // It goes by the files' names, so that it also finds those that a crash left with no row.
 pub fn TakenBack.remove(self) {
+  // It removes only a file whose name gives a timestep in its range, and an earlier attempt.
+  claim before io.remove(_, _) {
+    last origin_of returned some((timestep, attempt))
+      and @range.has(timestep)
+      and attempt < @attempt
+  }
+
   run_folder = folder(@folder_id)
   {
     for name in io.list_names(run_folder) {

@@ -87,7 +87,9 @@ data Published {
 
 fn published(state: State, key: TimestepKey) -> Published {
   claim if succeeds {
-    result.key == key and state.timestep(key)?.file == result.file
+    result.key == key
+      and state.timestep(key)?.file == result.file
+      and state.attempt(key) == result.attempt
   }
 
   file = error.found(state.timestep(key)).file
@@ -139,6 +141,13 @@ fn next_pieces(
   from: Position?,
   span: Span,
 ) -> (List<Piece>, Position) {
+  // A download goes on only while its timestep still belongs to the same run and attempt.
+  claim if succeeds {
+    not state.is_hidden(source.key)
+      and state.runs.row(source.key.0)?.folder_id == source.folder_id
+      and state.attempt(source.key) == source.attempt
+  }
+
   timestep = error.found(state.timestep(source.key))
   if state.runs.get(source.key.0)?.folder_id != source.folder_id { fail error.not_found() }
   if state.attempt(source.key) != source.attempt { fail error.not_found() }

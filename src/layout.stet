@@ -45,7 +45,7 @@ pub spec fn is_between_chunks(state: State, key: TimestepKey, position: Position
 
 // So `batches.next` always finds a chunk to go on with, in a complete slab that it hasn't finished.
 pub proof fn some_chunk_is_next(state: State, key: TimestepKey, position: Position) {
-  require tiling.is_valid(state) and not state.is_purging(key.0)
+  require tiling.is_valid(state) and not state.is_hidden(key)
   require readiness.is_complete(state, key, position.rank)
   require is_between_chunks(state, key, position)
   claim position.offset == declared_size(state, key, position.rank) or any number: Int {
@@ -62,6 +62,7 @@ pub proof fn some_chunk_is_next(state: State, key: TimestepKey, position: Positi
 pub spec fn is_stored(state: State, key: TimestepKey, file: ChunkFile) -> Bool {
   (file.key.0, file.key.1) == key
     and state.runs.row(key.0)?.folder_id == file.folder_id
+    and state.attempt(key) == file.attempt
     and state.chunks.row(file.key) is some(chunk)
     and chunk.span.start == file.offset
     and chunk.sha256 == file.sha256

@@ -25,7 +25,7 @@ pub spec fn is_in_step(state: State, key: TimestepKey, timestep: Timestep) -> Bo
 
 pub spec fn is_valid(state: State) -> Bool {
   every key: TimestepKey {
-    state.is_purging(key.0) or match state.timesteps.row(key) {
+    state.is_hidden(key) or match state.timesteps.row(key) {
       none => has_only_ranks(state, key, 0)
       some(step) => state.runs.row(key.0) is not none
         and has_only_ranks(state, key, step.rank_count)

@@ -12,9 +12,10 @@ import server/verbs { Verbs }
 import ./assembly
 import ./attempts { Range }
 import ./chunk_files { TakenBack }
+import ./range_rows
 import ./saves
 import ./slabs { Receipt, Refusal }
-import ./state { Run, RunName, State, TimestepKey, database }
+import ./state { ChunkKey, Run, RunName, SlabKey, State, TimestepKey, database }
 
 const rows_per_step = 1000
 
@@ -67,6 +68,34 @@ fn rewind(
 }
 
 fn begin(edit state: State, edit tx: Tx, run: Str, attempt: Int, range: Range) -> Receipt {
+  // It begins just the next attempt, and takes just an earlier rewind's number and range as a
+  // repeat.
+  claim (succeeds and result is :recorded)
+    == ((old state).runs.row(run) is some(was)
+      and was.purge_at is none
+      and was.rewind_at is none
+      and attempt == was.rewinds.size + 2)
+  claim (succeeds and result is :repeated)
+    == ((old state).runs.row(run) is some(was)
+      and was.purge_at is none
+      and 2 <= attempt <= was.rewinds.size + 1
+      and was.rewinds[attempt - 2] == range)
+  claim if fails or result is :repeated { identical(state, old state) }
+
+  // Its range is hidden and belongs to the new attempt. Every other timestep is as it was.
+  claim if succeeds and result is :recorded {
+    every key: TimestepKey {
+      if key.0 == run and range.has(key.1) {
+        state.is_hidden(key) and state.attempt(key) == attempt
+      } else {
+        state.is_hidden(key) == (old state).is_hidden(key)
+          and state.attempt(key) == (old state).attempt(key)
+      }
+    }
+  }
+
+  claim identical(state, State { ..old state, runs: state.runs })
+
   var found = error.found(state.runs.get(run))
   if state.is_purging(run) { fail Refusal.purging.error() }
   if attempt >= 2 and found.rewinds.get(attempt - 2) == range { return :repeated }
@@ -93,37 +122,57 @@ fn log(run: Str, attempt: Int, range: Range) {
 }
 
 fn remove_files(job: jobs.Job<TakenBack>) {
+  claim before TakenBack.remove(taken) { taken == job.value and saves.wait_for(taken) returned _ }
+
   saves.wait_for(job.value)
   job.value.remove() catch io.Error(e) { fail e.error() }
 }
 
+spec fn has_same_rows(key: TimestepKey, state: State, was: State) -> Bool {
+  state.timesteps.row(key) == was.timesteps.row(key) and every rank: Int {
+    state.slabs.row((key.0, key.1, rank)) == was.slabs.row((key.0, key.1, rank))
+      and every number: Int {
+        state.chunks.row((key.0, key.1, rank, number))
+          == was.chunks.row((key.0, key.1, rank, number))
+      }
+  }
+}
+
 fn remove_some(edit state: State, edit tx: Tx, run: Str, limit: Int) {
+  // It takes nothing from any other run, or from outside its range.
+  claim every key: TimestepKey {
+    (key.0 == run and (old state).is_rewinding(key)) or has_same_rows(key, state, old state)
+  }
+
+  claim every name: Text {
+    name == run or state.runs.row(name) == (old state).runs.row(name)
+  }
+
   found = state.runs.get(run) else panic("a row that's due is there")
   due = found.rewind_at else panic("a run that's due is being rewound")
   range = found.rewinds.last() else panic("a run that's being rewound has a rewind")
   tx.allow_when_full()
-  is_done = remove_rows(edit state, edit tx, run, range, limit)
+  remove_rows(edit state, edit tx, run, range, limit)
+  is_done = range_rows.is_empty(state, run, range)
   state.runs.put(run, Run { ..found, rewind_at: if is_done { none } else { due + 1ms } })
 }
 
-// Returns true if the range has no rows left. `:between` leaves out its last timestep, which may be
-// the largest Int, so that one is removed by itself.
-fn remove_rows(edit state: State, edit tx: Tx, run: Str, range: Range, limit: Int) -> Bool {
-  first: TimestepKey = (run, range.from)
-  last: TimestepKey = (run, range.last())
-  if state.chunks.remove_range(:between(first, last), limit).size >= limit { return false }
-  if state.chunks.remove_range(:under(last), limit).size >= limit { return false }
-  if state.slabs.remove_range(:between(first, last), limit).size >= limit { return false }
-  if state.slabs.remove_range(:under(last), limit).size >= limit { return false }
+// Removes up to `limit` rows of each table, and stops at one that had that many.
+fn remove_rows(edit state: State, edit tx: Tx, run: Str, range: Range, limit: Int) {
+  chunk_keys = range_rows.chunks(state, run, range, limit)
+  for key in chunk_keys { state.chunks.remove(key) }
+  if chunk_keys.size >= limit { return }
 
-  timesteps = state.timesteps.remove_range(:between(first, last), limit)
-    + state.timesteps.remove_range(:exactly(last))
-  for (_, timestep) in timesteps {
+  slab_keys = range_rows.slabs(state, run, range, limit)
+  for key in slab_keys { state.slabs.remove(key) }
+  if slab_keys.size >= limit { return }
+
+  for key in range_rows.timesteps(state, run, range, limit) {
+    timestep = state.timesteps.get(key) else panic("it was just found")
     assembly.discard_file(edit tx, run, timestep)
     assembly.discard_unfinished_file(edit tx, run, timestep)
+    state.timesteps.remove(key)
   }
-
-  timesteps.size < limit
 }
 
 data AttemptView { attempt: Int, from: Int, through: Int? }

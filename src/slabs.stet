@@ -41,8 +41,14 @@ pub fn WrongAttempt.error(self) -> error.Error {
   error.conflict("the timestep belongs to attempt {@current}", code: "wrong_attempt")
 }
 
+pub spec fn is_open_to(state: State, key: TimestepKey, attempt: Attempt) -> Bool {
+  not state.is_hidden(key) and state.attempt(key) == attempt
+}
+
 // Fails unless the timestep takes uploads from this attempt.
 pub fn admit(state: State, key: TimestepKey, attempt: Attempt) {
+  claim succeeds == is_open_to(state, key, attempt)
+
   if state.is_purging(key.0) { fail Refusal.purging }
   current = state.attempt(key)
   if attempt != current { fail WrongAttempt { current } }
@@ -59,12 +65,17 @@ pub fn declare(
   new_id: Str,
   attempt: Attempt = 1,
 ) -> Receipt {
-  // It's accepted unless it's out of range, contradicts an earlier one, or meets a purge.
+  // It's accepted unless it's out of range, contradicts an earlier one, is from the wrong attempt,
+  // or meets a purge or a rewind.
   claim succeeds
-    == (not (old state).is_purging(key.0)
+    == (is_open_to(old state, (key.0, key.1), attempt)
       and key.2 < rank_count
       and ((old state).timesteps.row((key.0, key.1))?.rank_count else rank_count) == rank_count
       and ((old state).slabs.row(key)?.size else size) == size)
+
+  // Only a purge comes before a wrong attempt.
+  claim (fails WrongAttempt)
+    == (not (old state).is_purging(key.0) and (old state).attempt((key.0, key.1)) != attempt)
 
   // A repeat or a refusal changes nothing.
   claim if succeeds {
@@ -129,9 +140,14 @@ pub spec fn Upload.is_same_as(self, chunk: Chunk) -> Bool {
 
 // Returns a new chunk and what its slab would become, or none for a repeat. Fails if it's refused.
 pub fn judge(state: State, key: ChunkKey, upload: Upload) -> (Chunk, Coverage)? {
+  // Only its timestep's attempt is accepted, and only a purge comes before a wrong one.
+  claim if succeeds { is_open_to(state, (key.0, key.1), upload.attempt) }
+  claim (fails WrongAttempt)
+    == (not state.is_purging(key.0) and state.attempt((key.0, key.1)) != upload.attempt)
+
   // A chunk that arrives again is acknowledged only if it's the same.
   claim if state.chunks.row(key) is some(first) {
-    succeeds == (not state.is_purging(key.0) and upload.is_same_as(first))
+    succeeds == (is_open_to(state, (key.0, key.1), upload.attempt) and upload.is_same_as(first))
   }
 
   claim if succeeds { (result is none) == (state.chunks.row(key) is not none) }
@@ -145,7 +161,7 @@ pub fn judge(state: State, key: ChunkKey, upload: Upload) -> (Chunk, Coverage)? 
       and state.slabs.row((key.0, key.1, key.2)) is some(was)
       and tiling.is_tiled(state, (key.0, key.1, key.2)) {
     succeeds
-      == (not state.is_purging(key.0)
+      == (is_open_to(state, (key.0, key.1), upload.attempt)
         and upload.size > 0
         and upload.offset + upload.size <= was.size
         and every byte in upload.offset..upload.offset + upload.size {

@@ -4,6 +4,7 @@ import server/saved_state { Tx }
 import server/store
 import ./attempts { Attempt, Range }
 import ./coverage { Coverage, Span }
+import ./range_rows
 import ./readiness
 import ./tiling
 
@@ -171,16 +172,21 @@ fn State.has_no_rows_of(self, run: Str) -> Bool {
     and @chunks.count_under(run) == 0
 }
 
-// `:between` leaves out its last timestep, which may be the largest Int.
-fn State.has_no_rows_in(self, run: Str, range: Range) -> Bool {
-  first: TimestepKey = (run, range.from)
-  last: TimestepKey = (run, range.last())
-  @timesteps.keys_in(:between(first, last)).is_empty()
-    and not @timesteps.has(last)
-    and @slabs.keys_in(:between(first, last)).is_empty()
-    and @slabs.count_under(last) == 0
-    and @chunks.keys_in(:between(first, last)).is_empty()
-    and @chunks.count_under(last) == 0
+// A timestep that can be seen never passes to another attempt, and one that was hidden is next seen
+// with nothing in it. So nothing that one attempt sent is ever seen as another's.
+spec fn keeps_attempts_apart(before: State, after: State) -> Bool {
+  every key: ChunkKey {
+    step = (key.0, key.1)
+    if not after.is_hidden(step) {
+      if before.is_hidden(step) {
+        after.timesteps.row(step) is none
+          and after.slabs.row((key.0, key.1, key.2)) is none
+          and after.chunks.row(key) is none
+      } else {
+        after.attempt(step) == before.attempt(step)
+      }
+    }
+  }
 }
 
 pub State is saved_state.Stored {
@@ -247,7 +253,7 @@ pub State is saved_state.Stored {
     rewinds_are_final = runs.all_changes(before.runs, (name, old_run, new_run) => {
       range = old_run?.rewinding() else return true
       run = new_run else return true
-      run.rewind_at is not none or after.has_no_rows_in(name, range)
+      run.rewind_at is not none or range_rows.is_empty(after, name, range)
     })
 
     kept_rewinds = tx.keeps_rule("a rewind ends only once its range has no rows", rewinds_are_final)
@@ -320,6 +326,8 @@ pub State is saved_state.Stored {
       proved require if tiling.is_valid(before) and readiness.is_valid(before) {
         readiness.is_valid(after)
       }
+
+      proved require keeps_attempts_apart(before, after)
     }
   }
 }

@@ -39,7 +39,7 @@ pub spec fn is_tiled(state: State, key: SlabKey) -> Bool {
 }
 
 pub spec fn is_valid(state: State) -> Bool {
-  every key: SlabKey { state.is_purging(key.0) or is_tiled(state, key) }
+  every key: SlabKey { state.is_hidden((key.0, key.1)) or is_tiled(state, key) }
 }
 
 pub proof fn new_state_is_valid() { claim is_valid(State {}) }
@@ -47,7 +47,7 @@ pub proof fn new_state_is_valid() { claim is_valid(State {}) }
 // A slab counts as complete just when its chunks have every declared byte and no other. They never
 // overlap, since it's tiled.
 pub proof fn complete_means_covered(state: State, key: SlabKey) {
-  require is_valid(state) and not state.is_purging(key.0)
+  require is_valid(state) and not state.is_hidden((key.0, key.1))
   claim if state.slabs.row(key) is some(slab) {
     slab.is_complete() == every byte: Int {
       is_stored(state.chunks, key, byte) == (0 <= byte < slab.size)
@@ -75,7 +75,7 @@ pub proof fn adding_keeps_valid(was: State, now: State, key: ChunkKey, chunk: Ch
   spec slab = (key.0, key.1, key.2)
   spec span = chunk.span
 
-  require is_valid(was) and not was.is_purging(key.0) and identical(now.runs, was.runs)
+  require is_valid(was) and not was.is_hidden((key.0, key.1)) and identical(now.runs, was.runs)
   require was.chunks.row(key) is none and now.chunks.row(key) == chunk
   require every other: ChunkKey {
     other == key or now.chunks.row(other) == was.chunks.row(other)

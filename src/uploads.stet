@@ -91,6 +91,7 @@ fn receive_chunk(
       and key == (run, timestep, rank, number)
       and bytes == body.bytes
       and stored.offset == placement.offset
+      and stored.attempt == placement.attempt
       and stored.size == bytes.size
       and last chunk_files.hash(hashed) returned hash
       and hashed == bytes
@@ -138,6 +139,7 @@ fn store_chunk(key: ChunkKey, upload: Upload, bytes: [u8]) -> Receipt {
         and saved.key == key
         and saved.offset == upload.offset
         and saved.sha256 == upload.sha256
+        and saved.attempt == upload.attempt
         and current.runs.row(key.0)?.folder_id == saved.folder_id
     }
   }
@@ -154,12 +156,12 @@ fn store_chunk(key: ChunkKey, upload: Upload, bytes: [u8]) -> Receipt {
         or (ChunkFile.holds(own, bytes) returned true and ChunkFile.sync(own) returned _))
   }
 
-  // It writes only its own bytes, to its own file, while its run is live. A repeat writes only if
-  // that file is wrong.
+  // It writes only its own bytes, to its own file, while its run and its attempt are live. A repeat
+  // writes only if that file is wrong.
   claim before ChunkFile.save(saved, contents) {
     contents == bytes
       and last saved_state.Database<State>.state returned current
-      and not current.is_purging(key.0)
+      and slabs.is_open_to(current, (key.0, key.1), upload.attempt)
       and current.runs.row(key.0)?.folder_id == saved.folder_id
       and (file_for(_, key, upload) returned (saved, false)
         or (file_for(_, key, upload) returned (saved, true)
@@ -250,6 +252,8 @@ fn resume_assembly(file: ChunkFile) {
 // file or before it can be saved, so that not even a crash leaves the file behind. A later
 // rewind finds this save on the list, and waits for it to end before it removes any file.
 fn save_file(file: ChunkFile, bytes: [u8]) {
+  claim before check_wanted(_, _) { saves.begin(file) returned _ }
+
   chunk_files.make_folder(file.folder_id)
   _save = saves.begin(file)
   check_wanted(database.state(), file)
@@ -296,6 +300,7 @@ fn file_for(state: State, key: ChunkKey, upload: Upload) -> (ChunkFile, Bool) {
     result.0.key == key
       and result.0.offset == upload.offset
       and result.0.sha256 == upload.sha256
+      and result.0.attempt == upload.attempt
       and state.runs.row(key.0)?.folder_id == result.0.folder_id
   }
 
