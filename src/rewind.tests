@@ -1,6 +1,6 @@
 import server/scenarios {
-  main_host, remove_file, write_bytes, anonymous, becomes_true, checkpoint, count_files_containing,
-  kill, power_loss, set_disk_fault, start, wait,
+  move_clock, main_host, remove_file, write_bytes, anonymous, becomes_true, checkpoint,
+  count_files_containing, kill, power_loss, set_disk_fault, start, wait,
 }
 import ./fake_ranks { FakeRank, raw_put }
 import ./scenes {
@@ -258,7 +258,8 @@ test "a failed timestep is taken back on a full disk, and a purge forgets the at
     expect operator().post("{timestep_path}/assembly", "").status() == 202 and reaches("failed")
 
     set_free_bytes(0)
-    expect ask_to_rewind(2, from: 0).status() == 201 and ends_with_files(0, 0)
+    expect ask_to_rewind(2, from: 0).status() == 201 and ask_to_rewind(2, from: 0).status() == 200
+    expect ends_with_files(0, 0)
     set_free_bytes(1_000_000_000)
     since = checkpoint()
     expect rank.send(0, 0, "ab").text_at("error") == "wrong_attempt"
@@ -358,5 +359,15 @@ test "any rewinds and uploads leave each timestep with its own attempt's file, a
 
     filled = run.is_filled.count(it => it)
     expect ends_with_files(filled, filled)
+  })
+}
+
+test "a clock that's set back doesn't hold up a rewind" {
+  with_server(() => {
+    for rank in 0..rows_per_step { _ = FakeRank { rank, of: rows_per_step + 1 }.declare(1) }
+    set_disk_fault(:slow(1s))
+    begin_attempt(2, from: 0)
+    move_clock(-1h)
+    fill(0, ["BB"], attempt: 2)
   })
 }
