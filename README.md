@@ -13,16 +13,19 @@ Each rank declares its slab, and then sends its chunks. Here a timestep has two 
     step=127.0.0.1:8080/runs/cmip/timesteps/0
     curl -X PUT $step/slabs/0 --json '{"ranks": 2, "size": 6}'
     curl -X PUT "$step/slabs/0/chunks/0?offset=0" --data-binary 'abc'
-    curl $step    # {"status":"waiting","ranks":2,"missing_ranks":[1],"incomplete_ranks":[0]}
+    curl $step    # {"status":"waiting","attempt":1,"ranks":2,"missing_ranks":[1],"incomplete_ranks":[0]}
 
     curl -X PUT "$step/slabs/0/chunks/1?offset=3" --data-binary 'def'
     curl -X PUT $step/slabs/1 --json '{"ranks": 2, "size": 2}'
     curl -X PUT "$step/slabs/1/chunks/0?offset=0" --data-binary 'gh'
     sleep 1; curl $step/file    # abcdefgh
 
-The status page is at http://127.0.0.1:8080/. An operator can re-run the assembly, or purge the run:
+The status page is at http://127.0.0.1:8080/. An operator can re-run the assembly, take
+timesteps back, or purge the run:
 
     curl -X POST $step/assembly -H 'authorization: Bearer [REDACTED]'
+    curl -X PUT 127.0.0.1:8080/runs/cmip/attempts/2 --json '{"from": 0}' \
+      -H 'authorization: Bearer [REDACTED]'
     curl -X DELETE 127.0.0.1:8080/runs/cmip -H 'authorization: Bearer [REDACTED]'
 
 **Anyone who can reach the service can upload and read,** so keep it on the cluster's own network.
@@ -30,12 +33,12 @@ The status page is at http://127.0.0.1:8080/. An operator can re-run the assembl
 | Setting | Default | |
 |-|-|-|
 | `HOST`, `PORT` | 127.0.0.1, 8080 | Where it listens. `HOSTS` lists the names that it answers to |
-| `DATA` | data | Its folder. Chunks are kept until a purge, so allow twice the model's output |
-| `OPERATOR_TOKENS` | none | `name:token` pairs, with commas between. Without it, nobody can re-run or purge |
+| `DATA` | data | Its folder. Chunks are kept until a purge or a rewind, so allow twice the model's output |
+| `OPERATOR_TOKENS` | none | `name:token` pairs, with commas between. Without it, nobody can re-run, rewind or purge |
 | `BATCH_BYTES` | 67108864 | How much an assembly writes between saves of its progress, up to 4 GiB |
 
 The log is JSON on standard error. Look for `refused a chunk`, `mended a chunk`, `ranks are late`,
-`a stored chunk is damaged` and `an assembled file is damaged`.
+`rewound a run`, `a stored chunk is damaged` and `an assembled file is damaged`.
 
 ## Routes
 
@@ -46,9 +49,11 @@ The log is JSON on standard error. Look for `refused a chunk`, `mended a chunk`,
 | `PUT STEP/slabs/:rank` | Declares the timestep's number of `ranks`, and this slab's `size` in bytes |
 | `PUT STEP/slabs/:rank/chunks/:number?offset=N` | Stores the body at that offset in the slab, in any order |
 | `GET STEP/slabs/:rank` | The slab's `size`, and the `gaps` that have yet to arrive |
-| `GET STEP` | `missing_ranks`, `incomplete_ranks`, and a `status` of waiting, assembling, assembled or failed |
+| `GET STEP` | `missing_ranks`, `incomplete_ranks`, its `attempt`, and a `status` of waiting, assembling, assembled or failed |
 | `GET STEP/file` | The assembled file, or a range of it. Until there is one, 409. If it's lost or damaged, 503, or the reply breaks off |
 | `POST STEP/assembly` | Assembles it again from its chunks (operators) |
+| `PUT /runs/:run/attempts/:n` | Begins attempt n, and takes back the timesteps `from` one number `through` another, or all later ones (operators) |
+| `GET /runs/:run/attempts` | Each `attempt`, with its `from` and any `through` |
 | `DELETE /runs/:run` | Purges the run (operators) |
 | `GET /`, `/runs`, `/runs/:run` | Pages: the unfinished timesteps, the runs, and one run's timesteps |
 | `GET /healthz` | Whether it's ready |
@@ -64,19 +69,29 @@ A rank may write its declaration and all of its chunks on one connection, half-c
 the replies. Each chunk needs a `content-length` or chunked encoding, since a half-close alone can't
 be told from a crash. With thousands of chunks, read the replies as they come.
 
-If a purged run had the same name, a request for a range needs the file's `etag` as `if-range` or
-`if-match`, or it gets 428. That keeps a resumed download from joining two runs' files.
+A run begins as attempt 1. When its model restarts from a checkpoint, an operator begins the next
+attempt, and the timesteps in its range are unknown from then on. The restarted ranks add `attempt=N`
+to the query of each declaration and chunk for those timesteps, and may declare other ranks and sizes.
+With no `attempt`, N is 1. An upload from any attempt but its timestep's gets 409 `wrong_attempt`, so
+the crashed job's ranks can do no harm. For a moment after a rewind, the new attempt's uploads and the
+next rewind get 503 `rewinding`. If a declaration gets that, send it again with the chunks behind it.
+
+If a purged run had the same name, or the timestep's attempt is above 1, a request for a range needs the
+file's `etag` as `if-range` or `if-match`, or it gets 428 `name_reused`. That keeps a resumed download
+from joining two runs' or two attempts' files.
 
 A chunk may have 64 MiB, a slab 1 TiB, and a timestep 65,536 ranks. A run's name is up to 100 letters,
 digits, `-`, `_` or `.`. The service needs about 0.3 KB of memory for each chunk that it keeps, and
 1 MB for each rank that sends at once. With less, part of a burst may get 503. So may one in chunked
-encoding that's over a quarter of the memory, so send a `content-length` if you can.
+encoding that's over a quarter of the memory, so send a `content-length` if you can. While a rewind
+removes files, it needs 0.2 KB more for each chunk of its run.
 
 ## What's proved, and what's tested
 
 The proofs trust the store and its job queue. They're about the stored records and the order of the
-calls to the disk, and not about what the disk then holds. They leave out a run that's being purged,
-unless they name it. The numbers are those of the rules in NOTES.md.
+calls to the disk, and not about what the disk then holds. They leave out a run that's being purged, and
+a range whose records a rewind is removing, unless they name it. The numbers are those of the rules in
+NOTES.md.
 
 **Proved, for every route and job:**
 - A slab is complete exactly when its chunks cover its declared size, and no two of them overlap (1).
@@ -84,28 +99,37 @@ unless they name it. The numbers are those of the rules in NOTES.md.
   folder that a run's chunks are in, even by an operator (3).
 - A run's record is removed only by a purge, after all of its other records. A purge can't be called
   off, and the name is remembered (3, 4, 7).
+- A timestep's attempt changes only while it's hidden, and one that was hidden is next seen with no
+  record of itself, its slabs or its chunks (11, 13).
+- A run's attempts are never changed, and go only with its record. Each hides its range once, as it
+  begins, and that ends only when the range has no records (12, 13).
 - A timestep is `waiting` exactly as long as some rank's slab isn't complete, and has no file until
   then (4, 5).
 - A new file is begun at its first byte, and is published only by the assembly that wrote it (4).
 - An assembly fails only on a chunk that it had already marked as its suspect (9).
 
 **Proved, of the functions that the routes and jobs call:**
-- A declaration is accepted exactly when its rank is in range, and it agrees with any earlier number
-  of ranks and size. A new one is recorded as it was given. A repeat or a refusal changes nothing.
+- A timestep belongs to the latest attempt whose range holds it, or else to attempt 1. A declaration
+  or a chunk from any other is refused as a wrong attempt, even as a repeat, and changes no record (11).
+- From that attempt, as in the next lines, a declaration is accepted exactly when its rank is in range,
+  and it agrees with any earlier number of ranks and size. A new one is recorded as it was given. A
+  repeat or a refusal changes nothing.
 - A new chunk is accepted exactly when its slab is declared, it has some bytes and all of them are
   missing. A refusal changes nothing (1).
 - A slab's `gaps` have just the bytes that are in none of its chunks (1).
 - A chunk that arrives again changes no record of a chunk or a slab. It counts as a repeat exactly when
   its offset, size and SHA-256 are the same, and is otherwise refused (2).
 - An upload's chunk is recorded only after its file has been saved. It's acknowledged only if it's a
-  repeat, or the store has saved its record, under the rank, number and offset that it came with (3).
+  repeat, or the store has saved its record, under the attempt, rank, number and offset that it came
+  with (3).
 - A chunk, new or repeated, is acknowledged only after its bytes were saved to its file, or that file
   was read, had just those bytes, and was synced (8).
 - Only an upload saves a chunk's file. It saves its own bytes to its own file, after finding that no
-  purge of its run has begun. A repeat does so only if it didn't find those bytes there (10).
-- Only a purge's job and a refused upload remove chunks' files. A new chunk removes just the file that
-  it saved, and a repeat never does. Either removes its run's folder only if that run is being purged
-  or is gone (3, 7, 10).
+  purge of its run or rewind of its timestep has begun. A repeat does so only if it didn't find those
+  bytes there (10).
+- Only a purge's job, a rewind's job and a refused upload remove chunks' files. A new chunk removes just
+  the file that it saved, and a repeat never does. Either removes its run's folder only if that run is
+  being purged or is gone (3, 7, 10).
 - Once its file is sound, and before it's acknowledged, a repeat checks whether its timestep suspects it
   or has failed on it, and if so clears that. Clearing a failure begins a new assembly. Clearing a
   suspect leaves the assembly where it was (9).
@@ -116,13 +140,18 @@ unless they name it. The numbers are those of the rules in NOTES.md.
 - The lists of missing and incomplete ranks are exact and in order. The count of complete slabs is of
   just the other ranks (6).
 - A step of a purge changes no record of any other run (7).
+- A rewind begins exactly when its number is the run's next, and no purge or earlier rewind is removing
+  that run's records. It's a repeat exactly when an earlier one had its number and range, and then
+  changes nothing. It hides just its range, and gives just that to the new attempt (12).
+- A step of a rewind changes no record of any other run, or of a timestep outside its range (7, 12).
+- A download looks up its next chunks only while its timestep has the same run and attempt (11).
 
 **Checked as it runs:**
 - A file is published only if the chunks that were taken add up to the declared sizes. A download is
   refused if the file on disk has any other length, and it's proved that none skips that check (4).
 - A chunk that the disk has damaged stops the assembly. Each chunk's part of a download is compared
   with that chunk's SHA-256 before any of it is sent (4).
-- Only an operator begins a purge, and no two runs share a folder of chunks (7).
+- Only an operator begins a purge or a rewind, and no two runs share a folder of chunks (7).
 
 **Only tested:**
 - Reading requests, including half-closed uploads and `content-encoding`, and that the hash is SHA-256.
@@ -130,14 +159,16 @@ unless they name it. The numbers are those of the rules in NOTES.md.
 - Copying a chunk's bytes into the file, and that the batches together make the whole file.
 - Which bytes of the file a download sends, and when a range needs the `etag`.
 - That a slab saved by an earlier release is read with the right count of bytes.
-- That acknowledged chunks outlast crashes, power cuts and disk faults, and that an assembly or a
-  purge that was begun gets finished.
+- That acknowledged chunks outlast crashes, power cuts and disk faults, and that an assembly, a
+  purge or a rewind that was begun gets finished.
 - That a repeat which races an assembly still gets its timestep assembled, and that one which races a
   purge leaves none of the run's bytes (9, 10).
+- That a rewind removes just its range's files from earlier attempts, including those of an upload that
+  raced it or was cut off (10, 12, 13).
 - That a chunk costs about the same to record, whatever order they come in.
 - Who may re-run an assembly, which files a re-run or a purge removes, and that a refused chunk's
   file is never that of an accepted one.
 
-src/main.tests compares the server with a plain model, through damage, restarts, re-runs and purges.
-test/real_size.py kills the built program under 400 ranks, and slow/large_burst.sh sends it 6 GB at
-once.
+src/main.tests compares the server with a plain model, through damage, restarts, re-runs, rewinds and
+purges. test/real_size.py kills the built program under 400 ranks, and slow/large_burst.sh sends it 6 GB
+at once.
