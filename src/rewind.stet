@@ -109,7 +109,7 @@ fn begin(edit state: State, edit tx: Tx, run: Str, attempt: Int, range: Range) -
 
   tx.allow_when_full()
   found.rewinds.push(range)
-  found.rewind_at = Moment.epoch()  // so that it's due even if the clock is set back
+  found.rewind_at = tx.now
   state.runs.put(run, found)
   ChunkRemovals {}.add(edit tx, run, TakenBack { folder_id: found.folder_id, range, attempt })
   :recorded

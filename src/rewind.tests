@@ -116,7 +116,7 @@ test "each timestep belongs to the latest attempt whose range holds it, even aft
 
     for timestep, owner in [1, 3, 1, 4, 4, 2, 2] {
       for attempt in 1..=5 {
-        reply = FakeRank { rank: 0, of: 2, timestep, attempt }.declare(2)
+        reply = resent(() => FakeRank { rank: 0, of: 2, timestep, attempt }.declare(2))
         expect if attempt == owner { reply.status() < 300 } else { reply.status() == 409 }
       }
     }

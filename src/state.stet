@@ -98,6 +98,10 @@ RunIndexes is store.Indexes<Text, Run> {
   fn add_keys(edit self, _name: Text, run: Run) {
     @purges.add(run.purge_at)
     @rewinds.add(run.rewind_at)
+
+    // Uploads wait for a rewind, so it has to stay due if the clock is set back. A time in the past
+    // may take a second to be noticed, so this one can't replace the one above.
+    @rewinds.add(run.rewind_at.map(at => at - 24h))
     @folder.add_unique(run.folder_id)  // so that a purge can't remove another run's chunks
   }
 }
