@@ -1,6 +1,6 @@
 import tasks
 import server/scenarios {
-  anonymous, becomes_true, checkpoint, count_files_containing, kill, set_disk_fault, start,
+  wait, anonymous, becomes_true, checkpoint, count_files_containing, kill, set_disk_fault, start,
   write_file,
 }
 import ./attempts { Range }
@@ -306,10 +306,14 @@ test "a download that races a rewind is one attempt's file, or is refused" {
   with_server(() => {
     fill(0, ["aa", "aa"])
     since = checkpoint()
+    delay = 10ms * each(0..12)
     (reply, _) = simulate(
-      only: [:slow],
+      only: [],
       () => tasks.all(
-        () => download(),
+        () => {
+          wait(delay)
+          download()
+        },
         () => {
           begin_attempt(2, from: 0)
           fill(0, ["B", "CCC"], attempt: 2)
@@ -317,12 +321,31 @@ test "a download that races a rewind is one attempt's file, or is refused" {
       ),
     )
 
-    match reply.end {
-      :status(200) => expect reply.body is "aaaa" | "BCCC"
-      :truncated => expect "aaaa".starts_with(reply.body)
-      else => expect reply.text_at("error") is "not_found" | "not_assembled" | "file_missing"
+    if reply.status() == 200 {
+      expect reply.body is "aaaa" | "BCCC"
+    } else {
+      expect reply.text_at("error") is "not_found" | "not_assembled" | "file_missing"
     }
 
     expect not since.was_logged("is damaged")
+  })
+}
+
+test "a download that's held up until the next attempt is assembled ends with the old bytes" {
+  with_server(() => {
+    fill(0, ["aa", "aa"])
+    (reply, _) = simulate(
+      replay: "slow(Disk.read_at_yielding, 1, 5s)",
+      () => tasks.all(
+        () => download(),
+        () => {
+          wait(1s)
+          begin_attempt(2, from: 0)
+          fill(0, ["B", "CCC"], attempt: 2)
+        },
+      ),
+    )
+
+    expect reply.status() == 200 and reply.body == "aaaa"
   })
 }
