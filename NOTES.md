@@ -1,7 +1,9 @@
 # Notes
 
 ## Open questions
-None.
+- Should a range of `/runs/:run/latest/file` work with no `etag`? The ticket offers ranges there with no
+  condition, but a download that's resumed after the latest has moved would join two timesteps' or two
+  attempts' files, against rules 4 and 11. So for now it gets 428 if that could happen (see below).
 
 ## Rules that must always hold
 1. My slab counts as complete only when its chunks cover its declared size exactly once, with no gap
@@ -26,6 +28,10 @@ None.
     restarts.
 12. A rewind takes nothing outside its range, and nothing that a later attempt has sent.
 13. Once a rewind is acknowledged, nothing that it took back comes back.
+14. When I ask for the latest, I get a timestep of that run that had a file at that moment, and no
+    higher one had.
+15. Finding it is about as quick in a run of 100,000 timesteps as in a run of ten, even if most are
+    unfinished.
 
 ## Other rules
 - Ranks count from 0. A chunk's number only identifies it, and its offset places it. So numbers may
@@ -81,3 +87,8 @@ None.
   A `through` of null is the same as none, and a field with any other name gets 400.
 - A run whose timesteps have all been taken back is still a run, and keeps its attempts.
 - `rewound a run` is logged once the rewind is on disk, so a crash at that moment may lose the line.
+- A run's latest timestep is the highest that has an assembled file, of any attempt, even if it's being
+  re-run, its re-run has failed, or its file is lost or damaged. A rewind may lower it, and does so at once.
+- A download of the latest stays with the timestep that it began with, even if a higher one is finished.
+- A range of the latest file needs its `etag`, or gets 428 `name_reused`, unless that address can't have
+  had another timestep's file: the run has just one, was never rewound, and no purged run had its name.
