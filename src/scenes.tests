@@ -35,6 +35,8 @@ pub fn status_of(timestep: Int) -> Reply { anonymous().get("/runs/cmip/timesteps
 
 pub fn file_of(timestep: Int) -> Reply { anonymous().get("/runs/cmip/timesteps/{timestep}/file") }
 
+pub fn latest_status(run: Str = "cmip") -> Reply { anonymous().get("/runs/{run}/latest") }
+
 pub fn is_unknown(timestep: Int) -> Bool {
   path = "/runs/cmip/timesteps/{timestep}"
   ["", "/slabs/0", "/file"].all(part => anonymous().get("{path}{part}").status() == 404)

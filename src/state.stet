@@ -34,7 +34,7 @@ pub data Run {
 }
 
 // The timesteps that were taken back, while a rewind is removing their rows.
-fn Run.rewinding(self) -> Range? {
+pub fn Run.rewinding(self) -> Range? {
   if @rewind_at is none { none } else { @rewinds.last() }
 }
 
@@ -106,12 +106,17 @@ RunIndexes is store.Indexes<Text, Run> {
   }
 }
 
-pub data TimestepIndexes { unfinished: store.Index<TimestepKey>, reports: store.Due }
+pub data TimestepIndexes {
+  unfinished: store.Index<TimestepKey>,
+  reports: store.Due,
+  with_file: store.Index<Text>,  // by run
+}
 
 TimestepIndexes is store.Indexes<TimestepKey, Timestep> {
   fn add_keys(edit self, key: TimestepKey, timestep: Timestep) {
     if timestep.assembly is not :finished { @unfinished.add(key) }
     if timestep.assembly is :waiting { @reports.add(timestep.report_at) }
+    if timestep.file is not none { @with_file.add(key.0) }
   }
 }
 

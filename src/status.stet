@@ -1,10 +1,12 @@
 // Says how far each timestep has got, and which ranks it's waiting for.
 import error
+import format
 import json { Json }
 import server/http { Anyone, Request }
 import server/verbs { Verbs }
 import ./attempts { TimestepNumber }
 import ./coverage { Span }
+import ./latest
 import ./readiness
 import ./slabs
 import ./state { ChunkName, Rank, RankCount, RunName, State, Timestep, TimestepKey, database }
@@ -12,6 +14,7 @@ import ./state { ChunkName, Rank, RankCount, RunName, State, Timestep, TimestepK
 pub fn add_routes(edit router: http.Router<Text>) {
   router.read("GET /runs/:run/timesteps/:timestep", show_timestep)
   router.read("GET /runs/:run/timesteps/:timestep/slabs/:rank", show_slab)
+  router.read("GET /runs/:run/latest", show_latest)
 }
 
 // A missing rank hasn't declared its slab. An incomplete one has, but hasn't sent all of it.
@@ -84,18 +87,29 @@ fn show_timestep(
   run: RunName,
   timestep: TimestepNumber,
 ) -> TimestepView {
+  database.read(request, state => view_of(state, (run, timestep)))
+}
+
+fn view_of(state: State, key: TimestepKey) -> TimestepView {
+  found = error.found(state.timestep(key))
+  awaited = awaited_ranks(state, key, found.rank_count)
+  TimestepView {
+    status: stage_of(found),
+    attempt: state.attempt(key),
+    file_bytes: found.file?.size,
+    damaged_chunk: if found.assembly is :failed(chunk) { chunk } else { none },
+    ranks: found.rank_count,
+    missing_ranks: awaited.missing,
+    incomplete_ranks: awaited.incomplete,
+  }
+}
+
+data LatestView is Json { timestep: Int, view: format.Flat<TimestepView> }
+
+fn show_latest(_: Anyone, request: Request, run: RunName) -> LatestView {
   database.read(request, state => {
-    found = error.found(state.timestep((run, timestep)))
-    awaited = awaited_ranks(state, (run, timestep), found.rank_count)
-    TimestepView {
-      status: stage_of(found),
-      attempt: state.attempt((run, timestep)),
-      file_bytes: found.file?.size,
-      damaged_chunk: if found.assembly is :failed(chunk) { chunk } else { none },
-      ranks: found.rank_count,
-      missing_ranks: awaited.missing,
-      incomplete_ranks: awaited.incomplete,
-    }
+    key = latest.find(state, run)
+    LatestView { timestep: key.1, view: format.Flat(view_of(state, key)) }
   })
 }
 
