@@ -10,6 +10,7 @@ import server/verbs { Verbs }
 import ./assembled_files
 import ./attempts { Attempt, TimestepNumber }
 import ./coverage { Span }
+import ./latest
 import ./pieces { Piece }
 import ./state { AssembledFile, Position, RunName, State, TimestepKey, database }
 
@@ -17,6 +18,7 @@ pub fn add_routes(edit router: http.Router<Text>) {
   // The largest chunk is hashed between two writes.
   router.with(http.Options { cpu: 5s }, group => {
     group.stream("GET /runs/:run/timesteps/:timestep/file", send_timestep)
+    group.stream("GET /runs/:run/latest/file", send_latest)
   })
 }
 
@@ -37,17 +39,30 @@ fn send_timestep(
       and size == found.file.size
   }
 
-  source = published(database.state(), (run, timestep))
+  send_file(edit out, request, published(database.state(), (run, timestep)))
+}
+
+fn send_latest(_: Anyone, edit out: http.Stream, request: Request, run: RunName) {
+  claim never uses files except [files.read]
+  claim before http.Stream.send_with(_, _, _) {
+    last published_latest(_, name) returned found
+      and name == run
+      and last io.File.size returned size
+      and size == found.file.size
+  }
+
+  send_file(edit out, request, published_latest(database.state(), run))
+}
+
+fn send_file(edit out: http.Stream, request: Request, source: Published) {
   opened = open_whole(source)
   size = source.file.size
   version = http.Version { tag: source.file.id, size }
   wanted = request.check_preconditions(version)
-  if wanted is (:partial(_, _) | :unsatisfiable) and (source.is_name_reused or source.attempt > 1) {
-    require_tag(request, version)
-  }
-
+  if wanted is (:partial(_, _) | :unsatisfiable) { require_tag(request, version, source) }
   if wanted is not (:full | :partial(_, _)) { return out.send(wanted.empty_response(version)) }
 
+  (run, timestep) = source.key
   head = http.download("{run}-{timestep}.bin", [])
     .header("etag", version.etag())
     .header("accept-ranges", "bytes")
@@ -64,11 +79,20 @@ fn send_timestep(
   })
 }
 
-// Otherwise a client that's resuming would join parts of two runs' or two attempts' files. A re-run
-// needs no such care, since it gives the same bytes.
-fn require_tag(request: Request, version: http.Version) {
+// Otherwise a client that's resuming would join parts of two runs', two attempts' or two timesteps'
+// files. A re-run needs no such care, since it gives the same bytes.
+fn require_tag(request: Request, version: http.Version, source: Published) {
   tag = version.etag()
-  if request.header("if-range") != tag and request.header("if-match") != tag {
+  if request.header("if-range") == tag or request.header("if-match") == tag { return }
+  if source.may_have_moved {
+    fail error.new(
+      428,
+      "the latest may have been another file, so send its etag as if-range",
+      code: "name_reused",
+    )
+  }
+
+  if source.is_name_reused or source.attempt > 1 {
     fail error.new(
       428,
       "a purge or a rewind may have replaced this file, so send its etag as if-range",
@@ -83,6 +107,7 @@ data Published {
   is_name_reused: Bool,
   attempt: Attempt,
   file: AssembledFile,
+  may_have_moved: Bool = false,  // It was asked for as the latest, which may have been another.
 }
 
 fn published(state: State, key: TimestepKey) -> Published {
@@ -101,6 +126,13 @@ fn published(state: State, key: TimestepKey) -> Published {
     is_name_reused: state.purged_names.has(key.0),
     attempt: state.attempt(key),
     file,
+  }
+}
+
+fn published_latest(state: State, run: Str) -> Published {
+  Published {
+    ..published(state, latest.find(state, run)),
+    may_have_moved: latest.may_have_moved(state, run),
   }
 }
 

@@ -17,6 +17,13 @@ pub fn find(state: State, run: Str) -> TimestepKey {
   (run, timestep)
 }
 
+// Whether another timestep, or another attempt or run, may ever have been the latest by this name.
+pub fn may_have_moved(state: State, run: Str) -> Bool {
+  state.timesteps.count_by(it => it.with_file, run) > 1
+    or state.runs.get(run)?.rewinds.is_empty() == false
+    or state.purged_names.has(run)
+}
+
 fn last_with_file(state: State, run: Str, through: Int) -> Int? {
   with_files = state.timesteps.all_with_key(it => it.with_file, run)
   with_files.through((run, through)).reversed().limit(1).keys().first()?.1

@@ -1,21 +1,26 @@
-import server/scenarios { becomes_true, kill, remove_file, set_disk_fault, start }
+import server/scenarios { anonymous, becomes_true, kill, remove_file, set_disk_fault, start }
 import ./attempts { Range }
 import ./fake_ranks { FakeRank }
 import ./scenes {
-  begin_attempt, file_starting_with, fill, latest_status, operator, status_of, with_server,
+  Damage, begin_attempt, file_of, file_starting_with, fill, latest_file, latest_file_path,
+  latest_status, operator, status_of, with_server,
 }
 import ./state { AssembledFile, Run, Timestep }
 
 with scenarios
 
-fn expect_latest(timestep: Int, attempt: Int = 1) {
+fn expect_latest(timestep: Int, contents: Str, attempt: Int = 1) {
   expect latest_status().int_at("timestep") == timestep
   expect latest_status().int_at("attempt") == attempt
+  file = latest_file()
+  expect file.status() == 200 and file.body == contents
+  expect file.header("content-disposition").contains("\"cmip-{timestep}.bin\"")
 }
 
 fn expect_refused(status: Int, code: Str, run: Str = "cmip") {
-  reply = latest_status(run)
-  expect reply.status() == status and reply.text_at("error") == code
+  for reply in [latest_status(run), anonymous().get("/runs/{run}/latest/file")] {
+    expect reply.status() == status and reply.text_at("error") == code
+  }
 }
 
 test "the latest is the highest with a file, whatever order they were finished in" {
@@ -25,6 +30,8 @@ test "the latest is the highest with a file, whatever order they were finished i
     fill(9, ["dd", "dd"])
     expect latest_status().body
       == `{"timestep":10,"status":"assembled","attempt":1,"file_bytes":4,"ranks":2,"missing_ranks":[],"incomplete_ranks":[]}`
+    expect_latest(10, "bbcc")
+    expect latest_file().header("etag") == file_of(10).header("etag")
   })
 }
 
@@ -32,14 +39,14 @@ test "a timestep becomes the latest once it's assembled, and still is after a re
   with_server(() => {
     fill(0, ["aa", "aa"])
     expect FakeRank { rank: 0, of: 2, timestep: 1 }.upload(["bb"]) == [201, 201]
-    expect_latest(0)
+    expect_latest(0, "aaaa")
 
     expect FakeRank { rank: 1, of: 2, timestep: 1 }.upload(["cc"]) == [201, 201]
     expect becomes_true(1m, () => status_of(1).text_at("status") == "assembled")
-    expect_latest(1)
+    expect_latest(1, "bbcc")
     kill()
     start([])
-    expect_latest(1)
+    expect_latest(1, "bbcc")
   })
 }
 
@@ -66,32 +73,36 @@ test "the latest may be of any attempt, and a rewind lowers it at once" {
     for timestep in 0..3 { fill(timestep, ["aa", "aa"]) }
     begin_attempt(2, from: 1, through: 1)
     fill(1, ["BB", "CC"], attempt: 2)
-    expect_latest(2)
+    expect_latest(2, "aaaa")
 
     set_disk_fault(each<scenarios.DiskFault>(:ok, :slow(1s)))
     begin_attempt(3, from: 2)
-    expect_latest(1, attempt: 2)
+    expect_latest(1, "BBCC", attempt: 2)
     begin_attempt(4, from: 0)
     expect_refused(409, "not_assembled")
   })
 }
 
-test "a timestep stays the latest if its re-run fails, or its file is lost" {
+test "a timestep stays the latest if its re-run fails, or its file is lost or damaged" {
   with_server(() => {
     fill(0, ["aa", "aa"])
     fill(1, ["bb", "cc"])
     remove_file(FakeRank { rank: 0, of: 2, timestep: 1 }.chunk_file(0))
     expect operator().post("/runs/cmip/timesteps/1/assembly", "").status() == 202
-    expect latest_status().text_at("status") == "assembling"
-    expect_latest(1)
+    rerunning = latest_status()
+    expect rerunning.text_at("status") == "assembling" and rerunning.int_at("timestep") == 1
+    expect_latest(1, "bbcc")
 
     expect becomes_true(1m, () => status_of(1).text_at("status") == "failed")
     expect latest_status().text_at("status") == "failed"
     expect latest_status().body == `{"timestep":1,` + status_of(1).body[1..]
-    expect_latest(1)
+    expect_latest(1, "bbcc")
 
-    remove_file(file_starting_with("bbcc"))
-    expect_latest(1)
+    damage = each(Damage.all)
+    damage.apply(file_starting_with("bbcc"))
+    expect latest_status().int_at("timestep") == 1 and latest_file().status() == 503
+    expect latest_file().text_at("error")
+      == if damage is :lost { "file_missing" } else { "file_damaged" }
   })
 }
 
@@ -102,8 +113,33 @@ test "the latest may be empty, or have the highest number that there is" {
       expect FakeRank { rank: 0, of: 1, timestep }.declare(0).status() == 201
       expect becomes_true(1m, () => status_of(timestep).text_at("status") == "assembled")
       expect latest_status().int_at("file_bytes") == 0
-      expect_latest(timestep)
+      expect_latest(timestep, "")
     }
+  })
+}
+
+test "a range of the latest file is sent, and needs its etag once the latest may have moved" {
+  with_server(() => {
+    fill(3, ["ab", "cd"])
+    _ = FakeRank { rank: 0, of: 2, timestep: 4 }.declare(2)
+    (client, tag) = (anonymous().with_header("range", "bytes=1-2"), latest_file().header("etag"))
+    for sender in [client.with_header("if-range", tag), copy client] {
+      part = sender.get(latest_file_path)
+      expect part.status() == 206 and part.body == "bc"
+    }
+
+    fill(5, ["AB", "CD"])
+    refused = client.get(latest_file_path)
+    expect refused.status() == 428 and refused.text_at("error") == "name_reused"
+    whole = client.with_header("if-range", tag).get(latest_file_path)
+    expect whole.status() == 200 and whole.body == "ABCD"
+    expect client.with_header("if-range", whole.header("etag")).get(latest_file_path).body == "BC"
+    expect client.get("/runs/cmip/timesteps/5/file").body == "BC"
+
+    // Timestep 3 is the only one again, and is still attempt 1's.
+    begin_attempt(2, from: 4)
+    expect client.get(latest_file_path).status() == 428
+    expect client.with_header("if-range", tag).get(latest_file_path).body == "bc"
   })
 }
 

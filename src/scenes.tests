@@ -37,6 +37,10 @@ pub fn file_of(timestep: Int) -> Reply { anonymous().get("/runs/cmip/timesteps/{
 
 pub fn latest_status(run: Str = "cmip") -> Reply { anonymous().get("/runs/{run}/latest") }
 
+pub const latest_file_path = "/runs/cmip/latest/file"
+
+pub fn latest_file() -> Reply { anonymous().get(latest_file_path) }
+
 pub fn is_unknown(timestep: Int) -> Bool {
   path = "/runs/cmip/timesteps/{timestep}"
   ["", "/slabs/0", "/file"].all(part => anonymous().get("{path}{part}").status() == 404)
