@@ -1,4 +1,7 @@
-import server/scenarios { anonymous, becomes_true, kill, remove_file, set_disk_fault, start }
+import tasks
+import server/scenarios {
+  anonymous, becomes_true, kill, power_loss, remove_file, set_disk_fault, start, wait,
+}
 import ./attempts { Range }
 import ./fake_ranks { FakeRank }
 import ./scenes {
@@ -140,6 +143,146 @@ test "a range of the latest file is sent, and needs its etag once the latest may
     begin_attempt(2, from: 4)
     expect client.get(latest_file_path).status() == 428
     expect client.with_header("if-range", tag).get(latest_file_path).body == "bc"
+  })
+}
+
+type Number = Int where 0 <= it <= 2
+type Event = finish(Number) | rewind(from: Number, is_open: Bool) | rerun(Number) | purge | restart
+type Events = List<Event> where it.size <= 8
+
+// A plain model, with a slot for each timestep's file. No two files have the same bytes.
+data PlainRun {
+  files: List<Text?> = [none, none, none],
+  owners: List<Int> = [1, 1, 1],
+  attempt: Int = 1,
+  is_begun: Bool = false,
+}
+
+fn take_event(edit run: PlainRun, event: Event, contents: Str) {
+  match event {
+    :finish(timestep) => if run.files[timestep] is none {
+      fill(timestep, [contents], attempt: run.owners[timestep])
+      run.files[timestep] = contents
+      run.is_begun = true
+    }
+    :rewind(from, is_open) => if run.is_begun {
+      run.attempt += 1
+      begin_attempt(run.attempt, from, through: if is_open { none } else { from })
+      for timestep in from..=(if is_open { 2 } else { from }) {
+        run.files[timestep] = none
+        run.owners[timestep] = run.attempt
+      }
+    }
+    :rerun(timestep) => if run.files[timestep] is not none {
+      expect operator().post("/runs/cmip/timesteps/{timestep}/assembly", "").status() == 202
+      expect becomes_true(1m, () => status_of(timestep).text_at("status") == "assembled")
+    }
+    :purge => if run.is_begun {
+      expect operator().delete("/runs/cmip").status() == 202
+      wait(1s)
+      run = PlainRun {}
+    }
+    :restart => {
+      power_loss()
+      start([])
+    }
+  }
+}
+
+// The client has the first byte of an earlier latest file, or all of it, and asks for the rest.
+fn expect_resumed(earlier: Str, tag: Str, current: Str, has_had_others: Bool) {
+  for received in [1, earlier.size] {
+    bare = anonymous().with_header("range", "bytes={received}-")
+    for names_file in [false, true] {
+      client = if names_file { bare.with_header("if-range", tag) } else { copy bare }
+      rest = client.get(latest_file_path)
+      match rest.status() {
+        200 => expect rest.body == current
+        206 => expect earlier[..received] + rest.body == current
+        416 => expect earlier == current
+        else => expect rest.status() == 428 and has_had_others and not names_file
+      }
+    }
+  }
+}
+
+test "the latest follows a plain model, and a resumed download of it never joins two files" (
+  events: Events,
+) {
+  set_time_limit(120s)
+  with_server(() => {
+    var run = PlainRun {}, tags = Map<Text, Text>(), has_had_others = false
+    for number, event in [Event.finish(1)] + events {
+      take_event(edit run, event, contents: "{number}".repeat(3))
+      if event is :purge or run.attempt > 1 or run.files.count(file => file is not none) > 1 {
+        has_had_others = true
+      }
+
+      timestep = run.files.find_last_where(file => file is not none) else {
+        if run.is_begun {
+          expect_refused(409, "not_assembled")
+        } else {
+          expect_refused(404, "not_found")
+        }
+
+        continue
+      }
+
+      current = run.files[timestep] else panic("it was just found")
+      expect_latest(timestep, current, attempt: run.owners[timestep])
+      tags[latest_file().header("etag")] = current
+      for tag, earlier in tags { expect_resumed(earlier, tag, current, has_had_others) }
+    }
+  })
+}
+
+test "a request that races an assembly and a rewind gets one timestep's status, name and bytes" {
+  set_time_limit(120s)
+  with_server(() => {
+    fill(0, ["aa"])
+    delay = 10ms * each(0..12)
+    ((view, file), _) = simulate(
+      only: [],
+      () => tasks.all(
+        () => {
+          wait(delay)
+          tasks.all(() => latest_status(), () => latest_file())
+        },
+        () => {
+          fill(1, ["bbb"])
+          begin_attempt(2, from: 1)
+        },
+      ),
+    )
+
+    expect (view.int_at("timestep"), view.int_at("file_bytes")) is (0, 2) | (1, 3)
+    expect view.int_at("attempt") == 1
+    if file.status() == 200 {
+      name = file.header("content-disposition")
+      expect file.body == if name.contains("cmip-0.bin") { "aa" } else { "bbb" }
+    } else {
+      // The rewind took timestep 1 back after it was found, as it may at its own address.
+      expect file.text_at("error") is "not_found" | "file_missing"
+    }
+  })
+}
+
+test "a download that's held up until a higher timestep is assembled ends with its own bytes" {
+  with_server(() => {
+    fill(0, ["aa", "aa"])
+    (reply, _) = simulate(
+      replay: "slow(Disk.read_at_yielding, 1, 5s)",
+      () => tasks.all(
+        () => latest_file(),
+        () => {
+          wait(1s)
+          fill(1, ["B", "CCC"])
+        },
+      ),
+    )
+
+    expect reply.status() == 200 and reply.body == "aaaa"
+    expect_latest(1, "BCCC")
   })
 }
 

@@ -4,7 +4,7 @@ import server/scenarios {
   anonymous, becomes_true, checkpoint, kill, power_loss, read_file, start, wait,
 }
 import ./fake_ranks { FakeRank }
-import ./scenes { Damage, ask_to_rewind, operator, with_server }
+import ./scenes { Damage, ask_to_rewind, latest_status, operator, with_server }
 
 with scenarios
 
@@ -203,6 +203,7 @@ fn expect_served(run: PlainRun) {
   view = anonymous().get(run.path())
   if run.slabs.is_empty() {
     expect view.status() == 404 and anonymous().get("{run.path()}/file").status() == 404
+    expect_no_latest(run)
     return
   }
 
@@ -231,8 +232,17 @@ fn expect_served(run: PlainRun) {
   file = anonymous().get("{run.path()}/file")
   if run.has_file {
     expect file.status() == 200 and file.bytes() == joined
+    expect latest_status(run.name).body == `{"timestep":0,` + anonymous().get(run.path()).body[1..]
+    expect anonymous().get("/runs/{run.name}/latest/file").bytes() == joined
   } else {
     expect file.status() == 409
+    expect_no_latest(run)
+  }
+}
+
+fn expect_no_latest(run: PlainRun) {
+  for path in ["/runs/{run.name}/latest", "/runs/{run.name}/latest/file"] {
+    expect anonymous().get(path).status() == if run.is_begun { 409 } else { 404 }
   }
 }
 
