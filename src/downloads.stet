@@ -130,6 +130,12 @@ fn published(state: State, key: TimestepKey) -> Published {
 }
 
 fn published_latest(state: State, run: Str) -> Published {
+  claim if succeeds {
+    result.key == latest.find(state, run)
+      and state.timestep(result.key)?.file == result.file
+      and state.attempt(result.key) == result.attempt
+  }
+
   Published {
     ..published(state, latest.find(state, run)),
     may_have_moved: latest.may_have_moved(state, run),

@@ -109,14 +109,14 @@ RunIndexes is store.Indexes<Text, Run> {
 pub data TimestepIndexes {
   unfinished: store.Index<TimestepKey>,
   reports: store.Due,
-  with_file: store.Index<Text>,  // by run
+  with_file: store.Index<TimestepKey>,
 }
 
 TimestepIndexes is store.Indexes<TimestepKey, Timestep> {
   fn add_keys(edit self, key: TimestepKey, timestep: Timestep) {
     if timestep.assembly is not :finished { @unfinished.add(key) }
     if timestep.assembly is :waiting { @reports.add(timestep.report_at) }
-    if timestep.file is not none { @with_file.add(key.0) }
+    if timestep.file is not none { @with_file.add(key) }
   }
 }
 
