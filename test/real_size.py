@@ -132,6 +132,8 @@ def largest_chunk():
     assert upload(timestep, 0, 1, [chunk, b"end"]) == [201, 201, 201]
     check_file(timestep, chunk + b"end")
     assert call("GET", f"{timestep}/file", headers={"range": "bytes=-5"}) == (206, chunk[-2:] + b"end")
+    assert call("GET", "/runs/cmip/latest/file") == (200, chunk + b"end")
+    assert call("GET", "/runs/cmip/latest/file", headers={"range": "bytes=-5"})[0] == 428
     assert call("PUT", f"{timestep}/slabs/0/chunks/2?offset=0", chunk + b"!")[0] == 413
 
 
@@ -294,11 +296,12 @@ def purge():
     wait_until(lambda: not os.listdir("data/chunks"))
 
 
-start()
-try:
-    for step in (hundreds_of_ranks_through_two_kills, largest_chunk, mending_the_largest_chunk, hundreds_of_ranks_mend_a_lost_folder, hundreds_of_ranks_race_a_rewind, download_during_a_rewind, a_thousand_attempts, burst_larger_than_memory, many_gaps_in_one_slab, most_ranks_on_a_full_page, purge):
-        began = time.monotonic()
-        step()
-        print(f"{step.__name__}: {time.monotonic() - began:.1f} s")
-finally:
-    kill()
+if __name__ == "__main__":
+    start()
+    try:
+        for step in (hundreds_of_ranks_through_two_kills, largest_chunk, mending_the_largest_chunk, hundreds_of_ranks_mend_a_lost_folder, hundreds_of_ranks_race_a_rewind, download_during_a_rewind, a_thousand_attempts, burst_larger_than_memory, many_gaps_in_one_slab, most_ranks_on_a_full_page, purge):
+            began = time.monotonic()
+            step()
+            print(f"{step.__name__}: {time.monotonic() - began:.1f} s")
+    finally:
+        kill()
