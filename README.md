@@ -20,6 +20,11 @@ Each rank declares its slab, and then sends its chunks. Here a timestep has two 
     curl -X PUT "$step/slabs/1/chunks/0?offset=0" --data-binary 'gh'
     sleep 1; curl $step/file    # abcdefgh
 
+A run's latest timestep, which is the highest that has an assembled file, has a fixed address:
+
+    curl 127.0.0.1:8080/runs/cmip/latest             # {"timestep":0,"status":"assembled",…}
+    curl -OJ 127.0.0.1:8080/runs/cmip/latest/file    # saves cmip-0.bin
+
 The status page is at http://127.0.0.1:8080/. An operator can re-run the assembly, take
 timesteps back, or purge the run:
 
@@ -51,6 +56,8 @@ The log is JSON on standard error. Look for `refused a chunk`, `mended a chunk`,
 | `GET STEP/slabs/:rank` | The slab's `size`, and the `gaps` that have yet to arrive |
 | `GET STEP` | `missing_ranks`, `incomplete_ranks`, its `attempt`, and a `status` of waiting, assembling, assembled or failed |
 | `GET STEP/file` | The assembled file, or a range of it. Until there is one, 409. If it's lost or damaged, 503, or the reply breaks off |
+| `GET /runs/:run/latest` | The latest timestep's status, and its number as `timestep`. Until the run has a file, 409 |
+| `GET /runs/:run/latest/file` | That timestep's file or a range of it, with the name, the `etag` and the failures of `STEP/file` |
 | `POST STEP/assembly` | Assembles it again from its chunks (operators) |
 | `PUT /runs/:run/attempts/:n` | Begins attempt n, and takes back the timesteps `from` one number `through` another, or all later ones (operators) |
 | `GET /runs/:run/attempts` | Each `attempt`, with its `from` and any `through` |
@@ -78,7 +85,10 @@ next rewind get 503 `rewinding`. If a declaration gets that, send it again with 
 
 If a purged run had the same name, or the timestep's attempt is above 1, a request for a range needs the
 file's `etag` as `if-range` or `if-match`, or it gets 428 `name_reused`. That keeps a resumed download
-from joining two runs' or two attempts' files.
+from joining two runs' or two attempts' files. The latest moves from one timestep to another, so **send
+the `etag` with any range of `latest/file`.** Without it, that gets the same 428 once the run has two
+files or has been rewound. If the latest has moved on, `if-range` gets the whole of the new file, so to
+finish an earlier download, use its timestep's own address.
 
 A chunk may have 64 MiB, a slab 1 TiB, and a timestep 65,536 ranks. A run's name is up to 100 letters,
 digits, `-`, `_` or `.`. The service needs about 0.3 KB of memory for each chunk that it keeps, and
@@ -145,6 +155,9 @@ NOTES.md.
   changes nothing. It hides just its range, and gives just that to the new attempt (12).
 - A step of a rewind changes no record of any other run, or of a timestep outside its range (7, 12).
 - A download looks up its next chunks only while its timestep has the same run and attempt (11).
+- The timestep that's found as the latest is of the run that was asked for and has a file, and no higher
+  one has. One is found whenever there is one, and never one that a purge or a rewind has hidden. A
+  download of the latest looks up that timestep's file (14).
 
 **Checked as it runs:**
 - A file is published only if the chunks that were taken add up to the declared sizes. A download is
@@ -165,10 +178,12 @@ NOTES.md.
   purge leaves none of the run's bytes (9, 10).
 - That a rewind removes just its range's files from earlier attempts, including those of an upload that
   raced it or was cut off (10, 12, 13).
+- That finding the latest costs about the same in a run of any length (15), and whether a run that has
+  no latest gets 404 or 409.
 - That a chunk costs about the same to record, whatever order they come in.
 - Who may re-run an assembly, which files a re-run or a purge removes, and that a refused chunk's
   file is never that of an accepted one.
 
 src/main.tests compares the server with a plain model, through damage, restarts, re-runs, rewinds and
-purges. test/real_size.py kills the built program under 400 ranks, and slow/large_burst.sh sends it 6 GB
-at once.
+purges. test/real_size.py kills the built program under 400 ranks, test/long_run.py gives it a run of
+100,000 timesteps, and slow/large_burst.sh sends it 6 GB at once.
