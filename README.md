@@ -98,91 +98,99 @@ removes files, it needs 0.2 KB more for each chunk of its run.
 
 ## What's proved, and what's tested
 
-The proofs trust the store and its job queue. They're about the stored records and the order of the
-calls to the disk, and not about what the disk then holds. They leave out a run that's being purged, and
-a range whose records a rewind is removing, unless they name it. The numbers are those of the rules in
-NOTES.md.
+The proofs are about the stored records and the order of the calls to the disk, and not about what the
+disk then holds. So "has a file" means that one is on record, even if it's since been lost. They trust
+the store and its job queue. They leave out what a purge or a rewind is removing, unless they name it.
+That's called *hidden*, since callers stop seeing it at once. The numbers are those of the rules in NOTES.md.
 
 **Proved, for every route and job:**
 - A slab is complete exactly when its chunks cover its declared size, and no two of them overlap (1).
-- A chunk's record, a declared size and a number of ranks are never changed or removed. Nor is the
-  folder that a run's chunks are in, even by an operator (3).
-- A run's record is removed only by a purge, after all of its other records. A purge can't be called
-  off, and the name is remembered (3, 4, 7).
-- A timestep's attempt changes only while it's hidden, and one that was hidden is next seen with no
-  record of itself, its slabs or its chunks (11, 13).
-- A run's attempts are never changed, and go only with its record. Each hides its range once, as it
-  begins, and that ends only when the range has no records (12, 13).
 - A timestep is `waiting` exactly as long as some rank's slab isn't complete, and has no file until
   then (4, 5).
+- A chunk's record, a declared size and a number of ranks stay as they are until a purge or a rewind.
+  A run is never given another folder for its chunks (3).
+- A run's record is removed only by a purge, after all of its other records. A purge can't be called
+  off, and the name is remembered (3, 4, 7).
+- A timestep passes to another attempt only while it's hidden. It comes back with no record of its old
+  slabs or chunks (11, 13).
+- A run's attempts are never changed, and last until it's purged. A rewind hides its range until all
+  of that range's records are gone, and never hides it again (12, 13).
 - A new file is begun at its first byte, and is published only by the assembly that wrote it (4).
-- An assembly fails only on a chunk that it had already marked as its suspect (9).
+- An assembly fails only on a chunk that it had already noted as damaged (9).
 
-**Proved, of the functions that the routes and jobs call:**
-- A timestep belongs to the latest attempt whose range holds it, or else to attempt 1. A declaration
-  or a chunk from any other is refused as a wrong attempt, even as a repeat, and changes no record (11).
-- From that attempt, as in the next lines, a declaration is accepted exactly when its rank is in range,
-  and it agrees with any earlier number of ranks and size. A new one is recorded as it was given. A
-  repeat or a refusal changes nothing.
-- A new chunk is accepted exactly when its slab is declared, it has some bytes and all of them are
-  missing. A refusal changes nothing (1).
-- A slab's `gaps` have just the bytes that are in none of its chunks (1).
-- A chunk that arrives again changes no record of a chunk or a slab. It counts as a repeat exactly when
-  its offset, size and SHA-256 are the same, and is otherwise refused (2).
-- An upload's chunk is recorded only after its file has been saved. It's acknowledged only if it's a
-  repeat, or the store has saved its record, under the attempt, rank, number and offset that it came
-  with (3).
-- A chunk, new or repeated, is acknowledged only after its bytes were saved to its file, or that file
-  was read, had just those bytes, and was synced (8).
-- Only an upload saves a chunk's file. It saves its own bytes to its own file, after finding that no
-  purge of its run or rewind of its timestep has begun. A repeat does so only if it didn't find those
-  bytes there (10).
-- Only a purge's job, a rewind's job and a refused upload remove chunks' files. A new chunk removes just
-  the file that it saved, and a repeat never does. Either removes its run's folder only if that run is
-  being purged or is gone (3, 7, 10).
-- Once its file is sound, and before it's acknowledged, a repeat checks whether its timestep suspects it
-  or has failed on it, and if so clears that. Clearing a failure begins a new assembly. Clearing a
-  suspect leaves the assembly where it was (9).
-- Each batch of an assembly takes just the chunks that hold the next bytes of the slabs in rank order,
-  and the last batch ends with the last slab. It reads them in that order (4).
-- A batch begins at the saved position. That moves on only to the end of a batch that was written and
-  synced, in the change that queues the next one or publishes the file (5).
+**Proved, of the functions that the routes and jobs call.** Most of the code that passes a request to
+them, and makes a reply of their answer, is only tested.
+
+*Uploads*
+- A timestep belongs to the latest attempt whose range holds it, or else to attempt 1. An upload from
+  any other attempt is refused, even as a repeat (11). The next three lines are about the right attempt.
+- A declaration is accepted exactly when its rank is in range, and it agrees with any earlier number of
+  ranks and size. A new one is recorded as it was given.
+- A new chunk is accepted exactly when its slab is declared, it isn't empty, and all of its bytes are
+  still missing (1).
+- A chunk that arrives again is a repeat exactly when its offset, size and SHA-256 are the same, and is
+  otherwise refused (2).
+- A repeat or a refusal changes no record of a slab or a chunk (1, 2).
+- A new chunk is recorded only after its file is saved, and acknowledged only after it's recorded, under
+  the attempt, rank, number and offset that it came with (3).
+- A repeat is acknowledged only after its file was found to have just those bytes and was synced, or
+  was saved again (8).
+- Only an upload saves a chunk's file, and only with its own bytes, after finding that its timestep isn't
+  hidden or taken back. A repeat saves it only if it didn't find those bytes there (10).
+- Only a purge, a rewind or an upload that fails removes chunks' files. Such an upload removes just the
+  new file that it saved, or the folder of a run that's purged or being purged (3, 7, 10).
+- Before a repeat is acknowledged, any note that its chunk is damaged is cleared. If the timestep had
+  failed on that chunk, a new assembly begins. One that's under way stays where it was (9).
+
+*Assembly and status*
+- An assembly works in batches. Each reads just the chunks that hold the next bytes of the slabs, in
+  rank order, and the last ends with the last slab (4).
+- A batch begins at the saved position, which moves forward only over a batch that was written and
+  synced. The same change queues the next batch, or publishes the file (5).
 - The lists of missing and incomplete ranks are exact and in order. The count of complete slabs is of
   just the other ranks (6).
-- A step of a purge changes no record of any other run (7).
+- A slab's `gaps` have just the bytes that are in none of its chunks (1).
+
+*Purges and rewinds*
 - A rewind begins exactly when its number is the run's next, and no purge or earlier rewind is removing
-  that run's records. It's a repeat exactly when an earlier one had its number and range, and then
-  changes nothing. It hides just its range, and gives just that to the new attempt (12).
-- A step of a rewind changes no record of any other run, or of a timestep outside its range (7, 12).
+  that run's records. It hides just its range, and gives just that to the new attempt (12).
+- Unless the run is being purged, a rewind is a repeat exactly when an earlier one had its number and
+  range. A repeat changes nothing (12).
+- Neither a purge nor a rewind changes another run's records, and a rewind changes none of a timestep
+  outside its range (7, 12).
+
+*Downloads*
 - A download looks up its next chunks only while its timestep has the same run and attempt (11).
-- The timestep that's found as the latest is of the run that was asked for and has a file, and no higher
-  one has. One is found whenever there is one, and never one that a purge or a rewind has hidden. A
-  download of the latest looks up that timestep's file (14).
+- The timestep that's found as a run's latest has a file, and no higher one has. Hidden timesteps don't
+  count. One is found whenever there is one, and a download of the latest looks up its file (14).
 
 **Checked as it runs:**
 - A file is published only if the chunks that were taken add up to the declared sizes. A download is
   refused if the file on disk has any other length, and it's proved that none skips that check (4).
-- A chunk that the disk has damaged stops the assembly. Each chunk's part of a download is compared
-  with that chunk's SHA-256 before any of it is sent (4).
+- An assembly compares each chunk with its SHA-256, and stops at one that's damaged. It doesn't read
+  back the file that it wrote, so an `assembled` file may still turn out to be damaged (4).
+- A download compares each chunk's part of the file with that chunk's SHA-256, and then reads that part
+  again to send it. **Damage between those two reads isn't noticed,** and the wrong bytes are sent (4).
 - Only an operator begins a purge or a rewind, and no two runs share a folder of chunks (7).
 
 **Only tested:**
 - Reading requests, including half-closed uploads and `content-encoding`, and that the hash is SHA-256.
-  Sending replies, and what's put on a page or in the log.
-- Copying a chunk's bytes into the file, and that the batches together make the whole file.
-- Which bytes of the file a download sends, and when a range needs the `etag`.
-- That a slab saved by an earlier release is read with the right count of bytes.
+  What's put in a reply, on a page or in the log.
+- That no two different chunks share a file, so that saving or refusing one can't harm another (3, 10).
+- Copying a chunk's bytes into the assembled file, and that the batches together make the whole of it (4).
+- Which bytes a download sends, and when a range needs the `etag`. So it's only tested that a resumed
+  download never joins two different files (4, 11).
 - That acknowledged chunks outlast crashes, power cuts and disk faults, and that an assembly, a
-  purge or a rewind that was begun gets finished.
+  purge or a rewind that was begun gets finished (3, 5).
 - That a repeat which races an assembly still gets its timestep assembled, and that one which races a
   purge leaves none of the run's bytes (9, 10).
-- That a rewind removes just its range's files from earlier attempts, including those of an upload that
-  raced it or was cut off (10, 12, 13).
+- Which files a re-run, a purge or a rewind removes. A rewind should take just its range's files from
+  earlier attempts, including those of an upload that raced it or was cut off (7, 10, 12, 13).
 - That finding the latest costs about the same in a run of any length (15), and whether a run that has
   no latest gets 404 or 409.
 - That a chunk costs about the same to record, whatever order they come in.
-- Who may re-run an assembly, which files a re-run or a purge removes, and that a refused chunk's
-  file is never that of an accepted one.
+- That only an operator may re-run an assembly.
+- That a slab saved by an earlier release is read with the right count of bytes.
 
 src/main.tests compares the server with a plain model, through damage, restarts, re-runs, rewinds and
 purges. test/real_size.py kills the built program under 400 ranks, test/long_run.py gives it a run of
