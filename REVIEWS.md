@@ -62,3 +62,61 @@ Each was seen, and is as README.md or NOTES.md says, or is left open by them.
 - An unfinished file cut short or removed during a restart, a re-run during a download, DATA's folders
   behind links, a second process on the same DATA, full memory, and the log of late ranks.
 - Not tried: a full disk, a real read error, a power cut, or a change of the clock.
+
+## 2027-01-07, a second review, of ba49fe0
+
+It looked mostly at what the first left out: a full disk, read errors and the clock. Three bugs, none of
+which loses data or gives a wrong byte. The code is unchanged since the first review, so its two stand.
+
+The faults were given to the built program by a small tracer. It failed a write with ENOSPC once DATA
+would pass a set size, failed chosen calls with other errors, or shifted the clock that the program read.
+
+### Bugs
+
+**1. On a full disk, purging a run of many slabs and no chunks never ends, and then no run can be purged.**
+- Input: assemble 8 MiB in the run `old`. In the run `cmip6-ssp585`, declare 400 ranks for each of 500
+  timesteps, and send no chunk. Fill the disk with a third run's chunks, until they get 507. Purge
+  `cmip6-ssp585`, which gets 202. Then purge `old`.
+- Right answer: both purges finish, and uploads work again. NOTES.md says that with the disk full,
+  "purging and rewinding still work", and that's its way out of a full disk.
+- What it did: the first run stayed "being purged". The purge of `old` got 507, and so did a new
+  declaration, still after 85 s and after a restart. It went on only when room was made from outside.
+  A rewind of 250 such timesteps did the same. A purge of 100 was fine, and so was one of 150 whose
+  slabs each had a chunk.
+
+**2. A purge stops for as long as the clock is set back.**
+- Input: declare rank 0 of two for 20,000 timesteps of a run. Purge it, and set the clock back an hour
+  just after the 202. Declare a slab in a run of that name.
+- Right answer: 201 within a few seconds, as it is after a rewind with the same change of the clock.
+- What it did: 409 `purging`, after 20 s and after a restart, until the clock was put forward again.
+  With the clock set back a minute, it took 60 s. The clock has to move during the purge, so it's rare.
+
+**3. On a full disk, a repeated declaration gets 507.**
+- Input: fill the disk with chunks, and then with declarations, until both get 507. Send a declaration
+  that was acknowledged earlier, unchanged.
+- Right answer: 200. NOTES.md lists what gets 507 on a full disk, and says "Other repeats … still work".
+- What it did: 507 `full`, in 36 tries of 36 over 12 s, while a repeated chunk got 200. A rank that
+  begins again from its declaration is held up, though all that it has to send may be stored already.
+
+### For the owner to decide
+
+- **Should a download that gets a read error name its timestep in the log?** With EIO on the assembled
+  file, it gets 503 `unsure`, "it may have been done, so check before you try again". The log has no
+  `an assembled file is damaged`, and names no run or timestep, so nobody learns what to re-run.
+- **Should a failed timestep name all of its damaged chunks?** It names one, and each resend begins the
+  assembly again from the first byte. With 200 chunks of 1 MiB lost, resending each as it was named took
+  200 rounds and 61 s, where one assembly takes half a second.
+
+### What was tried, on the built program
+
+- A full disk, with restarts, repeats, purges, rewinds and a backlog of assemblies. Eight kinds of error
+  on a chunk's write, sync and read, and on a download. EIO on an assembly, the store and a purge.
+- The clock set back before and during an assembly and a purge, and during a rewind.
+- DATA from three earlier releases (0a2cb65, 274eb2a and b80797c), each killed during an assembly and a
+  purge, and with a gap and a failed timestep. The latest, mending and a rewind were then right.
+- Half-closed uploads with a refusal, a read or `expect: 100-continue` among their chunks, and run
+  names of dots. `.` and `..` get 400.
+- A file of 4.5 GiB, with ranges around 4 GiB. An upload and a download that each took over five minutes.
+- The pages with 60 timesteps of 65,536 ranks, for 30 readers at once. A restart, a mending and a rewind
+  after 1.6 million slabs had filled the memory.
+- Not tried: a power cut, or a real file system that's full.
