@@ -6,7 +6,7 @@ import server/scenarios {
 import ./fake_ranks { FakeRank }
 import ./main
 
-const operator_token = "a-token-for-tests-only"
+pub const operator_token = "a-token-for-tests-only"
 
 // By default each chunk is a batch of its own, so that even a small timestep takes several.
 pub fn with_server(batch_bytes: Int = 1, scene: fn()) {
