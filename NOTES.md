@@ -32,6 +32,7 @@
     higher one had.
 15. Finding it is about as quick in a run of 100,000 timesteps as in a run of ten, even if most are
     unfinished.
+16. A purge or a rewind never takes more than I asked for.
 
 ## Other rules
 - Ranks count from 0. A chunk's number only identifies it, and its offset places it. So numbers may
@@ -83,6 +84,8 @@
 - A rewind hides its range at once, and an assembly that was under way there publishes nothing. Until
   the range's records are removed, the new attempt's uploads and the next rewind get 503 `rewinding`.
   A repeat of a rewind still gets 200, and a wrong number 409. The files may take longer to go.
+- A purge or a rewind with any query, even a bare `?`, or a purge with a body of one byte or more, gets
+  400 and changes nothing. That's so for a repeat and an unknown run too. Only the 401 comes first.
 - A rewind's refusals come in this order: 401, 400, 404, `purging`, `wrong_attempt` and `rewinding`.
   A `through` of null is the same as none, and a field with any other name gets 400.
 - A run whose timesteps have all been taken back is still a run, and keeps its attempts.

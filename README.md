@@ -33,6 +33,8 @@ timesteps back, or purge the run:
       -H 'authorization: Bearer [REDACTED]'
     curl -X DELETE 127.0.0.1:8080/runs/cmip -H 'authorization: Bearer [REDACTED]'
 
+Neither a rewind nor a purge can be undone, so one with any query, or a purge with a body, gets 400.
+
 **Anyone who can reach the service can upload and read,** so keep it on the cluster's own network.
 
 | Setting | Default | |
@@ -190,6 +192,7 @@ them, and makes a reply of their answer, is only tested.
   no latest gets 404 or 409.
 - That a chunk costs about the same to record, whatever order they come in.
 - That only an operator may re-run an assembly.
+- That a purge or a rewind with a query, or a purge with a body, is refused (16).
 - That a slab saved by an earlier release is read with the right count of bytes.
 
 src/main.tests compares the server with a plain model, through damage, restarts, re-runs, rewinds and

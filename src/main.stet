@@ -18,6 +18,7 @@ import ./downloads
 import ./file_settings
 import ./late_ranks
 import ./purge
+import ./removers
 import ./rewind
 import ./saves { OpenSaves, Saves }
 import ./slabs
@@ -109,6 +110,7 @@ fn serve() {
         respond_to_failure,
         add_routes,
         store: database.upkeep(),
+        order: removers.ExtrasFirst {},
       )
     })
   }

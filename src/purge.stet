@@ -7,6 +7,7 @@ import server/saved_state { Tx }
 import server/verbs { Verbs }
 import ./assembly
 import ./chunk_files
+import ./removers
 import ./state { ChunkKey, Run, RunName, SlabKey, State, TimestepKey, database }
 
 const rows_per_step = 1000
@@ -16,7 +17,7 @@ data FolderRemovals {}
 FolderRemovals is jobs.Queue { name = "folder_removals" }
 
 pub fn add_routes(edit router: http.Router<Text>) {
-  router.write("DELETE /runs/:run", begin_purge)
+  router.write(removers.purge_route, begin_purge)
   options = jobs.Options { waits: jobs.doubling(1s, 1m), give_up: :not_ever, try_timeout: 30m }
   router.background(() => FolderRemovals {}.run_calls(database, :exact, remove_folder, options))
   router.background(

@@ -13,6 +13,7 @@ import ./assembly
 import ./attempts { Range }
 import ./chunk_files { TakenBack }
 import ./range_rows
+import ./removers
 import ./saves
 import ./slabs { Receipt, Refusal }
 import ./state { ChunkKey, Run, RunName, SlabKey, State, TimestepKey, database }
@@ -27,7 +28,7 @@ ChunkRemovals is jobs.Queue {
 }
 
 pub fn add_routes(edit router: http.Router<Text>) {
-  router.write("PUT /runs/:run/attempts/:attempt", rewind)
+  router.write(removers.rewind_route, rewind)
   router.read("GET /runs/:run/attempts", list_attempts)
 
   // Each job holds the names of all of its run's files, so only a few run at once.
