@@ -367,3 +367,26 @@ test "an attempt has to be a whole number from 1 up" {
     }
   })
 }
+
+test "a resumed upload is refused, and its slab is finished by the whole chunk" {
+  with_server(() => {
+    rank = FakeRank { rank: 0, of: 1 }
+    since = checkpoint()
+    requests = raw_put(rank.slab_path(), `{"ranks":1,"size":6}`)
+      + raw_put(rank.chunk_path(0, 0), "def", "content-range: bytes 3-5/6\r\n")
+      + raw_put(rank.chunk_path(1, 3), "def")
+    expect send_and_half_close(requests) == [201, 400, 201]
+    expect since.was_logged(
+      `"msg":"refused a chunk","run":"cmip","timestep":"0","rank":"0","chunk":"0","reason":"partial_chunk"`
+    )
+    expect anonymous().get(rank.slab_path()).json_at("gaps") == `[{"start":0,"end":3}]`
+
+    expect rank.send(0, 0, "abc").status() == 201
+    expect reaches("assembled") and download().body == "abcdef"
+    resumer = anonymous().with_header("content-range", "bytes 0-2/3")
+    repeat = resumer.call_with_bytes("PUT", rank.chunk_path(0, 0), "abc")
+    expect repeat.status() == 400 and repeat.text_at("error") == "partial_chunk"
+    zipped = resumer.with_header("content-encoding", "gzip")
+    expect zipped.call_with_bytes("PUT", rank.chunk_path(0, 0), "abc").status() == 415
+  })
+}
