@@ -3,6 +3,7 @@ import random
 import tasks
 import server/scenarios {
   Reply, anonymous, checkpoint, count_files_containing, kill, main_host, power_loss, start,
+  stored_rows,
 }
 import ./fake_ranks { FakeRank, raw_put, send_and_half_close }
 import ./scenes { Damage, download, first_timestep, reaches, with_server }
@@ -319,16 +320,20 @@ table Held    | status: Int {
   other_bytes | 409
 }
 
+fn Held.prepare(self, rank: FakeRank) {
+  if self is not :no_slab { _ = rank.declare(4) }
+  if self is :the_same | :damaged { _ = rank.send(0, 0, "<ab>") }
+  if self is :damaged { Damage.changed.apply(rank.chunk_file(0)) }
+  if self is :other_bytes { _ = rank.send(0, 0, "<xy>") }
+}
+
 test "a chunk gets 415 and changes no file exactly when some coding isn't identity" (
   lines: EncodingLines,
   held: Held,
 ) {
   with_server(() => {
     rank = FakeRank { rank: 0, of: 2 }
-    if held is not :no_slab { _ = rank.declare(4) }
-    if held is :the_same | :damaged { _ = rank.send(0, 0, "<ab>") }
-    if held is :damaged { Damage.changed.apply(rank.chunk_file(0)) }
-    if held is :other_bytes { _ = rank.send(0, 0, "<xy>") }
+    held.prepare(rank)
 
     var headers = ""
     for line in lines {
@@ -388,5 +393,36 @@ test "a resumed upload is refused, and its slab is finished by the whole chunk" 
     expect repeat.status() == 400 and repeat.text_at("error") == "partial_chunk"
     zipped = resumer.with_header("content-encoding", "gzip")
     expect zipped.call_with_bytes("PUT", rank.chunk_path(0, 0), "abc").status() == 415
+  })
+}
+
+// A header's line, and the status that it's refused with.
+table Header  | line: Str                               | refusal: Int? {
+  resumed     | "content-range: bytes 4-7/8"            | 400
+  whole_range | "Content-Range: bytes 0-3/4"            | 400
+  other_unit  | "CONTENT-RANGE: é"                      | 400
+  empty_range | "content-range:"                        | 400
+  gzip        | "content-encoding: gzip"                | 415
+  wrong_md5   | "content-md5: Q2hlY2sgSW50ZWdyaXR5IQ==" | none
+  range       | "range: bytes=1-2"                      | none
+}
+
+type Headers = List<Header> where it.size <= 3
+
+test "a chunk with any content-range stores and mends nothing, and other headers are ignored" (
+  headers: Headers,
+  held: Held,
+) {
+  with_server(() => {
+    rank = FakeRank { rank: 0, of: 2 }
+    held.prepare(rank)
+    before = stored_rows()
+    lines = headers.map(header => "{header.line}\r\n").join("")
+    refusal = headers.filter_map(header => header.refusal).max()
+    expect send_and_half_close(raw_put(rank.chunk_path(0, 0), "<ab>", lines))
+      == [refusal else held.status]
+    if refusal is not none { expect stored_rows() == before }
+    is_kept = held is :the_same or (refusal is none and held.status < 300)
+    expect count_files_containing("<ab>") == if is_kept { 1 } else { 0 }
   })
 }
