@@ -32,7 +32,7 @@
     higher one had.
 15. Finding it is about as quick in a run of 100,000 timesteps as in a run of ten, even if most are
     unfinished.
-16. A purge or a rewind never takes more than I asked for.
+16. A purge or a rewind never takes more than I asked for, and part of an upload never passes as a chunk.
 
 ## Other rules
 - Ranks count from 0. A chunk's number only identifies it, and its offset places it. So numbers may
@@ -47,6 +47,8 @@
 - An encoded chunk gets 415 before any refusal that depends on what's stored, even as a repeat, and
   mends nothing. Each item of each `content-encoding` line counts, but an empty one names nothing.
   Compressed bytes with no such header are ordinary bytes, and a declaration's header is ignored.
+- A chunk with a `content-range` line, even an empty one, gets 400 `partial_chunk` just after that 415.
+  It too stores and mends nothing, even as a repeat.
 - There are no quotas, so one client can fill the memory or the disk, and stop every run until a purge
   or a rewind.
 - With the disk or the memory full, a new chunk or a re-run gets 507. So does a repeat that has no room
@@ -79,7 +81,8 @@
   good. A purge works during a rewind too.
 - Each timestep number belongs to the latest attempt whose range holds it, or else to attempt 1, even
   if its run doesn't exist. An upload from any other attempt gets 409 `wrong_attempt`, even as a repeat,
-  and stores and mends nothing. Of the named refusals, only `encoded_chunk` and `purging` come first.
+  and stores and mends nothing. Of the named refusals, only `encoded_chunk`, `partial_chunk` and
+  `purging` come first.
 - An upload that races a rewind of its timestep is refused, or is taken back with the rest.
 - A rewind hides its range at once, and an assembly that was under way there publishes nothing. Until
   the range's records are removed, the new attempt's uploads and the next rewind get 503 `rewinding`.

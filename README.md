@@ -70,6 +70,8 @@ The log is JSON on standard error. Look for `refused a chunk`, `mended a chunk`,
 A `PUT` gets 201 once it's on disk, or 200 if it's a repeat. A refusal is a 4xx with a code such as
 `{"error":"overlap",…}`, which src/slabs.stet lists. After a 408, a 5xx or no reply, send it again.
 Nothing is unpacked, so a chunk whose `content-encoding` names anything but `identity` gets 415.
+A chunk's upload can't be resumed, as by `curl -C`, so one with any `content-range` gets 400
+`partial_chunk`. Send it again whole. Other headers, such as `content-md5`, are ignored.
 
 If a timestep has `failed`, its `damaged_chunk` names a chunk whose file is lost or damaged. Send that
 chunk again as it was first sent. That mends it, and the timestep is assembled again with no operator.
@@ -176,8 +178,8 @@ them, and makes a reply of their answer, is only tested.
 - Only an operator begins a purge or a rewind, and no two runs share a folder of chunks (7).
 
 **Only tested:**
-- Reading requests, including half-closed uploads and `content-encoding`, and that the hash is SHA-256.
-  What's put in a reply, on a page or in the log.
+- Reading requests, including half-closed uploads, `content-encoding` and `content-range` (16), and that
+  the hash is SHA-256. What's put in a reply, on a page or in the log.
 - That no two different chunks share a file, so that saving or refusing one can't harm another (3, 10).
 - Copying a chunk's bytes into the assembled file, and that the batches together make the whole of it (4).
 - Which bytes a download sends, and when a range needs the `etag`. So it's only tested that a resumed

@@ -22,6 +22,7 @@ pub table Refusal   | status: u16 | reason: Literal {
   undeclared        | 404         | "the slab has to be declared before its chunks are sent"
   empty_chunk       | 400         | "a chunk needs at least one byte"
   encoded_chunk     | 415         | "a chunk has to be sent as it is, with no content-encoding"
+  partial_chunk     | 400         | "a chunk has to be sent whole, with no content-range"
   different_offset  | 409         | "a chunk with this number was received at another offset"
   different_bytes   | 409         | "a chunk with this number was received with other bytes"
   past_the_end      | 409         | "the chunk goes past the slab's declared size"

@@ -98,10 +98,11 @@ fn receive_chunk(
       and stored.sha256 == hash
   }
 
-  // Nothing that's stored is looked at or changed for a chunk that's encoded.
-  claim before store_chunk(_, _, _) { is_encoded returned false }
+  // Nothing that's stored is looked at or changed for a chunk that's encoded, or is only a part.
+  claim before store_chunk(_, _, _) { is_encoded returned false and is_partial returned false }
 
   if is_encoded(request) { fail Refusal.encoded_chunk.error() }
+  if is_partial(request) { fail Refusal.partial_chunk.error() }
   upload = Upload {
     offset: placement.offset,
     size: body.bytes.size,
@@ -128,6 +129,9 @@ fn is_encoded(request: Request) -> Bool {
   codings.split(',')
     .any(coding => not (coding.trim().is_empty() or coding.trim().equals_no_case_ascii("identity")))
 }
+
+// A client that resumes an upload sends only its end, but to the whole chunk's address.
+fn is_partial(request: Request) -> Bool { request.header_bytes("content-range") is not none }
 
 fn store_chunk(key: ChunkKey, upload: Upload, bytes: [u8]) -> Receipt {
   // A chunk is recorded only once its bytes are saved, where its record will lead an assembly.
