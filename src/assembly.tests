@@ -1,8 +1,8 @@
 import tasks
 import server/scenarios {
-  Reply, anonymous, becomes_true, checkpoint, count_files_containing, count_writes_containing, kill,
-  power_loss, read_file_bytes, remove_file, send_sigterm, set_disk_fault, start, start_build, wait,
-  write_file,
+  Checkpoint, Reply, anonymous, becomes_true, checkpoint, consistently, count_files_containing,
+  count_writes_containing, kill, power_loss, read_file_bytes, remove_file, send_sigterm,
+  set_disk_fault, start, start_build, wait, write_file,
 }
 import ./fake_ranks { FakeRank }
 import ./scenes {
@@ -218,5 +218,30 @@ test "no part of a finished file is sent if it has the wrong length, until a re-
     expect since.was_logged("needs a re-run")
     expect ask_for_rerun().status() == 202
     expect reaches("assembled") and download().body == "abcd"
+  })
+}
+
+fn unreadable_lines(since: Checkpoint) -> List<Text> {
+  since.log_lines().filter(line => line.contains("a stored chunk can't be read"))
+}
+
+test "a chunk that can't be read is named at each try, and is assembled once it can be" {
+  with_server(() => {
+    first = FakeRank { rank: 0, of: 2 }
+    _ = first.declare(2)
+    _ = first.send(7, 0, "aa")
+    since = checkpoint()
+    faults = [1, 2, 3].map(call => "error(Disk.read_at_yielding, {call}, failed(other))")
+    simulate(replay: faults.join(", "), () => {
+      _ = FakeRank { rank: 1, of: 2 }.declare(0)
+      expect consistently(2s, () => first_timestep().text_at("status") == "assembling")
+      wait(1m)
+    })
+
+    lines = unreadable_lines(since)
+    expect lines.size == 3
+    expect lines.all(line => line.contains(`"run":"cmip",`))
+    expect lines.all(line => line.contains(`"timestep":0,"rank":0,"chunk":7`))
+    expect first_timestep().text_at("status") == "assembled" and download().body == "aa"
   })
 }

@@ -6,13 +6,17 @@ import server/scenarios {
 import ./attempts { Range }
 import ./fake_ranks { FakeRank }
 import ./scenes {
-  begin_attempt, download, file_of, file_starting_with, fill, operator, reaches, timestep_path,
-  with_server,
+  Damage, begin_attempt, download, file_of, file_starting_with, fill, first_timestep, latest_file,
+  operator, reaches, timestep_path, with_server,
 }
 import ./slabs { Upload }
 import ./state { Run }
 
 with scenarios
+
+fn assembled_path() -> Text {
+  "data/assembled/{download().header("etag").trim_chars("\"")}"
+}
 
 fn expect_refused_until_rerun(right: Str) {
   since = checkpoint()
@@ -85,7 +89,7 @@ test "wherever a file is damaged, no wrong byte is sent, and its other chunks ca
     if damaged_at is some(at) {
       var damaged = copy whole
       damaged[at] = ~damaged[at]
-      write_file("data/assembled/{download().header("etag").trim_chars("\"")}", damaged)
+      write_file(assembled_path(), damaged)
     }
 
     var client = anonymous(), first = 0, last = whole.size - 1
@@ -347,5 +351,22 @@ test "a download that's held up until the next attempt is assembled ends with th
     )
 
     expect reply.status() == 200 and reply.body == "aaaa"
+  })
+}
+
+test "a download of a lost or damaged file says that an operator must re-run it" {
+  with_server(() => {
+    fill(0, ["abcd"])
+    for (damage, code) in [(Damage.lost, "file_missing"), (Damage.changed, "file_damaged")] {
+      damage.apply(assembled_path())
+      for reply in [download(), latest_file()] {
+        expect reply.status() == 503 and reply.text_at("error") == code
+        expect reply.text_at("message").contains("an operator must re-run the assembly")
+      }
+
+      expect first_timestep().text_at("status") == "assembled"
+      expect operator().post("{timestep_path}/assembly", "").status() == 202
+      expect reaches("assembled") and download().body == "abcd"
+    }
   })
 }
