@@ -1,12 +1,13 @@
 import tasks
 import server/scenarios {
   Checkpoint, Reply, anonymous, becomes_true, checkpoint, consistently, count_files_containing,
-  count_writes_containing, kill, power_loss, read_file_bytes, remove_file, send_sigterm,
+  count_writes_containing, kill, main_host, power_loss, read_file_bytes, remove_file, send_sigterm,
   set_disk_fault, start, start_build, wait, write_file,
 }
 import ./fake_ranks { FakeRank }
 import ./scenes {
-  download, file_starting_with, first_timestep, operator, reaches, timestep_path, with_server,
+  download, file_starting_with, first_timestep, operator, reaches, status_of, timestep_path,
+  with_server,
 }
 
 with scenarios
@@ -243,5 +244,46 @@ test "a chunk that can't be read is named at each try, and is assembled once it 
     expect lines.all(line => line.contains(`"run":"cmip",`))
     expect lines.all(line => line.contains(`"timestep":0,"rank":0,"chunk":7`))
     expect first_timestep().text_at("status") == "assembled" and download().body == "aa"
+  })
+}
+
+type ReadError = other | busy | denied | too_many | invalid
+type Trouble = read_fails(ReadError) | open_is_denied | folder_in_its_place | no_room_to_write
+type Place = Int where 0 <= it < 4
+
+test "whatever holds up an assembly, the log names a chunk just if that chunk can't be read" (
+  trouble: Trouble,
+  place: Place,
+) {
+  with_server(batch_bytes: 1 << 20, () => {
+    chunks = ["a", "b"].map(text => text.repeat(20_000))
+    for rank in 0..2 {
+      _ = FakeRank { rank, of: 3, timestep: 5 }.upload([chunks[0], chunks[1]])
+    }
+
+    (rank, number) = (place / 2, place % 2)
+    path = FakeRank { rank, of: 3, timestep: 5 }.chunk_file(number)
+    var faults = ""
+    match trouble {
+      :read_fails(reason) => faults = "error(Disk.read_at_yielding, {place + 1}, failed({reason}))"
+      :open_is_denied => main_host().edit_disk(disk => disk.denied = [path])
+      :folder_in_its_place => {
+        remove_file(path)
+        write_file("{path}/inside", "")
+      }
+      :no_room_to_write => main_host().edit_disk(disk => disk.free_bytes = 10_000 + 20_000 * place)
+    }
+
+    since = checkpoint()
+    simulate(only: [], replay: faults, () => {
+      expect FakeRank { rank: 2, of: 3, timestep: 5 }.declare(0).status() == 201
+      wait(500ms)
+    })
+
+    expect status_of(5).text_at("status") == "assembling"
+    lines = unreadable_lines(since)
+    expect lines.size == if trouble is :no_room_to_write { 0 } else { 1 }
+    expect lines.all(line => line.contains(`"run":"cmip",`))
+    expect lines.all(line => line.contains("\"timestep\":5,\"rank\":{rank},\"chunk\":{number}"))
   })
 }
