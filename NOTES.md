@@ -61,7 +61,8 @@
 - Late ranks are logged a minute after a timestep's first declaration, and then after 2, 4, 8 minutes
   and so on. The status page shows them at once.
 - Four batches are assembled at a time. If the disk fails or is full, an assembly stays `assembling`
-  and is retried at least once a minute.
+  and is retried at least once a minute. Any failure to open or read a chunk counts as "can't be read"
+  in the log, unless the chunk is gone or the try was stopped.
 - If an assembly finds a chunk damaged or gone, it tries that batch once more, and then the status is
   `failed` and names the chunk. Any acknowledged repeat of that chunk begins a new assembly, even if its
   file had been restored from a backup. No other repeat disturbs an assembly or an assembled file.

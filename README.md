@@ -45,7 +45,8 @@ Neither a rewind nor a purge can be undone, so one with any query, or a purge wi
 | `BATCH_BYTES` | 67108864 | How much an assembly writes between saves of its progress, up to 4 GiB |
 
 The log is JSON on standard error. Look for `refused a chunk`, `mended a chunk`, `ranks are late`,
-`rewound a run`, `a stored chunk is damaged` and `an assembled file is damaged`.
+`rewound a run`, `a stored chunk is damaged`, `a stored chunk can't be read` and `an assembled file is
+damaged`.
 
 ## Routes
 
@@ -75,6 +76,9 @@ A chunk's upload can't be resumed, as by `curl -C`, so one with any `content-ran
 
 If a timestep has `failed`, its `damaged_chunk` names a chunk whose file is lost or damaged. Send that
 chunk again as it was first sent. That mends it, and the timestep is assembled again with no operator.
+If the disk fails to read a chunk, its timestep stays `assembling`, and the log names the chunk at each
+try. Resending it mends a read error too. A download's 503 `file_missing` or `file_damaged` lasts until
+an operator re-runs the assembly, as its message says.
 
 A rank may write its declaration and all of its chunks on one connection, half-close it, and then read
 the replies. Each chunk needs a `content-length` or chunked encoding, since a half-close alone can't

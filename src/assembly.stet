@@ -12,7 +12,7 @@ import server/verbs { Verbs }
 import ./assembled_files { LostProgress }
 import ./attempts { TimestepNumber }
 import ./batches
-import ./chunk_files { Damaged }
+import ./chunk_files { Damaged, Unreadable }
 import ./file_settings
 import ./state {
   AssembledFile, ChunkKey, ChunkName, Position, RunName, State, Timestep, TimestepKey, database,
@@ -147,6 +147,14 @@ fn BatchJob.progress(self, state: State) -> (Timestep, Position)? {
   if file_id == @file_id { (timestep, position) } else { none }
 }
 
+fn BatchJob.log_chunk(self, message: LogLine, chunk: ChunkName) {
+  logging.log(:error, message, fields: [("run", "{@run}")], numbers: [
+    ("timestep", @timestep),
+    ("rank", chunk.rank),
+    ("chunk", chunk.number),
+  ])
+}
+
 type Outcome = reached(Position) | damaged(ChunkName) | abandoned
 
 fn write_batch(job: jobs.Job<BatchJob>) -> Outcome {
@@ -166,6 +174,10 @@ fn write_batch(job: jobs.Job<BatchJob>) -> Outcome {
   assembled_files.write_batch(job.value.file_id, batch) catch failure {
     match failure {
       Damaged(damage) => return :damaged(damage.chunk)
+      Unreadable(unread) => {
+        job.value.log_chunk("a stored chunk can't be read", unread.chunk)
+        fail unread.cause.error()
+      }
       LostProgress(_) => return :reached(Position {})
       io.Error(e) => fail e.error()
     }
@@ -239,11 +251,7 @@ fn record_batch(edit state: State, edit tx: Tx, job: BatchJob, outcome: Outcome)
     :damaged(chunk) => {
       Removals {}.add(edit tx, job.run, job.file_id)
       timestep.assembly = :failed(chunk)
-      logging.log(:error, "a stored chunk is damaged", fields: [("run", "{job.run}")], numbers: [
-        ("timestep", job.timestep),
-        ("rank", chunk.rank),
-        ("chunk", chunk.number),
-      ])
+      job.log_chunk("a stored chunk is damaged", chunk)
     }
     :abandoned => panic("an abandoned assembly never runs again")
   }

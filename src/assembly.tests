@@ -265,7 +265,9 @@ test "whatever holds up an assembly, the log names a chunk just if that chunk ca
     path = FakeRank { rank, of: 3, timestep: 5 }.chunk_file(number)
     var faults = ""
     match trouble {
-      :read_fails(reason) => faults = "error(Disk.read_at_yielding, {place + 1}, failed({reason}))"
+      // Each chunk takes two reads, of which the second finds its end.
+      :read_fails(reason) =>
+        faults = "error(Disk.read_at_yielding, {2 * place + 1}, failed({reason}))"
       :open_is_denied => main_host().edit_disk(disk => disk.denied = [path])
       :folder_in_its_place => {
         remove_file(path)

@@ -19,6 +19,9 @@ pub data ChunkFile { folder_id: Text, key: ChunkKey, offset: Int, sha256: Text, 
 // The chunk's file is gone, or no longer has the bytes that were acknowledged.
 pub data Damaged { chunk: ChunkName }
 
+// The disk failed to open or read the chunk's file, which may work at another try.
+pub data Unreadable { chunk: ChunkName, cause: io.Error }
+
 pub fn hash(bytes: [u8]) -> Text { codec.hex(sha256.sha256(bytes)) }
 
 fn folder(id: Str) -> Path { "{file_settings.get().chunks_folder}/{id}" }
@@ -108,17 +111,26 @@ pub fn ChunkFile.sync(self) {
   io.sync_parent(path)
 }
 
+// Keeps a failure of `read`'s caller apart from a failure to read the chunk.
+data NotAdded { cause: io.Error }
+
 // Damage is found only at the end, so don't rely on what `add` was given until this has returned.
 pub fn ChunkFile.read(self, add: fn([u8]) fails io.Error) {
-  damaged = Damaged { chunk: ChunkName { rank: @key.2, number: @key.3 } }
-  file = io.open(@path()) catch io.Error { reason: :missing, .. } { fail damaged }
+  chunk = ChunkName { rank: @key.2, number: @key.3 }
   var seen = sha256.Sha256.new()
-  file.read_with(bytes => {
+  io.open(@path()).read_with(bytes => {
     seen.add(bytes)
-    add(bytes)
-  })
+    add(bytes) catch cause { fail NotAdded { cause } }
+  }) catch failure {
+    match failure {
+      NotAdded(not_added) => fail not_added.cause
+      io.Error { reason: :missing, .. } => fail Damaged { chunk }
+      io.Error(cause) if cause.reason is :canceled => fail cause
+      io.Error(cause) => fail Unreadable { chunk, cause }
+    }
+  }
 
-  if codec.hex(seen.digest()) != @sha256 { fail damaged }
+  if codec.hex(seen.digest()) != @sha256 { fail Damaged { chunk } }
 }
 
 pub fn ChunkFile.remove(self) { io.remove(@path()) }

@@ -144,9 +144,9 @@ fn published_latest(state: State, run: Str) -> Published {
 
 fn open_whole(source: Published) -> io.File {
   opened = assembled_files.open(source.file.id) catch io.Error { reason: :missing, .. } {
-    fail error.unavailable(
-      "the assembled file was just replaced, or is lost and needs a re-run",
-      code: "file_missing",
+    fail error.with_client_message(
+      error.unavailable("the assembled file is lost, and needs a re-run", code: "file_missing"),
+      "the assembled file is lost, so an operator must re-run the assembly",
     )
   }
 
@@ -160,7 +160,10 @@ fn report_damage(key: TimestepKey) -> error.Error {
   logging.log(:error, "an assembled file is damaged", fields: [("run", "{key.0}")], numbers: [
     ("timestep", key.1),
   ])
-  error.unavailable("the assembled file is damaged, and needs a re-run", code: "file_damaged")
+  error.with_client_message(
+    error.unavailable("the assembled file is damaged, and needs a re-run", code: "file_damaged"),
+    "the assembled file is damaged, so an operator must re-run the assembly",
+  )
 }
 
 // A download may last for hours, so this reads the store again for each batch of pieces.
