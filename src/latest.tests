@@ -339,3 +339,21 @@ test "it's found without visiting 100,000 timesteps that are unfinished, or are 
 
   for _ in 0..100_000 { expect find(state, "cmip") == ("cmip", 0) }
 }
+
+test "a download whose timestep is taken back as its file is opened gets the one below" {
+  with_server(() => {
+    fill(0, ["aa"])
+    fill(1, ["b", "bb"])
+    set_disk_fault(:stalled(file_starting_with("bbb")))
+    (reply, _) = tasks.all(
+      () => latest_file(),
+      () => {
+        wait(1s)
+        begin_attempt(2, from: 1)
+        set_disk_fault(:ok)
+      },
+    )
+
+    expect reply.status() == 200 and reply.body == "aa"
+  })
+}
