@@ -328,7 +328,7 @@ test "a download that races a rewind is one attempt's file, or is refused" {
     if reply.status() == 200 {
       expect reply.body is "aaaa" | "BCCC"
     } else {
-      expect reply.text_at("error") is "not_found" | "not_assembled" | "file_missing"
+      expect reply.text_at("error") is "not_found" | "not_assembled"
     }
 
     expect not since.was_logged("is damaged")

@@ -257,13 +257,9 @@ test "a request that races an assembly and a rewind gets one timestep's status, 
 
     expect (view.int_at("timestep"), view.int_at("file_bytes")) is (0, 2) | (1, 3)
     expect view.int_at("attempt") == 1
-    if file.status() == 200 {
-      name = file.header("content-disposition")
-      expect file.body == if name.contains("cmip-0.bin") { "aa" } else { "bbb" }
-    } else {
-      // The rewind took timestep 1 back after it was found, as it may at its own address.
-      expect file.text_at("error") is "not_found" | "file_missing"
-    }
+    expect file.status() == 200
+    name = file.header("content-disposition")
+    expect file.body == if name.contains("cmip-0.bin") { "aa" } else { "bbb" }
   })
 }
 
@@ -355,5 +351,57 @@ test "a download whose timestep is taken back as its file is opened gets the one
     )
 
     expect reply.status() == 200 and reply.body == "aa"
+  })
+}
+
+type Change = rerun | rewind | purge
+
+test "however a download and a change are held up, it gets a file if its address always had one" {
+  set_time_limit(120s)
+  with_server(batch_bytes: 1000, () => {
+    fill(0, ["aa"])
+    fill(1, ["bbb"])
+    (change, is_latest) = (each(Change.all), each(true, false))
+    (reply, _) = simulate(
+      only: [:slow],
+      () => tasks.all(
+        () => if is_latest { latest_file() } else { file_of(1) },
+        () => match change {
+          :rerun => expect operator().post("/runs/cmip/timesteps/1/assembly", "").status() == 202
+          :rewind => begin_attempt(2, from: 1)
+          :purge => expect operator().delete("/runs/cmip").status() == 202
+        },
+      ),
+    )
+
+    if change is :purge or (change is :rewind and not is_latest) {
+      expect reply.status() == 404 or (reply.status() == 200 and reply.body == "bbb")
+    } else {
+      expect reply.status() == 200
+      is_lower = reply.header("content-disposition").contains("cmip-0.bin")
+      expect reply.body == if is_lower and change is :rewind { "aa" } else { "bbb" }
+    }
+  })
+}
+
+// A download reads the records of 1000 chunks at a time, and holds back its first 64 KB.
+test "a download of many small chunks that a rewind overtakes is broken off, and gets no 404" {
+  set_time_limit(120s)
+  with_server(batch_bytes: 1000, () => {
+    fill(0, ["aa"])
+    _ = FakeRank { rank: 0, of: 1, timestep: 1 }.upload(List.filled(1001, "b"))
+    expect becomes_true(1m, () => status_of(1).text_at("status") == "assembled")
+    (reply, _) = simulate(
+      replay: "slow(Disk.read_at_yielding, 1, 5s)",
+      () => tasks.all(
+        () => latest_file(),
+        () => {
+          wait(1s)
+          begin_attempt(2, from: 1)
+        },
+      ),
+    )
+
+    expect reply.end is :truncated and "b".repeat(1001).starts_with(reply.body)
   })
 }
