@@ -96,6 +96,8 @@
 - `rewound a run` is logged once the rewind is on disk, so a crash at that moment may lose the line.
 - A run's latest timestep is the highest that has an assembled file, of any attempt, even if it's being
   re-run, its re-run has failed, or its file is lost or damaged. A rewind may lower it, and does so at once.
+- A download whose file is replaced or taken back before it's open looks its address up again. So
+  `file_missing` means that the file is really lost, and a rewind never gives the latest a 404.
 - A download of the latest stays with the timestep that it began with, even if a higher one is finished.
 - A range of the latest file needs its `etag`, or gets 428 `name_reused`, unless that address can't have
   had another timestep's file: the run has just one, was never rewound, and no purged run had its name.

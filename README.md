@@ -168,6 +168,7 @@ them, and makes a reply of their answer, is only tested.
   outside its range (7, 12).
 
 *Downloads*
+- A download calls a file lost only if it's still on record after it wasn't found on the disk.
 - A download looks up its next chunks only while its timestep has the same run and attempt (11).
 - The timestep that's found as a run's latest has a file, and no higher one has. Hidden timesteps don't
   count. One is found whenever there is one, and a download of the latest looks up its file (14).
@@ -194,6 +195,7 @@ them, and makes a reply of their answer, is only tested.
   purge leaves none of the run's bytes (9, 10).
 - Which files a re-run, a purge or a rewind removes. A rewind should take just its range's files from
   earlier attempts, including those of an upload that raced it or was cut off (7, 10, 12, 13).
+- That a download which races a re-run or a rewind gets a file, if its address had one throughout.
 - That finding the latest costs about the same in a run of any length (15), and whether a run that has
   no latest gets 404 or 409.
 - That a chunk costs about the same to record, whatever order they come in.

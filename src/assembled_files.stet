@@ -49,4 +49,7 @@ pub fn write_batch(file_id: Str, batch: Batch) {
 
 pub fn remove(file_id: Str) { io.remove(path_of(file_id)) }
 
-pub fn open(file_id: Str) -> io.File { io.open(path_of(file_id)) }
+// Returns none if there's no such file.
+pub fn open(file_id: Str) -> io.File? {
+  io.open(path_of(file_id)) catch io.Error { reason: :missing, .. } { return none }
+}

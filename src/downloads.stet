@@ -6,6 +6,7 @@ import io
 import logging
 import sha256
 import server/http { Anyone, BodyWriter, Request }
+import server/saved_state
 import server/verbs { Verbs }
 import ./assembled_files
 import ./attempts { Attempt, TimestepNumber }
@@ -39,7 +40,7 @@ fn send_timestep(
       and size == found.file.size
   }
 
-  send_file(edit out, request, published(database.state(), (run, timestep)))
+  while not send_file(edit out, request, published(database.state(), (run, timestep))) {}
 }
 
 fn send_latest(_: Anyone, edit out: http.Stream, request: Request, run: RunName) {
@@ -51,16 +52,17 @@ fn send_latest(_: Anyone, edit out: http.Stream, request: Request, run: RunName)
       and size == found.file.size
   }
 
-  send_file(edit out, request, published_latest(database.state(), run))
+  while not send_file(edit out, request, published_latest(database.state(), run)) {}
 }
 
-fn send_file(edit out: http.Stream, request: Request, source: Published) {
-  opened = open_whole(source)
-  size = source.file.size
-  version = http.Version { tag: source.file.id, size }
-  wanted = request.check_preconditions(version)
-  if wanted is (:partial(_, _) | :unsatisfiable) { require_tag(request, version, source) }
-  if wanted is not (:full | :partial(_, _)) { return out.send(wanted.empty_response(version)) }
+// Returns false, and sends nothing, if the file has been replaced or taken back since it was found.
+fn send_file(edit out: http.Stream, request: Request, source: Published) -> Bool {
+  download = prepare(request, source) else return false
+  (wanted, version) = (download.wanted, source.version())
+  if wanted is not (:full | :partial(_, _)) {
+    out.send(wanted.empty_response(version))
+    return true
+  }
 
   (run, timestep) = source.key
   head = http.download("{run}-{timestep}.bin", [])
@@ -68,21 +70,59 @@ fn send_file(edit out: http.Stream, request: Request, source: Published) {
     .header("accept-ranges", "bytes")
   out.send_with(head, body => {
     if wanted is :partial(start, end) {
-      body.set_range(start, end, size)
-      send_span(edit body, source, opened, Span { start, end })
+      body.set_range(start, end, source.file.size)
     } else {
-      body.set_length(size)
-      if size > 0 {
-        send_span(edit body, source, opened, Span { start: 0, end: size })
-      }
+      body.set_length(source.file.size)
     }
+
+    if download.part is some(part) { send_part(edit body, source, download.file, part) }
   })
+
+  true
+}
+
+// The bytes to send, their first batch of pieces, and where the next batch begins.
+data Part { span: Span, pieces: List<Piece>, next: Position }
+
+data Download { file: io.File, wanted: http.ConditionalResult, part: Part? }
+
+// An open file outlasts its removal. So if it's still its timestep's once it's open, the reply can
+// begin, whatever happens next.
+fn prepare(request: Request, source: Published) -> Download? {
+  // A file is called lost only if it's still on record after it wasn't found.
+  claim before report_loss() {
+    assembled_files.open(source.file.id) returned none
+      and last saved_state.Database<State>.state returned current
+      and current.timestep(source.key)?.file == source.file
+  }
+
+  claim before assembled_files.open(_) { saved_state.Database<State>.state never called }
+
+  opened = assembled_files.open(source.file.id)
+  size_on_disk = opened?.size()
+  state = database.state()
+  if state.timestep(source.key)?.file != source.file { return none }
+  file = take opened else fail report_loss()
+
+  // An interrupted copy of DATA leaves a file short.
+  if size_on_disk != source.file.size { fail report_damage(source.key) }
+
+  wanted = request.check_preconditions(source.version())
+  if wanted is (:partial(_, _) | :unsatisfiable) { require_tag(request, source) }
+  span = match wanted {
+    :partial(start, end) => Span { start, end }
+    :full if source.file.size > 0 => Span { start: 0, end: source.file.size }
+    else => return Download { file, wanted, part: none }
+  }
+
+  (pieces, next) = next_pieces(state, source, none, span)
+  Download { file, wanted, part: Part { span, pieces, next } }
 }
 
 // Otherwise a client that's resuming would join parts of two runs', two attempts' or two timesteps'
 // files. A re-run needs no such care, since it gives the same bytes.
-fn require_tag(request: Request, version: http.Version, source: Published) {
-  tag = version.etag()
+fn require_tag(request: Request, source: Published) {
+  tag = source.version().etag()
   if request.header("if-range") == tag or request.header("if-match") == tag { return }
   if source.may_have_moved {
     fail error.new(
@@ -109,6 +149,8 @@ data Published {
   file: AssembledFile,
   may_have_moved: Bool = false,  // It was asked for as the latest, which may have been another.
 }
+
+fn Published.version(self) -> http.Version { http.Version { tag: @file.id, size: @file.size } }
 
 fn published(state: State, key: TimestepKey) -> Published {
   claim if succeeds {
@@ -142,17 +184,11 @@ fn published_latest(state: State, run: Str) -> Published {
   }
 }
 
-fn open_whole(source: Published) -> io.File {
-  opened = assembled_files.open(source.file.id) catch io.Error { reason: :missing, .. } {
-    fail error.with_client_message(
-      error.unavailable("the assembled file is lost, and needs a re-run", code: "file_missing"),
-      "the assembled file is lost, so an operator must re-run the assembly",
-    )
-  }
-
-  // An interrupted copy of DATA leaves a file short.
-  if opened.size() != source.file.size { fail report_damage(source.key) }
-  opened
+fn report_loss() -> error.Error {
+  error.with_client_message(
+    error.unavailable("the assembled file is lost, and needs a re-run", code: "file_missing"),
+    "the assembled file is lost, so an operator must re-run the assembly",
+  )
 }
 
 // A reply that has begun can only be broken off, so the log has to say which timestep to re-run.
@@ -167,12 +203,17 @@ fn report_damage(key: TimestepKey) -> error.Error {
 }
 
 // A download may last for hours, so this reads the store again for each batch of pieces.
-fn send_span(edit body: BodyWriter, source: Published, file: io.File, span: Span) {
-  var position: Position? = none
-  while (position?.written else 0) < span.end {
-    (batch, end) = next_pieces(database.state(), source, position, span)
-    for piece in batch { send_piece(edit body, source.key, file, piece, span) }
-    position = end
+fn send_part(edit body: BodyWriter, source: Published, file: io.File, part: Part) {
+  var batch = (copy part.pieces, part.next)
+  loop {
+    for piece in batch.0 { send_piece(edit body, source.key, file, piece, part.span) }
+    if batch.1.written >= part.span.end { return }
+    batch = next_pieces(database.state(), source, batch.1, part.span) catch gone {
+      // Small pieces may all be held back still. It's too late for another file, and a 404 would
+      // be wrong for the latest, so the reply is begun and broken off.
+      body.add_now([])
+      fail gone
+    }
   }
 }
 
