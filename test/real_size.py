@@ -247,6 +247,25 @@ def download_during_a_rewind():
         assert b"".join(chunks).startswith(broken.partial)
 
 
+def damage_during_a_download():
+    timestep, chunk = "/runs/cmip/timesteps/6", os.urandom(MAX_CHUNK)
+    assert upload(timestep, 0, 1, [chunk]) == [201, 201]
+    for headers, wanted in (({}, chunk), ({"range": f"bytes={1 << 20}-{62 << 20}"}, chunk[1 << 20 : (62 << 20) + 1])):
+        check_file(timestep, chunk)
+        connection = http.client.HTTPConnection("127.0.0.1", PORT, timeout=120)
+        connection.request("GET", f"{timestep}/file", headers=headers)
+        reply = connection.getresponse()
+        received = reply.read(1000)
+        with open("data/assembled/" + reply.getheader("etag").strip('"'), "r+b") as file:
+            file.seek(60 << 20)
+            file.write(bytes([chunk[60 << 20] ^ 1]))
+        try:
+            assert received + reply.read() == wanted, "a wrong byte was sent"
+        except http.client.IncompleteRead as broken:
+            assert wanted.startswith(received + broken.partial), "a wrong byte was sent"
+        assert as_operator("POST", f"{timestep}/assembly") == 202
+
+
 def a_thousand_attempts():
     assert upload("/runs/often/timesteps/0", 0, 2, []) == [201]
     for attempt in range(2, 1001):
@@ -299,7 +318,7 @@ def purge():
 if __name__ == "__main__":
     start()
     try:
-        for step in (hundreds_of_ranks_through_two_kills, largest_chunk, mending_the_largest_chunk, hundreds_of_ranks_mend_a_lost_folder, hundreds_of_ranks_race_a_rewind, download_during_a_rewind, a_thousand_attempts, burst_larger_than_memory, many_gaps_in_one_slab, most_ranks_on_a_full_page, purge):
+        for step in (hundreds_of_ranks_through_two_kills, largest_chunk, mending_the_largest_chunk, hundreds_of_ranks_mend_a_lost_folder, hundreds_of_ranks_race_a_rewind, download_during_a_rewind, damage_during_a_download, a_thousand_attempts, burst_larger_than_memory, many_gaps_in_one_slab, most_ranks_on_a_full_page, purge):
             began = time.monotonic()
             step()
             print(f"{step.__name__}: {time.monotonic() - began:.1f} s")
