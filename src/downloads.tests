@@ -1,7 +1,7 @@
 import tasks
 import server/scenarios {
-  wait, anonymous, becomes_true, checkpoint, count_files_containing, kill, set_disk_fault, start,
-  write_file,
+  TestClient, main_host, wait, anonymous, becomes_true, checkpoint, count_files_containing, kill,
+  set_disk_fault, start, write_file,
 }
 import ./attempts { Range }
 import ./fake_ranks { FakeRank }
@@ -75,6 +75,13 @@ fn assemble(sizes: Slabs, unit: Int) -> (List<u8>, List<Span>) {
   (whole, spans)
 }
 
+// Returns a client that asks for this range of a file, and the range's first and last bytes.
+fn ranged_client(range: (Percent, Percent)?, size: Int) -> (TestClient, Int, Int) {
+  (a, b) = range else return (anonymous(), 0, size - 1)
+  (first, last) = (size * min(a, b) / 100, size * max(a, b) / 100)
+  (anonymous().with_header("range", "bytes={first}-{last}"), first, last)
+}
+
 // With large chunks, the reply has begun by the time that the damage is reached.
 test "wherever a file is damaged, no wrong byte is sent, and its other chunks can be read" (
   sizes: Slabs,
@@ -92,12 +99,7 @@ test "wherever a file is damaged, no wrong byte is sent, and its other chunks ca
       write_file(assembled_path(), damaged)
     }
 
-    var client = anonymous(), first = 0, last = whole.size - 1
-    if range is some((a, b)) {
-      (first, last) = (whole.size * min(a, b) / 100, whole.size * max(a, b) / 100)
-      client = client.with_header("range", "bytes={first}-{last}")
-    }
-
+    (client, first, last) = ranged_client(range, whole.size)
     reply = client.get("{timestep_path}/file")
     wanted = whole[first..last + 1]
     needed = chunks.filter(chunk => chunk.start <= last and first < chunk.end)
@@ -107,6 +109,50 @@ test "wherever a file is damaged, no wrong byte is sent, and its other chunks ca
       expect wanted.starts_with(reply.bytes())
     } else {
       expect reply.status() == 503 and reply.text_at("error") == "file_damaged"
+    }
+  })
+}
+
+// Writes to the open file itself, as a failing disk would, where `write_file` might replace it.
+fn damage_in_place(path: Str, at: Int, byte: u8, cuts_short: Bool) {
+  main_host().edit_disk(disk => {
+    edit bytes = disk.files.get(path) else panic("the file is there")
+    if cuts_short { bytes.truncate(at) } else { bytes[at] = byte }
+  })
+}
+
+type ReadNumber = Int where 1 <= it <= 12  // Each download below makes at least this many reads.
+
+test "whenever a file is damaged during its download, no wrong byte is sent" (
+  held_read: ReadNumber,
+  damage: Percent,
+  cuts_short: Bool,
+  is_range: Bool,
+) {
+  set_time_limit(120s)
+  with_server(batch_bytes: 1 << 20, () => {
+    (whole, _) = assemble([[3]], unit: 100_000)
+    (path, at) = (assembled_path(), whole.size * damage / 100)
+    range: (Percent, Percent)? = if is_range { (10, 90) } else { none }
+    (client, first, last) = ranged_client(range, whole.size)
+    (reply, _) = simulate(
+      replay: "slow(Disk.read_at_yielding, {held_read}, 5s)",
+      () => tasks.all(
+        () => client.get("{timestep_path}/file"),
+        () => {
+          wait(1s)
+          damage_in_place(path, at, ~whole[at], cuts_short)
+        },
+      ),
+    )
+
+    wanted = whole[first..last + 1]
+    if reply.end is :truncated {
+      expect wanted.starts_with(reply.bytes())
+    } else if reply.status() == 503 {
+      expect reply.text_at("error") == "file_damaged"
+    } else {
+      expect reply.status() == (if is_range { 206 } else { 200 }) and reply.bytes() == wanted
     }
   })
 }
