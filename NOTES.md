@@ -13,7 +13,8 @@
 3. A chunk that was acknowledged is never lost, whatever restarts, until its run is purged or its
    timestep is taken back by a rewind.
 4. A file that I download is the complete slabs joined in rank order, and is as long as their declared
-   sizes together. I never get a wrong byte, or part of a file as if it were the whole.
+   sizes together. I never get a wrong byte, whenever the file was damaged, or part of a file as if it
+   were the whole.
 5. Once every slab is complete, the timestep gets assembled. After a restart that goes on where it
    stopped, and nobody resends anything.
 6. The status names exactly the ranks that are missing or incomplete.
@@ -74,8 +75,8 @@
   to copy DATA/chunks too.
 - Damage to an assembled file is found when it's downloaded, and its status stays `assembled`. Until
   it's re-run, a file that's lost or has the wrong length gets 503. So does a download that reaches a
-  chunk whose bytes have changed, or if its reply has begun, it breaks off before that chunk. A purge
-  or a rewind may break one off too.
+  chunk whose bytes have changed, or if its reply has begun, it breaks off before the first wrong byte.
+  A purge or a rewind may break one off too.
 - A download hashes each chunk that it touches, so a few bytes of a 64 MiB chunk take about 70 ms.
 - A purge takes any run, finished or not, and hides it at once. Uploads get 409 until it's done, and
   after that a declaration begins a new run of the same name, as attempt 1. The name itself is kept for

@@ -178,8 +178,8 @@ them, and makes a reply of their answer, is only tested.
   refused if the file on disk has any other length, and it's proved that none skips that check (4).
 - An assembly compares each chunk with its SHA-256, and stops at one that's damaged. It doesn't read
   back the file that it wrote, so an `assembled` file may still turn out to be damaged (4).
-- A download compares each chunk's part of the file with that chunk's SHA-256, and then reads that part
-  again to send it. **Damage between those two reads isn't noticed,** and the wrong bytes are sent (4).
+- A download checks each block of 64 KiB in memory, against hashes that lead to its chunk's SHA-256.
+  It's proved that what it sends of a chunk comes from a block that has just passed that check (4).
 - Only an operator begins a purge or a rewind, and no two runs share a folder of chunks (7).
 
 **Only tested:**

@@ -1,15 +1,14 @@
-// Sends assembled files. The disk or a copy of DATA may have damaged one, so each chunk's part of
-// it is compared with that chunk's hash before any of that part is sent.
-import codec
+// Sends assembled files. The disk or a copy of DATA may have damaged one, even while it's sent,
+// so each byte is checked against its chunk's hash between its last read and its sending.
 import error
 import io
 import logging
-import sha256
 import server/http { Anyone, BodyWriter, Request }
 import server/saved_state
 import server/verbs { Verbs }
 import ./assembled_files
 import ./attempts { Attempt, TimestepNumber }
+import ./blocks { Block }
 import ./coverage { Span }
 import ./latest
 import ./pieces { Piece }
@@ -237,19 +236,30 @@ fn next_pieces(
   pieces.next(state, source.key, timestep.rank_count, start, span.end)
 }
 
-// The piece is read twice, since many downloads can't each hold a whole chunk in memory.
 fn send_piece(edit body: BodyWriter, key: TimestepKey, file: io.File, piece: Piece, wanted: Span) {
-  claim before BodyWriter.add(_, _) {
-    last hash_of(_, span) returned hash and span == piece.span and hash == piece.sha256
+  // What's sent is the wanted part of the very bytes that have just matched a block of this piece.
+  claim before BodyWriter.add(_, sent) {
+    last blocks.of(piece, _) returned some(all)
+      and last Block.matches(block, bytes) returned true
+      and all.any(one => identical(one, block))
+      and bytes.slice(
+        max(wanted.start, block.span.start) - block.span.start,
+        min(wanted.end, block.span.end) - block.span.start,
+      ) == sent
   }
 
-  if hash_of(file, piece.span) != piece.sha256 { fail report_damage(key) }
-  start = max(piece.span.start, wanted.start)
-  file.read_with(start, min(piece.span.end, wanted.end) - start, bytes => body.add(bytes))
+  found = blocks.of(piece, span => read_span(file, span)) else fail report_damage(key)
+  for block in found {
+    (start, end) = (max(wanted.start, block.span.start), min(wanted.end, block.span.end))
+    if start >= end { continue }
+    bytes = read_span(file, block.span) else fail report_damage(key)
+    if not block.matches(bytes) { fail report_damage(key) }
+    body.add(bytes[start - block.span.start..end - block.span.start])
+  }
 }
 
-fn hash_of(file: io.File, span: Span) -> Text {
-  var seen = sha256.Sha256.new()
-  file.read_with(span.start, span.end - span.start, bytes => seen.add(bytes))
-  codec.hex(seen.digest())
+// Returns none if the file ends too soon. Unlike `read_exact`, it lets other tasks run meanwhile.
+fn read_span(file: io.File, span: Span) -> List<u8>? {
+  var bytes = List.filled(span.end - span.start, u8(0))
+  if file.read_at(span.start, edit bytes) == bytes.size { bytes } else { none }
 }
