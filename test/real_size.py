@@ -37,10 +37,10 @@ def wait_until(test):
         time.sleep(0.002)
 
 
-def start():
+def start(popen=subprocess.Popen):
     global server
     settings = dict(os.environ, DATA="data", STET_MEMORY=MEMORY, OPERATOR_TOKENS=f"olga:{TOKEN}", BATCH_BYTES="262144")
-    server = subprocess.Popen([os.environ["PROGRAM"]], env=settings, stdout=subprocess.PIPE)
+    server = popen([os.environ["PROGRAM"]], env=settings, stdout=subprocess.PIPE)
     assert server.stdout.readline().startswith(b"ready")
 
 
