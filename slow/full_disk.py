@@ -37,7 +37,6 @@ def fill_disk(run, timesteps, ranks, size):
     assert declare("filler", 0, 0, 1, 1 << 40) == 201
     if size == 0:
         wait_until(lambda: b"assembling" not in call("GET", "/")[1])
-    small_disk.size = 256 << 20
     for chunk_size in (1 << 20, 4096):
         while (status := send_filler(chunk_size)) != 507:
             assert status == 201, status
@@ -59,7 +58,7 @@ def rewind_of_100_000_slabs():
     fill_disk("r", 250, 400, 1)
     rewind("r", 2, 0)
     purge("old")
-    wait_until(lambda: declare("r", 0, 1, 1, 2, attempt=2) != 503)  # This one is out of range.
+    wait_until(lambda: call("PUT", "/runs/r/timesteps/0/slabs/0/chunks/0?offset=0&attempt=2", b"a")[0] != 503)
     assert declare("r", 0, 0, 1, 2, attempt=2) == 201
 
 
@@ -68,7 +67,7 @@ def purge_of_empty_files_while_ranks_take_any_room():
     done = threading.Event()
 
     def keep_sending(size):
-        while not done.is_set():
+        while not done.wait(0.1):
             assert send_filler(size) in (201, 507)
 
     with ThreadPoolExecutor(8) as pool:
@@ -85,7 +84,7 @@ def purge_of_empty_files_while_ranks_take_any_room():
 for step in (purge_of_200_000_slabs, rewind_of_100_000_slabs, purge_of_empty_files_while_ranks_take_any_room):
     with tempfile.TemporaryDirectory() as folder:
         os.chdir(folder)
-        small_disk.size, numbers, began = None, itertools.count(), time.monotonic()
+        numbers, began = itertools.count(), time.monotonic()
         start(small_disk.popen)
         try:
             step()

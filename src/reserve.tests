@@ -1,7 +1,8 @@
 // Purges and rewinds on a disk that's full, and gives back the room of what's removed.
-import server/scenarios { anonymous, becomes_true, main_host, wait }
+import tasks
+import server/scenarios { anonymous, becomes_true, kill, main_host, start, wait }
 import ./fake_ranks { FakeRank, raw_put, send_and_half_close }
-import ./scenes { ask_to_rewind, operator, resent, with_server }
+import ./scenes { ask_to_rewind, file_count, is_rewinding, operator, resent, with_server }
 
 with scenarios
 
@@ -9,13 +10,13 @@ with scenarios
 // own reserve. slow/full_disk.py has a short one, and 200,000 slabs.
 const long_name = "r".repeat(100)
 
-fn declare_slabs(timesteps: Int, ranks: Int) {
+fn declare_slabs(timesteps: Int, ranks: Int, size: Int = 1) {
   for timestep in 0..timesteps {
     requests = List.filled_by(
       ranks,
       rank => raw_put(
         FakeRank { rank, of: ranks, run: long_name, timestep }.slab_path(),
-        "\{\"ranks\":{ranks},\"size\":1}",
+        "\{\"ranks\":{ranks},\"size\":{size}}",
       ),
     )
     expect send_and_half_close(requests.join("")) == List.filled(ranks, 201)
@@ -57,5 +58,55 @@ test "on a full disk, a purge or a rewind of many slabs and no chunks ends, and 
     expect is_purged("old")
     next = FakeRank { rank: 0, of: 1, run: long_name, attempt: if is_rewind { 2 } else { 1 } }
     expect resent(() => next.declare(2)).status() == 201 and next.send(0, 0, "aa").status() == 201
+  })
+}
+
+// Each of these frees no room as it goes, and takes more to remove than the store's own reserve.
+table Rows          | timesteps: Int | ranks: Int | size: Int {
+  slabs             | 30             | 400        | 1
+  waiting_timesteps | 6000           | 1          | 1
+  empty_files       | 2500           | 1          | 0
+}
+
+fn is_removed(is_rewind: Bool) -> Bool {
+  has_no_rows = if is_rewind {
+    not is_rewinding(FakeRank { rank: 0, of: 1, run: long_name, attempt: 2 }.send(0, 0, "a"))
+  } else {
+    not anonymous().get("/runs").contains(long_name)
+  }
+
+  has_no_rows and file_count("assembled") == 0
+}
+
+test "whatever a run holds, it's removed on a full disk, through a kill and as ranks take any room" {
+  set_time_limit(240s)
+  (rows, is_rewind) = (each(Rows.all), each(false, true))
+  with_server(() => {
+    declare_slabs(rows.timesteps, rows.ranks, rows.size)
+    expect becomes_true(10m, () => not anonymous().get("/").contains("assembling"))
+    expect filler.declare(1 << 30).status() == 201
+    main_host().edit_disk(disk => disk.free_bytes = 0)
+
+    reply = if is_rewind {
+      ask_to_rewind(2, from: 0, run: long_name)
+    } else {
+      operator().delete("/runs/{long_name}")
+    }
+
+    expect reply.status() == if is_rewind { 201 } else { 202 }
+    kill()
+    start([])
+    var offset = 0
+    expect becomes_true(5m, () => {
+      statuses = tasks.map_index(4, at => {
+        filler.send(offset + at, (offset + at) << 16, "x".repeat(1 << (10 + 2 * at))).status()
+      })
+
+      offset += 4
+      expect statuses.all(status => status is 201 | 507)
+      is_removed(is_rewind)
+    })
+
+    expect is_purged("filler")
   })
 }
