@@ -34,6 +34,7 @@
 15. Finding it is about as quick in a run of 100,000 timesteps as in a run of ten, even if most are
     unfinished.
 16. A purge or a rewind never takes more than I asked for, and part of an upload never passes as a chunk.
+17. A full disk never stops a purge or a rewind from finishing.
 
 ## Other rules
 - Ranks count from 0. A chunk's number only identifies it, and its offset places it. So numbers may
@@ -54,6 +55,8 @@
   or a rewind.
 - With the disk or the memory full, a new chunk or a re-run gets 507. So does a repeat that has no room
   on the disk to mend its chunk. Other repeats, purging and rewinding still work.
+- The disk counts as full while DATA/reserve can't be made up. That file is emptied as the service
+  starts, so that the store has room to recover from a crash, and is written again before any upload.
 - If the store can't be written at all, even a sound repeat gets 507 if its timestep has failed on it,
   or an assembly is reading it again, since a 200 would break rule 9.
 - Nothing is purged by age. An upload that gets a 5xx, or that a crash cuts off, may leave an unused

@@ -104,6 +104,12 @@ digits, `-`, `_` or `.`. The service needs about 0.3 KB of memory for each chunk
 encoding that's over a quarter of the memory, so send a `content-length` if you can. While a rewind
 removes files, it needs 0.2 KB more for each chunk of its run.
 
+Removing records takes room on the disk, so the file DATA/reserve keeps some for purges and rewinds:
+about 0.2 KB for each slab, chunk and timestep, and 1 KB for each assembled file. Don't remove it, though
+a backup needn't copy it. It keeps no room on a file system that compresses, and can't help a disk that
+was full before this release first ran, or that another program keeps filling. A rewind adds a record, so
+about a thousand that free nothing could use the reserve up.
+
 ## What's proved, and what's tested
 
 The proofs are about the stored records and the order of the calls to the disk, and not about what the
@@ -191,6 +197,7 @@ them, and makes a reply of their answer, is only tested.
   download never joins two different files (4, 11).
 - That acknowledged chunks outlast crashes, power cuts and disk faults, and that an assembly, a
   purge or a rewind that was begun gets finished (3, 5).
+- That a purge or a rewind finishes on a full disk, even through a kill and while ranks send (17).
 - That a repeat which races an assembly still gets its timestep assembled, and that one which races a
   purge leaves none of the run's bytes (9, 10).
 - Which files a re-run, a purge or a rewind removes. A rewind should take just its range's files from
@@ -205,4 +212,5 @@ them, and makes a reply of their answer, is only tested.
 
 src/main.tests compares the server with a plain model, through damage, restarts, re-runs, rewinds and
 purges. test/real_size.py kills the built program under 400 ranks, test/long_run.py gives it a run of
-100,000 timesteps, and slow/large_burst.sh sends it 6 GB at once.
+100,000 timesteps, and test/busy_readers.py downloads through re-runs and rewinds. slow/large_burst.sh
+sends it 6 GB at once, and slow/full_disk.py purges 200,000 slabs on a simulated full disk.

@@ -6,5 +6,5 @@ limits src/main.stet
   may read $BACKUP_SENT
   // `including` lets an operator link a subfolder to another disk, which they name in MORE_DATA.
   may edit ($DATA or data) including $MORE_DATA
-  only src/main, src/chunk_files, src/assembled_files, src/downloads may use files
+  only src/main, src/chunk_files, src/assembled_files, src/downloads, src/reserve may use files
   nobody may use saved_state.Tx.skip_proof

@@ -74,7 +74,8 @@ def purge_of_empty_files_while_ranks_take_any_room():
         senders = pool.map(keep_sending, [4096, 65_536, 262_144, 1 << 20] * 2)
         try:
             purge(LONG_NAME)
-            wait_until(lambda: len(os.listdir("data/assembled")) == 1)
+            for left in range(5000, -1, -1000):  # The small disk is slow, at under 100 files a second.
+                wait_until(lambda: len(os.listdir("data/assembled")) <= left + 1)
             purge("old")
         finally:
             done.set()

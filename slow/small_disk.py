@@ -31,12 +31,19 @@ class Disk:
     def __init__(self):
         self.folder = os.path.abspath("data")
         self.written = set()  # The other files are empty.
+        self.chunks = {}  # the blocks of each chunk's file, which never changes
         self.free = SIZE  # It's at least this, since removals are noticed only by `measure`.
 
     def measure(self, pid):
         """Counts the program's open files too, since some have no name."""
         blocks = {}
-        for path in [*self.written, *glob.glob(f"{self.folder}/chunks/*/*"), *glob.glob(f"/proc/{pid}/fd/*")]:
+        for folder in glob.glob(f"{self.folder}/chunks/*"):
+            with contextlib.suppress(FileNotFoundError):
+                for entry in os.scandir(folder):
+                    if (folder, entry.name) not in self.chunks:
+                        self.chunks[folder, entry.name] = entry.stat().st_blocks
+                    blocks[entry.inode()] = self.chunks[folder, entry.name]
+        for path in [*self.written, *glob.glob(f"/proc/{pid}/fd/*")]:
             with contextlib.suppress(FileNotFoundError):
                 if path.startswith(self.folder) or os.readlink(path).startswith(self.folder):
                     found = os.stat(path)

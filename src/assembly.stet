@@ -14,6 +14,7 @@ import ./attempts { TimestepNumber }
 import ./batches
 import ./chunk_files { Damaged, Unreadable }
 import ./file_settings
+import ./reserve
 import ./state {
   AssembledFile, ChunkKey, ChunkName, Position, RunName, State, Timestep, TimestepKey, database,
 }
@@ -33,6 +34,10 @@ Batches is jobs.Queue {
 // Each job is the id of an assembled file that nothing needs any longer.
 data Removals {}
 Removals is jobs.Queue { name = "removals" }
+
+pub fn batch_count() -> Int { database.jobs().count(Batches {}) }
+
+pub fn removal_count() -> Int { database.jobs().count(Removals {}) }
 
 pub fn add_routes(edit router: http.Router<Text>) {
   router.write("POST /runs/:run/timesteps/:timestep/assembly", rerun)
@@ -171,6 +176,7 @@ fn write_batch(job: jobs.Job<BatchJob>) -> Outcome {
 
   batch =
     next_batch(database.state(), job.value, file_settings.get().batch_bytes) else return :abandoned
+  _writer = reserve.begin_writing()
   assembled_files.write_batch(job.value.file_id, batch) catch failure {
     match failure {
       Damaged(damage) => return :damaged(damage.chunk)

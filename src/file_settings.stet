@@ -5,13 +5,19 @@ import settings
 // about 5 s, which leaves room for a slower machine.
 const max_batch_bytes = 4 << 30
 
-pub data Settings { chunks_folder: Path, assembled_folder: Path, batch_bytes: Int }
+pub data Settings {
+  chunks_folder: Path,
+  assembled_folder: Path,
+  reserve_file: Path,
+  batch_bytes: Int,
+}
 
 pub fn read() -> Settings {
   data_folder = settings.path("DATA") else "data"
   Settings {
     chunks_folder: "{data_folder}/chunks",
     assembled_folder: "{data_folder}/assembled",
+    reserve_file: "{data_folder}/reserve",
     batch_bytes: settings.int("BATCH_BYTES", min: 1, max: max_batch_bytes) else (64 << 20),
   }
 }

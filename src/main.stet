@@ -19,6 +19,7 @@ import ./file_settings
 import ./late_ranks
 import ./purge
 import ./removers
+import ./reserve { Ledger, Reserve }
 import ./rewind
 import ./saves { OpenSaves, Saves }
 import ./slabs
@@ -71,6 +72,7 @@ fn add_routes(edit router: http.Router<Text>) {
   purge.add_routes(edit router)
   rewind.add_routes(edit router)
   late_ranks.add_reports(edit router)
+  reserve.add_upkeep(edit router)
   router.health("/healthz", () => true)
 }
 
@@ -97,9 +99,11 @@ fn serve() {
 
   // Check the settings first, since opening the data may upgrade it, and that can't be undone.
   http_config.validate(host)
+  reserve.empty(files.reserve_file)
   with saved_state.Store = database.open(store_options),
       settings.Given = settings.give(files),
-      Saves = OpenSaves.new() {
+      Saves = OpenSaves.new(),
+      Reserve = Ledger.new() {
     chunk_files.prepare()
     cores.each(config.core_count(port), _ => {
       http.serve(

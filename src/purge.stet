@@ -1,13 +1,15 @@
 // Removes a run and all of its files. The run is hidden at once, and then removed in small changes,
 // so that other runs' uploads don't wait for it.
 import error
-import server/http { Request, Response, SignedIn }
+import server/http { Response, SignedIn }
 import server/jobs
+import server/rules
 import server/saved_state { Tx }
 import server/verbs { Verbs }
 import ./assembly
 import ./chunk_files
 import ./removers
+import ./reserve
 import ./state { ChunkKey, Run, RunName, SlabKey, State, TimestepKey, database }
 
 const rows_per_step = 1000
@@ -15,6 +17,8 @@ const rows_per_step = 1000
 // Each job is the id of a purged run's folder of chunks.
 data FolderRemovals {}
 FolderRemovals is jobs.Queue { name = "folder_removals" }
+
+pub fn removal_count() -> Int { database.jobs().count(FolderRemovals {}) }
 
 pub fn add_routes(edit router: http.Router<Text>) {
   router.write(removers.purge_route, begin_purge)
@@ -29,14 +33,15 @@ pub fn add_routes(edit router: http.Router<Text>) {
   )
 }
 
-fn begin_purge(operator: SignedIn<Text>, request: Request, run: RunName) -> Response {
-  database.write(request, operator, (state, tx) => {
+fn begin_purge(operator: SignedIn<Text>, run: RunName) -> Response {
+  reserve.spend_on(() => database.change(operator, (state, tx) => {
     found = error.found(state.runs.get(run))
     tx.allow_when_full()
     state.runs.put(run, Run { ..found, purge_at: tx.now })
     FolderRemovals {}.add(edit tx, run, found.folder_id)
-    http.empty(202)
-  })
+  }))
+
+  http.empty(202)
 }
 
 fn remove_folder(job: jobs.Job<Text>) {
@@ -53,6 +58,13 @@ spec fn differs_only_in(run: Str, state: State, was: State) -> Bool {
     })
     and (every key: SlabKey { key.0 == run or state.slabs.row(key) == was.slabs.row(key) })
     and (every key: ChunkKey { key.0 == run or state.chunks.row(key) == was.chunks.row(key) })
+}
+
+pub fn take_due_step() {
+  database.change(rules.no_caller(), (state, tx) => {
+    due = state.runs.all_by(it => it.purges.index).through(tx.now).limit(1).keys()
+    if due.first() is some(run) { remove_some(edit state, edit tx, run, rows_per_step) }
+  })
 }
 
 fn remove_some(edit state: State, edit tx: Tx, run: Str, limit: Int) {

@@ -1,6 +1,8 @@
 // Purges and rewinds on a disk that's full, and gives back the room of what's removed.
 import tasks
-import server/scenarios { anonymous, becomes_true, kill, main_host, start, wait }
+import server/scenarios {
+  anonymous, becomes_true, kill, main_host, remove_file, send_sigterm, start, wait,
+}
 import ./fake_ranks { FakeRank, raw_put, send_and_half_close }
 import ./scenes { ask_to_rewind, file_count, is_rewinding, operator, resent, with_server }
 
@@ -108,5 +110,40 @@ test "whatever a run holds, it's removed on a full disk, through a kill and as r
     })
 
     expect is_purged("filler")
+  })
+}
+
+fn reserve_size() -> Int {
+  main_host().edit_disk(disk => disk.files.get("data/reserve")?.size else 0)
+}
+
+test "the reserve grows with the rows, is made if it's missing, and is given back by a purge" {
+  with_server(() => {
+    declare_slabs(timesteps: 10, ranks: 400)
+    expect reserve_size() == 3 * step_bytes
+    kill()
+    remove_file("data/reserve")  // as in an earlier release's DATA
+    start([])
+    expect becomes_true(1s, () => reserve_size() == 3 * step_bytes)
+    expect is_purged(long_name) and becomes_true(1s, () => reserve_size() == step_bytes)
+  })
+}
+
+test "while the reserve can't be made up, only what would add to the disk gets 507" {
+  with_server(() => {
+    rank = FakeRank { rank: 0, of: 2 }
+    expect rank.declare(2).status() == 201 and rank.send(0, 0, "a").status() == 201
+    send_sigterm()
+    remove_file("data/reserve")
+    main_host().edit_disk(disk => disk.free_bytes = 100_000)
+    start([])
+
+    expect rank.send(1, 1, "b").status() == 507
+    expect FakeRank { rank: 1, of: 2 }.declare(2).status() == 507
+    expect rank.send(0, 0, "a").status() == 200 and rank.send(0, 0, "x").status() == 409
+    expect rank.declare(3).status() == 409
+
+    main_host().edit_disk(disk => disk.free_bytes = 1 << 20)
+    expect rank.send(1, 1, "b").status() == 201
   })
 }

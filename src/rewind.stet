@@ -7,6 +7,7 @@ import logging
 import tasks
 import server/http { Anyone, Request, Response, SignedIn }
 import server/jobs
+import server/rules
 import server/saved_state { Tx }
 import server/verbs { Verbs }
 import ./assembly
@@ -14,6 +15,7 @@ import ./attempts { Range }
 import ./chunk_files { TakenBack }
 import ./range_rows
 import ./removers
+import ./reserve
 import ./saves
 import ./slabs { Receipt, Refusal }
 import ./state { ChunkKey, Run, RunName, SlabKey, State, TimestepKey, database }
@@ -26,6 +28,8 @@ ChunkRemovals is jobs.Queue {
   name = "chunk_removals"
   Value = TakenBack
 }
+
+pub fn removal_count() -> Int { database.jobs().count(ChunkRemovals {}) }
 
 pub fn add_routes(edit router: http.Router<Text>) {
   router.write(removers.rewind_route, rewind)
@@ -51,21 +55,13 @@ pub fn add_routes(edit router: http.Router<Text>) {
   )
 }
 
-fn rewind(
-  operator: SignedIn<Text>,
-  request: Request,
-  run: RunName,
-  attempt: Int,
-  range: Range,
-) -> Response {
-  response = database.write(
-    request,
-    operator,
-    (state, tx) => http.empty(begin(edit state, edit tx, run, attempt, range).status),
+fn rewind(operator: SignedIn<Text>, run: RunName, attempt: Int, range: Range) -> Response {
+  receipt = reserve.spend_on(
+    () => database.change(operator, (state, tx) => begin(edit state, edit tx, run, attempt, range))
   )
 
-  if response.status == Receipt.recorded.status { log(run, attempt, range) }
-  response
+  if receipt is :recorded { log(run, attempt, range) }
+  http.empty(receipt.status)
 }
 
 fn begin(edit state: State, edit tx: Tx, run: Str, attempt: Int, range: Range) -> Receipt {
@@ -137,6 +133,13 @@ spec fn has_same_rows(key: TimestepKey, state: State, was: State) -> Bool {
           == was.chunks.row((key.0, key.1, rank, number))
       }
   }
+}
+
+pub fn take_due_step() {
+  database.change(rules.no_caller(), (state, tx) => {
+    due = state.runs.all_by(it => it.rewinds.index).through(tx.now).limit(1).keys()
+    if due.first() is some(run) { remove_some(edit state, edit tx, run, rows_per_step) }
+  })
 }
 
 fn remove_some(edit state: State, edit tx: Tx, run: Str, limit: Int) {

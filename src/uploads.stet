@@ -10,6 +10,7 @@ import server/verbs { Verbs }
 import ./assembly
 import ./attempts { Attempt, TimestepNumber }
 import ./chunk_files { ChunkFile }
+import ./reserve
 import ./saves
 import ./slabs { Receipt, Refusal, Upload, WrongAttempt }
 import ./state { ChunkKey, Rank, RankCount, RunName, SlabSize, State, database }
@@ -49,6 +50,7 @@ fn declare_slab(
   sender: Sender,
   declared: Declaration,
 ) -> Response {
+  has_room = reserve.can_be_filled()
   database.write(request, rules.no_caller(), (state, tx) => {
     receipt = slabs.declare(
       edit state,
@@ -65,6 +67,7 @@ fn declare_slab(
       }
     }
 
+    if receipt is :recorded and not has_room { fail reserve.full() }
     assembly.start_if_ready(edit state, edit tx, (run, timestep))
     http.empty(receipt.status)
   })
@@ -258,6 +261,7 @@ fn resume_assembly(file: ChunkFile) {
 fn save_file(file: ChunkFile, bytes: [u8]) {
   claim before check_wanted(_, _) { saves.begin(file) returned _ }
 
+  _writer = reserve.begin_writing()
   chunk_files.make_folder(file.folder_id)
   _save = saves.begin(file)
   check_wanted(database.state(), file)
