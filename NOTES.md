@@ -1,10 +1,5 @@
 # Notes
 
-## Open questions
-- Should a range of `/runs/:run/latest/file` work with no `etag`? The ticket offers ranges there with no
-  condition, but a download that's resumed after the latest has moved would join two timesteps' or two
-  attempts' files, against rules 4 and 11. So for now it gets 428 if that could happen (see below).
-
 ## Rules that must always hold
 1. My slab counts as complete only when its chunks cover its declared size exactly once, with no gap
    and no overlap.
@@ -54,7 +49,8 @@
 - There are no quotas, so one client can fill the memory or the disk, and stop every run until a purge
   or a rewind.
 - With the disk or the memory full, a new chunk or a re-run gets 507. So does a repeat that has no room
-  on the disk to mend its chunk. Other repeats, purging and rewinding still work.
+  on the disk to mend its chunk, and a repeated declaration may. A repeat of a sound chunk, purging and
+  rewinding still work.
 - The disk counts as full while DATA/reserve can't be made up. That file is emptied as the service
   starts, so that the store has room to recover from a crash, and is written again before any upload.
 - If the store can't be written at all, even a sound repeat gets 507 if its timestep has failed on it,
@@ -83,15 +79,17 @@
 - A download hashes each chunk that it touches, so a few bytes of a 64 MiB chunk take about 70 ms.
 - A purge takes any run, finished or not, and hides it at once. Uploads get 409 until it's done, and
   after that a declaration begins a new run of the same name, as attempt 1. The name itself is kept for
-  good. A purge works during a rewind too.
+  good. A purge works during a rewind too. If the clock is set back during a purge, that waits until
+  the clock has caught up.
 - Each timestep number belongs to the latest attempt whose range holds it, or else to attempt 1, even
   if its run doesn't exist. An upload from any other attempt gets 409 `wrong_attempt`, even as a repeat,
   and stores and mends nothing. Of the named refusals, only `encoded_chunk`, `partial_chunk` and
   `purging` come first.
 - An upload that races a rewind of its timestep is refused, or is taken back with the rest.
 - A rewind hides its range at once, and an assembly that was under way there publishes nothing. Until
-  the range's records are removed, the new attempt's uploads and the next rewind get 503 `rewinding`.
-  A repeat of a rewind still gets 200, and a wrong number 409. The files may take longer to go.
+  the range's records are removed, the new attempt's uploads and the next rewind get 503 `rewinding`,
+  which after a large rewind may be many seconds. A repeat of a rewind still gets 200, and a wrong
+  number 409. The files may take longer to go.
 - A purge or a rewind with any query, even a bare `?`, or a purge with a body of one byte or more, gets
   400 and changes nothing. That's so for a repeat and an unknown run too. Only the 401 comes first.
 - A rewind's refusals come in this order: 401, 400, 404, `purging`, `wrong_attempt` and `rewinding`.

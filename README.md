@@ -34,6 +34,7 @@ timesteps back, or purge the run:
     curl -X DELETE 127.0.0.1:8080/runs/cmip -H 'authorization: Bearer [REDACTED]'
 
 Neither a rewind nor a purge can be undone, so one with any query, or a purge with a body, gets 400.
+A purge waits while the clock is set back, and its run's name gets 409 `purging` until it's done.
 
 **Anyone who can reach the service can upload and read,** so keep it on the cluster's own network.
 
@@ -70,6 +71,7 @@ damaged`.
 
 A `PUT` gets 201 once it's on disk, or 200 if it's a repeat. A refusal is a 4xx with a code such as
 `{"error":"overlap",…}`, which src/slabs.stet lists. After a 408, a 5xx or no reply, send it again.
+On a full disk, even a repeated declaration may get 507.
 Nothing is unpacked, so a chunk whose `content-encoding` names anything but `identity` gets 415.
 A chunk's upload can't be resumed, as by `curl -C`, so one with any `content-range` gets 400
 `partial_chunk`. Send it again whole. Other headers, such as `content-md5`, are ignored.
@@ -88,8 +90,9 @@ A run begins as attempt 1. When its model restarts from a checkpoint, an operato
 attempt, and the timesteps in its range are unknown from then on. The restarted ranks add `attempt=N`
 to the query of each declaration and chunk for those timesteps, and may declare other ranks and sizes.
 With no `attempt`, N is 1. An upload from any attempt but its timestep's gets 409 `wrong_attempt`, so
-the crashed job's ranks can do no harm. For a moment after a rewind, the new attempt's uploads and the
-next rewind get 503 `rewinding`. If a declaration gets that, send it again with the chunks behind it.
+the crashed job's ranks can do no harm. Until a rewind has removed its records, the new attempt's
+uploads and the next rewind get 503 `rewinding`. After a large one, that may be many seconds. If a
+declaration gets that, send it again with the chunks behind it.
 
 If a purged run had the same name, or the timestep's attempt is above 1, a request for a range needs the
 file's `etag` as `if-range` or `if-match`, or it gets 428 `name_reused`. That keeps a resumed download

@@ -1,5 +1,8 @@
 # Reviews
 
+These are kept as they were written. The owner has since settled their questions, and README.md and
+NOTES.md say what holds today.
+
 ## 2027-01-07, of bfb6d8e
 
 Two small bugs. No acknowledged chunk was lost, and no attempts were mixed.
