@@ -47,6 +47,7 @@ claim never uses io.remove except [
 
 // No other route can send an assembled file, and so skip checking its bytes.
 claim never uses assembled_files.open except [downloads.send_timestep, downloads.send_latest]
+claim never uses http.BodyWriter.add except [downloads.send_piece]
 
 // What a rank sends is always safe to repeat, and has to be compared with what it sent before.
 const store_options = saved_state.Options { idempotency_key_ttl: 0s }
