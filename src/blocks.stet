@@ -41,6 +41,7 @@ pub fn of(piece: Piece, read: fn(Span) -> List<u8>? fails io.Error) -> List<Bloc
 
   var blocks = List<Block>(), seen = Sha256.new(), start = piece.span.start
   while start < piece.span.end {
+    // The blocks so far are a chain, which ends at `start` in the file and at `seen` in the hash.
     invariant are_chained(blocks, piece.span.start) and start <= piece.span.end
     invariant start == (blocks.last()?.span.end else piece.span.start)
     invariant hex(seen) == (blocks.last()?.sha256 else hex(Sha256.new()))
