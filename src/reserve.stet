@@ -157,19 +157,16 @@ pub fn add_upkeep(edit router: http.Router<Text>) { router.background(keep_up) }
 
 // Keeps removals going, and gives back the room that they no longer need.
 fn keep_up() {
-  var is_idle = true
   loop {
-    if is_idle {
-      in_turn(fill) catch error.Error { cause: :full, .. } {}
-    }
-
     needed = needed_bytes()
     if is_removing() or has_spare() {
       help_removals() catch error.Error { status: 507, .. } {}  // The memory may be full too.
       in_turn(trim)
     }
 
-    is_idle = not store.on_sync.wait_until(1m, () => needed_bytes() != needed)
+    // This makes the reserve up after a start, and takes back what those changes left over.
+    in_turn(fill) catch error.Error { cause: :full, .. } {}
+    _ = store.on_sync.wait_until(1m, () => needed_bytes() != needed)
     if tasks.sleep(20ms) is not :woke { return }
   }
 }
