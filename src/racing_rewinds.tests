@@ -38,6 +38,21 @@ test "whatever fails as a chunk races a rewind, its timestep keeps all of its by
   })
 }
 
+test "a rewind removes a save that was cut off, even if its file can't be locked" {
+  with_server(() => {
+    rank = FakeRank { rank: 0, of: 1 }
+    _ = rank.declare(5)
+    simulate(replay: "task_panic(Disk.publish, 1), error(Disk.lock, 1, failed(other))", () => {
+      _ = rank.send(0, 0, "old a")
+      expect count_files_containing("old a") == 1
+      begin_attempt(2, from: 0)
+      wait(1s)
+    })
+
+    expect is_gone("old a")
+  })
+}
+
 test "a repeat that mends its chunk during a rewind leaves no file, however slow its save" {
   set_time_limit(120s)
   with_server(() => {
