@@ -34,8 +34,9 @@ fn ChunkFile.name(self) -> Text {
 }
 
 // Returns the timestep and the attempt of the chunk's file with this name, or none if it isn't one.
+// While it's being saved, the name is between two dots.
 fn origin_of(name: Str) -> (Int, Int)? {
-  match name.split('-').list() {
+  match name.trim_prefix(".").cut('.').0.split('-').list() {
     [timestep, _, _, _, _] => (try timestep.to_int(), 1)
     [timestep, _, _, _, _, attempt] => (try timestep.to_int(), try attempt.to_int())
     else => none
@@ -166,7 +167,7 @@ pub fn TakenBack.remove(self) {
       if @has(timestep, attempt) { io.remove("{run_folder}/{name}", durable: false) }
     }
 
-    _ = file_changes.remove_temps(run_folder)  // what's left of any save that a crash cut off
+    _ = file_changes.remove_temps(run_folder)  // what's left of other saves that a crash cut off
   } catch io.Error { reason: :missing, .. } {
     return  // The run has no chunks yet, or has been purged.
   }

@@ -40,12 +40,15 @@ test "whatever fails as a chunk races a rewind, its timestep keeps all of its by
 
 test "a rewind removes a save that was cut off, even if its file can't be locked" {
   with_server(() => {
-    rank = FakeRank { rank: 0, of: 1 }
+    (rank, other) = (FakeRank { rank: 0, of: 1 }, FakeRank { rank: 0, of: 1, timestep: 1 })
     _ = rank.declare(5)
-    simulate(replay: "task_panic(Disk.publish, 1), error(Disk.lock, 1, failed(other))", () => {
+    _ = other.declare(5)
+    cuts = "task_panic(Disk.publish, 1), task_panic(Disk.publish, 2)"
+    simulate(replay: "{cuts}, error(Disk.lock, 1, failed(other))", () => {
+      _ = other.send(0, 0, "other")  // so that there's a file to lock, however the next one goes
       _ = rank.send(0, 0, "old a")
       expect count_files_containing("old a") == 1
-      begin_attempt(2, from: 0)
+      begin_attempt(2, from: 0, through: 0)
       wait(1s)
     })
 
