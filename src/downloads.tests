@@ -1,13 +1,13 @@
 import tasks
 import server/scenarios {
-  TestClient, main_host, wait, anonymous, becomes_true, checkpoint, count_files_containing, kill,
-  set_disk_fault, start, write_file,
+  TestClient, anonymous, becomes_true, checkpoint, count_files_containing, kill, main_host,
+  remove_file, set_disk_fault, start, wait, write_file,
 }
 import ./attempts { Range }
 import ./fake_ranks { FakeRank }
 import ./scenes {
-  Damage, begin_attempt, download, file_of, file_starting_with, fill, first_timestep, latest_file,
-  operator, reaches, timestep_path, with_server,
+  Damage, ask_to_rewind, begin_attempt, download, file_of, file_starting_with, fill, first_timestep,
+  is_refused, latest_file, operator, reaches, timestep_path, with_server,
 }
 import ./slabs { Upload }
 import ./state { Run }
@@ -414,5 +414,31 @@ test "a download of a lost or damaged file says that an operator must re-run it"
       expect operator().post("{timestep_path}/assembly", "").status() == 202
       expect reaches("assembled") and download().body == "abcd"
     }
+  })
+}
+
+test "each address says why a range needs the etag, and a lost file comes before any condition" {
+  with_server(() => {
+    fill(0, ["abcd"], run: "r")
+    expect ask_to_rewind(2, from: 0, run: "r").status() == 201
+    fill(0, ["ABCD"], attempt: 2, run: "r")
+    (path, reason) = each(
+      ("/runs/r/timesteps/0/file", "a purge or a rewind may have replaced this file"),
+      ("/runs/r/latest/file", "the latest may have been another file"),
+    )
+
+    client = anonymous().with_header("range", "bytes=1-2")
+    refused = client.get(path)
+    expect is_refused(refused, 428, "name_reused")
+    expect refused.text_at("message") == "{reason}, so send its etag as if-range"
+
+    tag = anonymous().call("HEAD", path, "").header("etag")
+    part = client.with_header("if-match", tag).get(path)
+    expect part.status() == 206 and part.body == "BC"
+    expect client.with_header("if-none-match", tag).get(path).status() == 304
+
+    remove_file("data/assembled/{tag.trim_chars("\"")}")
+    expect is_refused(client.get(path), 503, "file_missing")
+    expect is_refused(anonymous().with_header("if-none-match", tag).get(path), 503, "file_missing")
   })
 }

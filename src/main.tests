@@ -1,10 +1,13 @@
 // Compares the whole server with a plain model, which keeps each slab as a list of its bytes.
 import json
 import server/scenarios {
-  anonymous, becomes_true, checkpoint, kill, power_loss, read_file, start, wait,
+  anonymous, becomes_true, checkpoint, kill, power_loss, read_file, start, start_command, wait,
 }
 import ./fake_ranks { FakeRank }
-import ./scenes { Damage, ask_to_rewind, latest_status, operator, with_server }
+import ./scenes {
+  Damage, ask_to_purge, ask_to_rerun, ask_to_rewind, file_of, fill, latest_status, operator,
+  operator_token, with_server,
+}
 
 with scenarios
 
@@ -304,4 +307,22 @@ test "it agrees as chunks are damaged and resent, in any order" (
   }
 
   expect_agreement(steps, batch_bytes)
+}
+
+test "after a restart with no OPERATOR_TOKENS, nobody is an operator, and the rest still works" {
+  scenarios.run(main, autostart: false, settings: ["PORT={scenarios.port}"], () => {
+    _ = start_command("OPERATOR_TOKENS=olga:{operator_token}")
+    wait(1s)
+    fill(0, ["aa"], run: "r")
+    expect ask_to_purge("unknown").status() == 404  // So far, the token is good.
+    kill()
+
+    start([])
+    for reply in [ask_to_rerun(run: "r"), ask_to_rewind(2, from: 0, run: "r"), ask_to_purge("r")] {
+      expect reply.status() == 401
+    }
+
+    expect anonymous().get("/healthz").status() == 200 and file_of(0, "r").body == "aa"
+    fill(1, ["bb"], run: "r")
+  })
 }

@@ -5,7 +5,9 @@ import server/scenarios {
   wait,
 }
 import ./fake_ranks { FakeRank }
-import ./scenes { download, first_timestep, operator, reaches, with_server }
+import ./scenes {
+  ask_to_purge, download, file_of, fill, first_timestep, operator, reaches, with_server,
+}
 import ./slabs { Upload }
 
 fn purge() -> Int { operator().delete("/runs/cmip").status() }
@@ -181,5 +183,15 @@ test "whatever fails as a chunk races a purge, the run keeps all of its bytes or
       _ = rank.send(1, 5, "old b")
       expect reaches("assembled") and download().body == "old aold b"
     }
+  })
+}
+
+test "a purge leaves a run whose name differs only in its case" with scenarios {
+  with_server(() => {
+    fill(0, ["aa"], run: "r")
+    fill(0, ["BB"], run: "R")
+    expect ask_to_purge("R").status() == 202 and file_of(0, "r").body == "aa"
+    wait(1s)
+    expect file_of(0, "R").status() == 404 and file_of(0, "r").body == "aa"
   })
 }

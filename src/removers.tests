@@ -1,7 +1,7 @@
 // What a purge or a rewind does with a request that says more than it can act on.
 import server/scenarios { anonymous, stored_rows, wait }
 import ./fake_ranks { send_and_half_close }
-import ./scenes { file_of, fill, is_unknown, operator, operator_token, with_server }
+import ./scenes { file_of, fill, is_refused, is_unknown, operator, operator_token, with_server }
 
 with scenarios
 
@@ -89,4 +89,22 @@ test "that comes before a bad path or a body that's too large, and even an empty
   target = each(Target.all)
   (query, body) = each(("?", Body.own), ("?%zz", Body.own), ("?from=0", Body.too_large))
   with_server(() => expect_only_exact(target, query, body.text(target), each(false, true), true))
+}
+
+test "other routes ignore a query, and a purge's query is refused before its body" {
+  with_server(() => {
+    fill(0, ["aa"], run: "r")
+    expect operator().post("/runs/r/timesteps/0/assembly?x=1", "").status() == 202
+    file = anonymous().get("/runs/r/timesteps/0/file?x=1")
+    expect file.status() == 200 and file.body == "aa"
+    expect anonymous().get("/runs/r/attempts?x=1").status() == 200
+
+    for (path, message) in [
+      ("/runs/r?x=1", "a purge or a rewind takes no query"),
+      ("/runs/r", "a purge takes no body, and removes the whole run"),
+    ] {
+      refused = operator().call("DELETE", path, `{"a": 1}`)
+      expect is_refused(refused, 400, "bad_request") and refused.text_at("message") == message
+    }
+  })
 }

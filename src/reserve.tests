@@ -1,7 +1,7 @@
 // Purges and rewinds on a disk that's full, and gives back the room of what's removed.
 import tasks
 import server/scenarios {
-  anonymous, becomes_true, kill, main_host, remove_file, send_sigterm, start, wait,
+  anonymous, becomes_true, checkpoint, kill, main_host, remove_file, send_sigterm, start, wait,
 }
 import ./fake_ranks { FakeRank, raw_put, send_and_half_close }
 import ./scenes { ask_to_rewind, file_count, is_rewinding, operator, resent, with_server }
@@ -145,5 +145,25 @@ test "while the reserve can't be made up, only what would add to the disk gets 5
 
     main_host().edit_disk(disk => disk.free_bytes = 1 << 20)
     expect rank.send(1, 1, "b").status() == 201
+  })
+}
+
+test "a chunk gets the same 507, whether it's the chunk or the reserve that has no room" {
+  with_server(() => {
+    rank = FakeRank { rank: 0, of: 2 }
+    expect rank.declare(200_000).status() == 201
+    is_reserve_lost = each(false, true)
+    if is_reserve_lost {
+      send_sigterm()
+      remove_file("data/reserve")
+    }
+
+    main_host().edit_disk(disk => disk.free_bytes = 100_000)
+    if is_reserve_lost { start([]) }
+    since = checkpoint()
+    refused = rank.send(0, 0, "a".repeat(200_000))
+    expect refused.status() == 507
+    expect refused.body == `{"error":"full","message":"there's no room to save it"}`
+    expect since.was_logged(`"reason":"full","detail":"there's no room to save it","status":507`)
   })
 }

@@ -4,8 +4,8 @@ import server/scenarios {
 }
 import ./fake_ranks { FakeRank, raw_put }
 import ./scenes {
-  file_count, reaches, resent, timestep_path, ask_to_rewind, begin_attempt, file_of, fill,
-  is_rewinding, is_unknown, operator, status_of, with_server,
+  ask_to_rewind, begin_attempt, file_count, file_of, fill, is_refused, is_rewinding, is_unknown,
+  operator, reaches, resent, status_of, timestep_path, with_server,
 }
 import ./slabs { Upload, WrongAttempt }
 
@@ -369,5 +369,20 @@ test "a clock that's set back doesn't hold up a rewind" {
     begin_attempt(2, from: 0)
     move_clock(-1h)
     fill(0, ["BB"], attempt: 2)
+  })
+}
+
+test "a `through` of null is the same as none, but the highest number is another range" {
+  with_server(() => {
+    for timestep in 0..2 { fill(timestep, ["aa"], run: "r") }
+    path = "/runs/r/attempts/2"
+    expect operator().put(path, `{"from": 1, "through": null}`).status() == 201
+    expect operator().put(path, `{"from": 1}`).status() == 200
+
+    other = operator().put(path, `{"from": 1, "through": 9223372036854775807}`)
+    expect is_refused(other, 409, "wrong_attempt")
+    expect other.text_at("message") == "the run's latest attempt is 2"
+    expect anonymous().get("/runs/r/attempts").body
+      == `{"attempts":[{"attempt":1,"from":0},{"attempt":2,"from":1}]}`
   })
 }

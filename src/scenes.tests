@@ -27,13 +27,17 @@ pub fn first_timestep() -> Reply { anonymous().get(timestep_path) }
 
 pub fn download() -> Reply { anonymous().get("{timestep_path}/file") }
 
-pub fn reaches(status: Str) -> Bool {
-  becomes_true(5m, () => first_timestep().text_at("status") == status)
+pub fn reaches(status: Str, timestep: Int = 0, run: Str = "cmip") -> Bool {
+  becomes_true(5m, () => status_of(timestep, run).text_at("status") == status)
 }
 
-pub fn status_of(timestep: Int) -> Reply { anonymous().get("/runs/cmip/timesteps/{timestep}") }
+pub fn status_of(timestep: Int, run: Str = "cmip") -> Reply {
+  anonymous().get("/runs/{run}/timesteps/{timestep}")
+}
 
-pub fn file_of(timestep: Int) -> Reply { anonymous().get("/runs/cmip/timesteps/{timestep}/file") }
+pub fn file_of(timestep: Int, run: Str = "cmip") -> Reply {
+  anonymous().get("/runs/{run}/timesteps/{timestep}/file")
+}
 
 pub fn latest_status(run: Str = "cmip") -> Reply { anonymous().get("/runs/{run}/latest") }
 
@@ -47,9 +51,11 @@ pub fn is_unknown(timestep: Int) -> Bool {
     and operator().post("{path}/assembly", "").status() == 404
 }
 
-pub fn is_rewinding(reply: Reply) -> Bool {
-  reply.status() == 503 and reply.text_at("error") == "rewinding"
+pub fn is_refused(reply: Reply, status: Int, code: Str) -> Bool {
+  reply.status() == status and reply.text_at("error") == code
 }
+
+pub fn is_rewinding(reply: Reply) -> Bool { is_refused(reply, 503, "rewinding") }
 
 // Sends the request again for as long as a rewind puts it off.
 pub fn resent(send: fn() -> Reply) -> Reply {
@@ -63,15 +69,21 @@ pub fn resent(send: fn() -> Reply) -> Reply {
 }
 
 // Sends each rank's slab as one chunk, and waits for the file.
-pub fn fill(timestep: Int, slabs: [Str], attempt: Int? = none) {
+pub fn fill(timestep: Int, slabs: [Str], attempt: Int? = none, run: Str = "cmip") {
   for rank, slab in slabs {
-    sender = FakeRank { rank, of: slabs.size, timestep, attempt }
+    sender = FakeRank { rank, of: slabs.size, run, timestep, attempt }
     expect resent(() => sender.declare(slab.size)).status() == 201
     expect sender.send(0, 0, slab).status() == 201
   }
 
-  expect becomes_true(5m, () => status_of(timestep).text_at("status") == "assembled")
+  expect reaches("assembled", timestep, run)
 }
+
+pub fn ask_to_rerun(timestep: Int = 0, run: Str = "cmip") -> Reply {
+  operator().post("/runs/{run}/timesteps/{timestep}/assembly", "")
+}
+
+pub fn ask_to_purge(run: Str = "cmip") -> Reply { operator().delete("/runs/{run}") }
 
 pub fn ask_to_rewind(attempt: Int, from: Int, through: Int? = none, run: Str = "cmip") -> Reply {
   range = json.object().put("from", from)

@@ -1,6 +1,6 @@
-import server/scenarios { anonymous }
+import server/scenarios { anonymous, remove_file }
 import ./fake_ranks { FakeRank }
-import ./scenes { reaches, with_server }
+import ./scenes { ask_to_rerun, reaches, with_server }
 
 with scenarios
 
@@ -34,5 +34,24 @@ test "timesteps that don't fit on a page are on the next" {
       expect not first.contains(left_over) and second.contains(left_over)
       expect second.body.count("slabs complete") == 1
     }
+  })
+}
+
+test "a failed re-run is shown with its damaged chunk and its earlier file, until it's mended" {
+  with_server(() => {
+    (rank, bytes) = (FakeRank { rank: 0, of: 1, run: "r" }, "a".repeat(1500))
+    expect rank.declare(1500).status() == 201 and rank.send(7, 0, bytes).status() == 201
+    expect reaches("assembled", run: "r") and anonymous().get("/").contains("There are none.")
+
+    remove_file(rank.chunk_file(7))
+    expect ask_to_rerun(run: "r").status() == 202 and reaches("failed", run: "r")
+    for path in ["/", "/runs/r"] {
+      shown = anonymous().get(path).body
+      expect shown.contains("failed: chunk 7 of rank 0 is damaged")
+      expect shown.contains("<a href='/runs/r/timesteps/0/file'>1,500 bytes</a>")
+    }
+
+    expect rank.send(7, 0, bytes).status() == 200
+    expect reaches("assembled", run: "r") and anonymous().get("/").contains("There are none.")
   })
 }

@@ -6,7 +6,7 @@ import server/scenarios {
   stored_rows,
 }
 import ./fake_ranks { FakeRank, raw_put, send_and_half_close }
-import ./scenes { Damage, download, first_timestep, reaches, with_server }
+import ./scenes { Damage, download, first_timestep, is_refused, reaches, with_server }
 
 with scenarios
 
@@ -424,5 +424,32 @@ test "a chunk with any content-range stores and mends nothing, and other headers
     if refusal is not none { expect stored_rows() == before }
     is_kept = held is :the_same or (refusal is none and held.status < 300)
     expect count_files_containing("<ab>") == if is_kept { 1 } else { 0 }
+  })
+}
+
+test "an upload with two faults gets the refusal that comes first, and changes nothing" {
+  with_server(() => {
+    rank = FakeRank { rank: 0, of: 2, run: "r" }
+    expect is_refused(rank.send(0, 0, ""), 404, "undeclared")
+    expect rank.declare(4).status() == 201 and rank.send(0, 0, "ab").status() == 201
+
+    expect is_refused(rank.send(0, 1, "xy"), 409, "different_offset")
+    expect is_refused(rank.send(0, 0, ""), 409, "different_bytes")
+    expect is_refused(rank.send(1, 9, ""), 400, "empty_chunk")
+    expect is_refused(rank.send(1, 1, "wxyz"), 409, "past_the_end")
+    expect is_refused(FakeRank { ..rank, of: 3 }.declare(5), 409, "different_ranks")
+    expect is_refused(FakeRank { ..rank, rank: 3, of: 3 }.declare(5), 400, "rank_out_of_range")
+    expect anonymous().get(rank.slab_path()).body == `{"size":4,"gaps":[{"start":2,"end":4}]}`
+  })
+}
+
+test "the longest name and the highest rank are accepted, and the next of each gets 404" {
+  with_server(() => {
+    expect FakeRank { rank: 0, of: 1, run: "r".repeat(100) }.declare(2).status() == 201
+    expect FakeRank { rank: 0, of: 1, run: "r".repeat(101) }.declare(2).status() == 404
+
+    highest = FakeRank { rank: 65_535, of: 65_536, run: "r", timestep: 1 }
+    expect highest.declare(2).status() == 201
+    expect FakeRank { ..highest, rank: 65_536 }.declare(2).status() == 404
   })
 }
