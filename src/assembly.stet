@@ -13,6 +13,7 @@ import ./assembled_files { LostProgress }
 import ./attempts { TimestepNumber }
 import ./batches
 import ./chunk_files { Damaged, Unreadable }
+import ./file_removals
 import ./file_settings
 import ./reserve
 import ./state {
@@ -31,13 +32,7 @@ Batches is jobs.Queue {
   Value = BatchJob
 }
 
-// Each job is the id of an assembled file that nothing needs any longer.
-data Removals {}
-Removals is jobs.Queue { name = "removals" }
-
 pub fn batch_count() -> Int { database.jobs().count(Batches {}) }
-
-pub fn removal_count() -> Int { database.jobs().count(Removals {}) }
 
 pub fn add_routes(edit router: http.Router<Text>) {
   router.write("POST /runs/:run/timesteps/:timestep/assembly", rerun)
@@ -53,7 +48,6 @@ pub fn add_routes(edit router: http.Router<Text>) {
   }
 
   router.background(() => Batches {}.run(database, :exact, write_batch, record_batch, options))
-  router.background(() => Removals {}.run_calls(database, :exact, run_removal, options))
 }
 
 fn rerun(
@@ -236,7 +230,7 @@ fn record_batch(edit state: State, edit tx: Tx, job: BatchJob, outcome: Outcome)
 
   (found, _) = job.progress(state) else {
     tx.allow_when_full()
-    return Removals {}.add(edit tx, job.run, job.file_id)
+    return file_removals.queue_assembled(edit tx, job.run, job.file_id)
   }
 
   var timestep = Timestep { ..found, suspect: none }
@@ -246,7 +240,7 @@ fn record_batch(edit state: State, edit tx: Tx, job: BatchJob, outcome: Outcome)
       job.queue(edit tx)
     }
     :reached(end) => {
-      discard_file(edit tx, job.run, timestep)
+      if found.file is some(earlier) { file_removals.queue_assembled(edit tx, job.run, earlier.id) }
       timestep.assembly = :finished
       timestep.file = AssembledFile { id: job.file_id, size: end.written }
     }
@@ -255,7 +249,7 @@ fn record_batch(edit state: State, edit tx: Tx, job: BatchJob, outcome: Outcome)
       job.queue(edit tx)
     }
     :damaged(chunk) => {
-      Removals {}.add(edit tx, job.run, job.file_id)
+      file_removals.queue_assembled(edit tx, job.run, job.file_id)
       timestep.assembly = :failed(chunk)
       job.log_chunk("a stored chunk is damaged", chunk)
     }
@@ -263,18 +257,4 @@ fn record_batch(edit state: State, edit tx: Tx, job: BatchJob, outcome: Outcome)
   }
 
   state.timesteps.put(job.key(), timestep)
-}
-
-// Call this in the change that replaces or removes a timestep's finished file.
-pub fn discard_file(edit tx: Tx, run: Str, timestep: Timestep) {
-  if timestep.file is some(file) { Removals {}.add(edit tx, run, file.id) }
-}
-
-// Its own job removes it too, but on a full disk that may be a minute from its next try.
-pub fn discard_unfinished_file(edit tx: Tx, run: Str, timestep: Timestep) {
-  if timestep.assembly is :running(file_id, _) { Removals {}.add(edit tx, run, file_id) }
-}
-
-fn run_removal(job: jobs.Job<Text>) {
-  assembled_files.remove(job.value) catch e { fail e.error() }
 }

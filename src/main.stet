@@ -15,6 +15,7 @@ import ./assembled_files
 import ./assembly
 import ./chunk_files
 import ./downloads
+import ./file_removals
 import ./file_settings
 import ./late_ranks
 import ./purge
@@ -35,8 +36,8 @@ claim never uses slabs.add_chunk except [uploads.store_chunk]
 claim never uses io.save except [chunk_files.ChunkFile.save]
 claim never uses chunk_files.ChunkFile.save except [uploads.store_chunk]
 claim never uses chunk_files.ChunkFile.remove except [uploads.store_chunk]
-claim never uses chunk_files.remove_folder except [uploads.store_chunk, purge.remove_folder]
-claim never uses chunk_files.TakenBack.remove except [rewind.remove_files]
+claim never uses chunk_files.remove_folder except [uploads.store_chunk, file_removals.remove_folder]
+claim never uses chunk_files.TakenBack.remove except [file_removals.remove_chunks]
 claim never uses io.remove_tree except [chunk_files.remove_folder]
 
 claim never uses io.remove except [
@@ -44,6 +45,10 @@ claim never uses io.remove except [
   chunk_files.TakenBack.remove,
   assembled_files.remove,
 ]
+
+// Only a purge or a rewind queues the jobs that remove them.
+claim never uses file_removals.queue_folder except [purge.begin_purge]
+claim never uses file_removals.queue_chunks except [rewind.begin]
 
 // No other route can send an assembled file, and so skip checking its bytes.
 claim never uses assembled_files.open except [downloads.send_timestep, downloads.send_latest]
@@ -72,6 +77,7 @@ fn add_routes(edit router: http.Router<Text>) {
   assembly.add_routes(edit router)
   purge.add_routes(edit router)
   rewind.add_routes(edit router)
+  file_removals.add_workers(edit router)
   late_ranks.add_reports(edit router)
   reserve.add_upkeep(edit router)
   router.health("/healthz", () => true)

@@ -6,24 +6,15 @@ import server/jobs
 import server/rules
 import server/saved_state { Tx }
 import server/verbs { Verbs }
-import ./assembly
-import ./chunk_files
+import ./file_removals
 import ./removers
 import ./reserve
 import ./state { ChunkKey, Run, RunName, SlabKey, State, TimestepKey, database }
 
 const rows_per_step = 1000
 
-// Each job is the id of a purged run's folder of chunks.
-data FolderRemovals {}
-FolderRemovals is jobs.Queue { name = "folder_removals" }
-
-pub fn removal_count() -> Int { database.jobs().count(FolderRemovals {}) }
-
 pub fn add_routes(edit router: http.Router<Text>) {
   router.write(removers.purge_route, begin_purge)
-  options = jobs.Options { waits: jobs.doubling(1s, 1m), give_up: :not_ever, try_timeout: 30m }
-  router.background(() => FolderRemovals {}.run_calls(database, :exact, remove_folder, options))
   router.background(
     () => jobs.when_due(
       database,
@@ -38,14 +29,10 @@ fn begin_purge(operator: SignedIn<Text>, run: RunName) -> Response {
     found = error.found(state.runs.get(run))
     tx.allow_when_full()
     state.runs.put(run, Run { ..found, purge_at: tx.now })
-    FolderRemovals {}.add(edit tx, run, found.folder_id)
+    file_removals.queue_folder(edit tx, run, found.folder_id)
   }))
 
   http.empty(202)
-}
-
-fn remove_folder(job: jobs.Job<Text>) {
-  chunk_files.remove_folder(job.value) catch e { fail e.error() }
 }
 
 spec fn differs_only_in(run: Str, state: State, was: State) -> Bool {
@@ -88,6 +75,9 @@ fn remove_rows(edit state: State, edit tx: Tx, run: Str, limit: Int) -> Bool {
   if state.slabs.remove_range(:under(run), limit).size >= limit { return false }
 
   timesteps = state.timesteps.remove_range(:under(run), limit)
-  for (_, timestep) in timesteps { assembly.discard_file(edit tx, run, timestep) }
+  for (_, timestep) in timesteps {
+    if timestep.file is some(file) { file_removals.queue_assembled(edit tx, run, file.id) }
+  }
+
   timesteps.size < limit
 }

@@ -9,6 +9,7 @@ import server/http
 import server/rules
 import server/store
 import ./assembly
+import ./file_removals
 import ./file_settings
 import ./purge
 import ./rewind
@@ -29,17 +30,13 @@ fn needed_bytes() -> Int {
   files = state.timesteps.all_by(it => it.with_file).count()
 
   // An assembly that's taken back ends its own job, and has its file removed by two more.
-  jobs = state.runs.size() + files + 3 * assembly.batch_count() + removal_jobs()
+  jobs = state.runs.size() + files + 3 * assembly.batch_count() + file_removals.job_count()
   rows * bytes_per_row + state.chunks.size() * bytes_per_chunk + jobs * bytes_per_job
-}
-
-fn removal_jobs() -> Int {
-  assembly.removal_count() + purge.removal_count() + rewind.removal_count()
 }
 
 fn is_removing() -> Bool {
   runs = database.state().runs
-  removal_jobs() > 0
+  file_removals.job_count() > 0
     or runs.all_by(it => it.purges.index).count() > 0
     or runs.all_by(it => it.rewinds.index).count() > 0
 }

@@ -1,51 +1,27 @@
 // Takes back a range of a run's timesteps, for a new attempt to send again. As in a purge, they're
 // hidden at once, and then removed in small changes.
 import error
-import io
 import json { Json }
 import logging
-import tasks
 import server/http { Anyone, Request, Response, SignedIn }
 import server/jobs
 import server/rules
 import server/saved_state { Tx }
 import server/verbs { Verbs }
-import ./assembly
 import ./attempts { Range }
 import ./chunk_files { TakenBack }
+import ./file_removals
 import ./range_rows
 import ./removers
 import ./reserve
-import ./saves
 import ./slabs { Receipt, Refusal }
 import ./state { ChunkKey, Run, RunName, SlabKey, State, TimestepKey, database }
 
 const rows_per_step = 1000
 
-data ChunkRemovals {}
-
-ChunkRemovals is jobs.Queue {
-  name = "chunk_removals"
-  Value = TakenBack
-}
-
-pub fn removal_count() -> Int { database.jobs().count(ChunkRemovals {}) }
-
 pub fn add_routes(edit router: http.Router<Text>) {
   router.write(removers.rewind_route, rewind)
   router.read("GET /runs/:run/attempts", list_attempts)
-
-  // Each job holds the names of all of its run's files, so only a few run at once.
-  options = jobs.Options {
-    max_concurrent: 2,
-    max_concurrent_per_owner: 1,
-    waits: jobs.doubling(1s, 1m),
-    give_up: :not_ever,
-    try_timeout: 30m,
-    limits: tasks.Limits { cpu: :total(1m) },
-  }
-
-  router.background(() => ChunkRemovals {}.run_calls(database, :exact, remove_files, options))
   router.background(
     () => jobs.when_due(
       database,
@@ -108,7 +84,7 @@ fn begin(edit state: State, edit tx: Tx, run: Str, attempt: Int, range: Range) -
   found.rewinds.push(range)
   found.rewind_at = tx.now
   state.runs.put(run, found)
-  ChunkRemovals {}.add(edit tx, run, TakenBack { folder_id: found.folder_id, range, attempt })
+  file_removals.queue_chunks(edit tx, run, TakenBack { folder_id: found.folder_id, range, attempt })
   :recorded
 }
 
@@ -116,13 +92,6 @@ fn log(run: Str, attempt: Int, range: Range) {
   var numbers: List<(LogLine, Int)> = [("attempt", attempt), ("from", range.from)]
   if range.through is some(last) { numbers.push(("through", last)) }
   logging.log(:info, "rewound a run", fields: [("run", "{run}")], numbers: numbers)
-}
-
-fn remove_files(job: jobs.Job<TakenBack>) {
-  claim before TakenBack.remove(taken) { taken == job.value and saves.wait_for(taken) returned _ }
-
-  saves.wait_for(job.value)
-  job.value.remove() catch io.Error(e) { fail e.error() }
 }
 
 spec fn has_same_rows(key: TimestepKey, state: State, was: State) -> Bool {
@@ -173,8 +142,11 @@ fn remove_rows(edit state: State, edit tx: Tx, run: Str, range: Range, limit: In
 
   for key in range_rows.timesteps(state, run, range, limit) {
     timestep = state.timesteps.get(key) else panic("it was just found")
-    assembly.discard_file(edit tx, run, timestep)
-    assembly.discard_unfinished_file(edit tx, run, timestep)
+    if timestep.file is some(file) { file_removals.queue_assembled(edit tx, run, file.id) }
+
+    // An unfinished file is removed by its own assembly's job, and a purge leaves it at that. But
+    // on a full disk that job's next try may be a minute away, and the new attempt needs the room.
+    if timestep.unfinished_file_id() is some(id) { file_removals.queue_assembled(edit tx, run, id) }
     state.timesteps.remove(key)
   }
 }

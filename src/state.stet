@@ -69,7 +69,7 @@ pub fn Timestep.blames(self, chunk: ChunkName) -> Bool {
   @suspect == chunk or @assembly == :failed(chunk)
 }
 
-fn Timestep.unfinished_file_id(self) -> Text? {
+pub fn Timestep.unfinished_file_id(self) -> Text? {
   if @assembly is :running(file_id, _) { file_id } else { none }
 }
 
