@@ -19,6 +19,7 @@ import ./file_removals
 import ./file_settings
 import ./late_ranks
 import ./purge
+import ./removal
 import ./removers
 import ./reserve { Ledger, Reserve }
 import ./rewind
@@ -77,9 +78,8 @@ fn add_routes(edit router: http.Router<Text>) {
   assembly.add_routes(edit router)
   purge.add_routes(edit router)
   rewind.add_routes(edit router)
-  file_removals.add_workers(edit router)
   late_ranks.add_reports(edit router)
-  reserve.add_upkeep(edit router)
+  removal.add_workers(edit router)
   router.health("/healthz", () => true)
 }
 

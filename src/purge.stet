@@ -1,27 +1,15 @@
-// Removes a run and all of its files. The run is hidden at once, and then removed in small changes,
-// so that other runs' uploads don't wait for it.
+// Removes a run and all of its files. It's hidden at once, and removal.stet takes the steps.
 import error
 import server/http { Response, SignedIn }
-import server/jobs
-import server/rules
 import server/saved_state { Tx }
 import server/verbs { Verbs }
 import ./file_removals
 import ./removers
 import ./reserve
-import ./state { ChunkKey, Run, RunName, SlabKey, State, TimestepKey, database }
-
-const rows_per_step = 1000
+import ./state { ChunkKey, Run, RunName, SlabKey, State, TimestepKey, database, next_step_at }
 
 pub fn add_routes(edit router: http.Router<Text>) {
   router.write(removers.purge_route, begin_purge)
-  router.background(
-    () => jobs.when_due(
-      database,
-      state => state.runs.times(it => it.purges),
-      (state, tx, run) => remove_some(edit state, edit tx, run, rows_per_step),
-    )
-  )
 }
 
 fn begin_purge(operator: SignedIn<Text>, run: RunName) -> Response {
@@ -47,25 +35,18 @@ spec fn differs_only_in(run: Str, state: State, was: State) -> Bool {
     and (every key: ChunkKey { key.0 == run or state.chunks.row(key) == was.chunks.row(key) })
 }
 
-pub fn take_due_step() {
-  database.change(rules.no_caller(), (state, tx) => {
-    due = state.runs.all_by(it => it.purges.index).through(tx.now).limit(1).keys()
-    if due.first() is some(run) { remove_some(edit state, edit tx, run, rows_per_step) }
-  })
-}
-
-fn remove_some(edit state: State, edit tx: Tx, run: Str, limit: Int) {
+// One step of a purge. The last removes the run itself.
+pub fn remove_some(edit state: State, edit tx: Tx, run: Str, limit: Int) {
   // A run with any other name is left as it was.
   claim differs_only_in(run, state, old state)
 
   found = state.runs.get(run) else panic("a row that's due is there")
   due = found.purge_at else panic("a run that's due is being purged")
-  tx.allow_when_full()
   if remove_rows(edit state, edit tx, run, limit) {
     state.runs.remove(run)
     state.purged_names.put(run, tx.now)
   } else {
-    state.runs.put(run, Run { ..found, purge_at: due + 1ms })
+    state.runs.put(run, Run { ..found, purge_at: next_step_at(due) })
   }
 }
 

@@ -5,6 +5,7 @@ import server/scenarios {
   wait,
 }
 import ./fake_ranks { FakeRank }
+import ./removal { rows_per_step }
 import ./scenes {
   ask_to_purge, download, file_of, fill, first_timestep, operator, reaches, with_server,
 }

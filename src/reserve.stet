@@ -5,14 +5,9 @@ import error
 import io
 import semaphore
 import tasks
-import server/http
-import server/rules
-import server/store
 import ./assembly
 import ./file_removals
 import ./file_settings
-import ./purge
-import ./rewind
 import ./state { database }
 
 // With the longest name, a row takes up to 150 bytes, or a chunk's 220, and its key alone takes
@@ -24,7 +19,7 @@ const step_bytes = 256 << 10
 
 // It's enough for the store to remove every row and run the jobs that remove their files, or to
 // make a copy of every row.
-fn needed_bytes() -> Int {
+pub fn needed_bytes() -> Int {
   state = database.state()
   rows = state.runs.size() + state.purged_names.size() + state.timesteps.size() + state.slabs.size()
   files = state.timesteps.all_by(it => it.with_file).count()
@@ -32,13 +27,6 @@ fn needed_bytes() -> Int {
   // An assembly that's taken back ends its own job, and has its file removed by two more.
   jobs = state.runs.size() + files + 3 * assembly.batch_count() + file_removals.job_count()
   rows * bytes_per_row + state.chunks.size() * bytes_per_chunk + jobs * bytes_per_job
-}
-
-fn is_removing() -> Bool {
-  runs = database.state().runs
-  file_removals.job_count() > 0
-    or runs.all_by(it => it.purges.index).count() > 0
-    or runs.all_by(it => it.rewinds.index).count() > 0
 }
 
 // There's up to a step more than is needed, so that the file seldom has to change.
@@ -96,7 +84,7 @@ pub unique type Writer { id: tasks.Notify } cleanup Reserve.leave(id)
 // Call this before adding to the disk. It fails with 507 unless the reserve is whole.
 pub fn begin_writing() -> Writer {
   writer = Writer { id: tasks.Notify.new() }
-  while not Reserve.admit(writer.id, needed_bytes()) { in_turn(fill) }
+  while not Reserve.admit(writer.id, needed_bytes()) { make_up() }
   writer
 }
 
@@ -104,6 +92,9 @@ pub fn can_be_filled() -> Bool {
   _writer = begin_writing() catch error.Error { cause: :full, .. } { return false }
   true
 }
+
+// Makes the file as long as it should be, or fails with 507.
+pub fn make_up() { in_turn(fill) }
 
 fn fill(file: io.File) {
   (found, wanted) = (file.size(), wanted_bytes())
@@ -150,39 +141,12 @@ pub fn empty(path: Path) {
   }
 }
 
-pub fn add_upkeep(edit router: http.Router<Text>) { router.background(keep_up) }
+pub fn has_spare() -> Bool { Reserve.size() > wanted_bytes() + step_bytes }
 
-// Keeps removals going, and gives back the room that they no longer need.
-fn keep_up() {
-  loop {
-    needed = needed_bytes()
-    if is_removing() or has_spare() {
-      help_removals() catch error.Error { status: 507, .. } {}  // The memory may be full too.
-      in_turn(trim)
-    }
-
-    // This makes the reserve up after a start, and takes back what those changes left over.
-    in_turn(fill) catch error.Error { cause: :full, .. } {}
-    _ = store.on_sync.wait_until(1m, () => needed_bytes() != needed)
-    if tasks.sleep(20ms) is not :woke { return }
-  }
-}
-
-fn help_removals() {
-  // `jobs.when_due` waits a second or more after each step that meets a full disk, and uploads take
-  // any room meanwhile. So steps are also taken here, with the reserve behind them.
-  spend_on(purge.take_due_step)
-  spend_on(rewind.take_due_step)
-
-  // The jobs that remove files end in changes of their own, which can use only the store's reserve.
-  // Making an id is an ordinary write, which the store refuses until it has set that aside again.
-  spend_on(() => database.change(rules.no_caller(), (_, tx) => _ = tx.new_id()))
-}
-
-fn has_spare() -> Bool { Reserve.size() > wanted_bytes() + step_bytes }
-
-fn trim(file: io.File) {
-  size = min(file.size(), wanted_bytes())
-  Reserve.set_size(size)
-  if file.size() > size { file.resize(size) }
+pub fn give_back_spare() {
+  in_turn(file => {
+    size = min(file.size(), wanted_bytes())
+    Reserve.set_size(size)
+    if file.size() > size { file.resize(size) }
+  })
 }

@@ -1,11 +1,9 @@
 // Takes back a range of a run's timesteps, for a new attempt to send again. As in a purge, they're
-// hidden at once, and then removed in small changes.
+// hidden at once, and removal.stet takes the steps.
 import error
 import json { Json }
 import logging
 import server/http { Anyone, Request, Response, SignedIn }
-import server/jobs
-import server/rules
 import server/saved_state { Tx }
 import server/verbs { Verbs }
 import ./attempts { Range }
@@ -15,20 +13,11 @@ import ./range_rows
 import ./removers
 import ./reserve
 import ./slabs { Receipt, Refusal }
-import ./state { ChunkKey, Run, RunName, SlabKey, State, TimestepKey, database }
-
-const rows_per_step = 1000
+import ./state { ChunkKey, Run, RunName, SlabKey, State, TimestepKey, database, next_step_at }
 
 pub fn add_routes(edit router: http.Router<Text>) {
   router.write(removers.rewind_route, rewind)
   router.read("GET /runs/:run/attempts", list_attempts)
-  router.background(
-    () => jobs.when_due(
-      database,
-      state => state.runs.times(it => it.rewinds),
-      (state, tx, run) => remove_some(edit state, edit tx, run, rows_per_step),
-    )
-  )
 }
 
 fn rewind(operator: SignedIn<Text>, run: RunName, attempt: Int, range: Range) -> Response {
@@ -104,14 +93,8 @@ spec fn has_same_rows(key: TimestepKey, state: State, was: State) -> Bool {
   }
 }
 
-pub fn take_due_step() {
-  database.change(rules.no_caller(), (state, tx) => {
-    due = state.runs.all_by(it => it.rewinds.index).through(tx.now).limit(1).keys()
-    if due.first() is some(run) { remove_some(edit state, edit tx, run, rows_per_step) }
-  })
-}
-
-fn remove_some(edit state: State, edit tx: Tx, run: Str, limit: Int) {
+// One step of a rewind. The last opens its range to the new attempt.
+pub fn remove_some(edit state: State, edit tx: Tx, run: Str, limit: Int) {
   // It takes nothing from any other run, or from outside its range.
   claim every key: TimestepKey {
     (key.0 == run and (old state).is_rewinding(key)) or has_same_rows(key, state, old state)
@@ -124,10 +107,9 @@ fn remove_some(edit state: State, edit tx: Tx, run: Str, limit: Int) {
   found = state.runs.get(run) else panic("a row that's due is there")
   due = found.rewind_at else panic("a run that's due is being rewound")
   range = found.rewinds.last() else panic("a run that's being rewound has a rewind")
-  tx.allow_when_full()
   remove_rows(edit state, edit tx, run, range, limit)
   is_done = range_rows.is_empty(state, run, range)
-  state.runs.put(run, Run { ..found, rewind_at: if is_done { none } else { due + 1ms } })
+  state.runs.put(run, Run { ..found, rewind_at: if is_done { none } else { next_step_at(due) } })
 }
 
 // Removes up to `limit` rows of each table, and stops at one that had that many.

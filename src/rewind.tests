@@ -3,6 +3,7 @@ import server/scenarios {
   count_files_containing, kill, power_loss, set_disk_fault, start, wait,
 }
 import ./fake_ranks { FakeRank, raw_put }
+import ./removal { rows_per_step }
 import ./scenes {
   ask_to_rewind, begin_attempt, file_count, file_of, fill, is_refused, is_rewinding, is_unknown,
   operator, reaches, resent, status_of, timestep_path, with_server,

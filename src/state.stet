@@ -33,6 +33,10 @@ pub data Run {
   rewind_at: Moment? = none,  // until the last of those has no rows left, when its next step is due
 }
 
+// When the next step of a purge or a rewind is due. It should follow at once, but `jobs.when_due`
+// saves nothing of a step that leaves its row's time as it was.
+pub fn next_step_at(due: Moment) -> Moment { due + 1ms }
+
 // The timesteps that were taken back, while a rewind is removing their rows.
 pub fn Run.rewinding(self) -> Range? {
   if @rewind_at is none { none } else { @rewinds.last() }
