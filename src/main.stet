@@ -20,7 +20,6 @@ import ./file_settings
 import ./late_ranks
 import ./purge
 import ./removal
-import ./removers
 import ./reserve { Ledger, Reserve }
 import ./rewind
 import ./saves { OpenSaves, Saves }
@@ -28,6 +27,7 @@ import ./slabs
 import ./state { database }
 import ./status
 import ./status_page
+import ./strict_routes
 import ./uploads
 
 // No other route or job can record a chunk with `add_chunk`, and so skip saving its bytes.
@@ -121,7 +121,7 @@ fn serve() {
         respond_to_failure,
         add_routes,
         store: database.upkeep(),
-        order: removers.ExtrasFirst {},
+        order: strict_routes.ExtrasFirst {},
       )
     })
   }

@@ -4,12 +4,12 @@ import server/http { Response, SignedIn }
 import server/saved_state { Tx }
 import server/verbs { Verbs }
 import ./file_removals
-import ./removers
 import ./reserve
 import ./state { ChunkKey, Run, RunName, SlabKey, State, TimestepKey, database, next_step_at }
+import ./strict_routes
 
 pub fn add_routes(edit router: http.Router<Text>) {
-  router.write(removers.purge_route, begin_purge)
+  router.write(strict_routes.purge_route, begin_purge)
 }
 
 fn begin_purge(operator: SignedIn<Text>, run: RunName) -> Response {

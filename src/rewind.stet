@@ -10,13 +10,13 @@ import ./attempts { Range }
 import ./chunk_files { TakenBack }
 import ./file_removals
 import ./range_rows
-import ./removers
 import ./reserve
 import ./slabs { Receipt, Refusal }
 import ./state { ChunkKey, Run, RunName, SlabKey, State, TimestepKey, database, next_step_at }
+import ./strict_routes
 
 pub fn add_routes(edit router: http.Router<Text>) {
-  router.write(removers.rewind_route, rewind)
+  router.write(strict_routes.rewind_route, rewind)
   router.read("GET /runs/:run/attempts", list_attempts)
 }
 
