@@ -1,13 +1,13 @@
 import tasks
 import server/scenarios {
-  Checkpoint, Reply, anonymous, becomes_true, checkpoint, consistently, count_files_containing,
+  Checkpoint, anonymous, becomes_true, checkpoint, consistently, count_files_containing,
   count_writes_containing, kill, main_host, power_loss, read_file_bytes, remove_file, send_sigterm,
   set_disk_fault, start, start_build, wait, write_file,
 }
 import ./fake_ranks { FakeRank }
 import ./scenes {
-  download, file_starting_with, first_timestep, operator, reaches, status_of, timestep_path,
-  with_server,
+  ask_to_rerun, download, file_starting_with, first_timestep, reaches, set_free_bytes, status_of,
+  timestep_path, with_server,
 }
 
 with scenarios
@@ -95,18 +95,16 @@ test "after a restart, an assembly goes on where it stopped" {
   })
 }
 
-fn ask_for_rerun() -> Reply { operator().post("{timestep_path}/assembly", "") }
-
 test "only an operator can re-run an assembly, and only a complete one" {
   with_server(() => {
-    expect ask_for_rerun().status() == 404
+    expect ask_to_rerun().status() == 404
     _ = FakeRank { rank: 0, of: 2 }.upload(["ab"])
-    expect ask_for_rerun().text_at("error") == "incomplete"
+    expect ask_to_rerun().text_at("error") == "incomplete"
     _ = FakeRank { rank: 1, of: 2 }.upload(["c"])
-    expect anonymous().post("{timestep_path}/assembly", "").status() == 401
     stranger = anonymous().with_header("authorization", "Bearer [REDACTED]")
-    expect stranger.post("{timestep_path}/assembly", "").status() == 401
-    expect ask_for_rerun().status() == 202
+    expect ask_to_rerun(client: anonymous()).status() == 401
+    expect ask_to_rerun(client: stranger).status() == 401
+    expect ask_to_rerun().status() == 202
   })
 }
 
@@ -118,7 +116,7 @@ test "re-runs leave one new file, and the old one is served until then" {
 
     set_disk_fault(:slow(1s))
     for _ in 0..2 {
-      expect ask_for_rerun().status() == 202
+      expect ask_to_rerun().status() == 202
       wait(2s)
       expect reaches("assembling") and download().body == "<abc>"
     }
@@ -137,7 +135,7 @@ test "whatever fails during a re-run, the file is right and no other is left beh
     _ = FakeRank { rank: 0, of: 1 }.upload(["<a", "b>"])
     expect reaches("assembled")
     simulate(() => {
-      _ = ask_for_rerun()
+      _ = ask_to_rerun()
       wait(1s)
     })
 
@@ -166,7 +164,7 @@ test "a chunk that the disk has damaged is named, and never assembled" {
     expect becomes_true(1s, () => count_files_containing("start-") == 0)
 
     write_file(path, stored)
-    _ = ask_for_rerun()
+    _ = ask_to_rerun()
     expect reaches("assembled") and download().body == "start-chunk"
   })
 }
@@ -192,7 +190,7 @@ test "a re-run brings back a finished file that was lost" {
     expect reaches("assembled")
     remove_file(file_starting_with("<ab>"))
     expect download().status() == 503
-    _ = ask_for_rerun()
+    _ = ask_to_rerun()
     expect reaches("assembled") and download().body == "<ab>"
   })
 }
@@ -217,7 +215,7 @@ test "no part of a finished file is sent if it has the wrong length, until a re-
     }
 
     expect since.was_logged("needs a re-run")
-    expect ask_for_rerun().status() == 202
+    expect ask_to_rerun().status() == 202
     expect reaches("assembled") and download().body == "abcd"
   })
 }
@@ -273,7 +271,7 @@ test "whatever holds up an assembly, the log names a chunk just if that chunk ca
         remove_file(path)
         write_file("{path}/inside", "")
       }
-      :no_room_to_write => main_host().edit_disk(disk => disk.free_bytes = 10_000 + 20_000 * place)
+      :no_room_to_write => set_free_bytes(10_000 + 20_000 * place)
     }
 
     since = checkpoint()

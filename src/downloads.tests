@@ -6,8 +6,8 @@ import server/scenarios {
 import ./attempts { Range }
 import ./fake_ranks { FakeRank }
 import ./scenes {
-  Damage, ask_to_rewind, begin_attempt, download, file_of, file_starting_with, fill, first_timestep,
-  is_refused, latest_file, operator, reaches, timestep_path, with_server,
+  Damage, ask_to_rerun, ask_to_rewind, begin_attempt, download, file_of, file_starting_with, fill,
+  first_timestep, is_refused, latest_file, purge_and_wait, reaches, timestep_path, with_server,
 }
 import ./slabs { Upload }
 import ./state { Run }
@@ -23,7 +23,7 @@ fn expect_refused_until_rerun(right: Str) {
   reply = download()
   expect reply.status() == 503 and reply.text_at("error") == "file_damaged"
   expect since.was_logged(`"an assembled file is damaged","run":"cmip","timestep":0`)
-  expect operator().post("{timestep_path}/assembly", "").status() == 202
+  expect ask_to_rerun().status() == 202
   expect reaches("assembled") and download().body == right
 }
 
@@ -223,11 +223,6 @@ fn assemble_one(contents: Str) {
   expect FakeRank { rank: 0, of: 1 }.upload([contents]) == [201, 201] and reaches("assembled")
 }
 
-fn purge_and_wait(run: Str = "cmip") {
-  expect operator().delete("/runs/{run}").status() == 202
-  expect becomes_true(1m, () => not anonymous().get("/runs").contains("being purged"))
-}
-
 test "a download that's resumed isn't finished from a later run of the same name" {
   with_server(() => {
     assemble_one("old bytes")
@@ -292,7 +287,7 @@ test "whatever happens before a download is resumed, it ends as one attempt's fi
     for number, event in events {
       match event {
         :rerun => {
-          expect operator().post("{timestep_path}/assembly", "").status() == 202
+          expect ask_to_rerun().status() == 202
           expect reaches("assembled")
         }
         :restart => {
@@ -411,7 +406,7 @@ test "a download of a lost or damaged file says that an operator must re-run it"
       }
 
       expect first_timestep().text_at("status") == "assembled"
-      expect operator().post("{timestep_path}/assembly", "").status() == 202
+      expect ask_to_rerun().status() == 202
       expect reaches("assembled") and download().body == "abcd"
     }
   })

@@ -5,8 +5,8 @@ import server/scenarios {
 import ./attempts { Range }
 import ./fake_ranks { FakeRank }
 import ./scenes {
-  Damage, begin_attempt, file_of, file_starting_with, fill, latest_file, latest_file_path,
-  latest_status, operator, status_of, with_server,
+  Damage, ask_to_purge, ask_to_rerun, begin_attempt, file_of, file_starting_with, fill, latest_file,
+  latest_file_path, latest_status, reaches, status_of, with_server,
 }
 import ./state { AssembledFile, Run, Timestep }
 
@@ -45,7 +45,7 @@ test "a timestep becomes the latest once it's assembled, and still is after a re
     expect_latest(0, "aaaa")
 
     expect FakeRank { rank: 1, of: 2, timestep: 1 }.upload(["cc"]) == [201, 201]
-    expect becomes_true(1m, () => status_of(1).text_at("status") == "assembled")
+    expect reaches("assembled", 1, time: 1m)
     expect_latest(1, "bbcc")
     kill()
     start([])
@@ -66,7 +66,7 @@ test "a run with no file has no latest, and nor has an unknown or a purged one" 
     expect_refused(409, "not_assembled")
 
     set_disk_fault(each<scenarios.DiskFault>(:ok, :slow(10s)))
-    expect operator().delete("/runs/cmip2").status() == 202
+    expect ask_to_purge("cmip2").status() == 202
     expect_refused(404, "not_found", run: "cmip2")
   })
 }
@@ -91,12 +91,12 @@ test "a timestep stays the latest if its re-run fails, or its file is lost or da
     fill(0, ["aa", "aa"])
     fill(1, ["bb", "cc"])
     remove_file(FakeRank { rank: 0, of: 2, timestep: 1 }.chunk_file(0))
-    expect operator().post("/runs/cmip/timesteps/1/assembly", "").status() == 202
+    expect ask_to_rerun(1).status() == 202
     rerunning = latest_status()
     expect rerunning.text_at("status") == "assembling" and rerunning.int_at("timestep") == 1
     expect_latest(1, "bbcc")
 
-    expect becomes_true(1m, () => status_of(1).text_at("status") == "failed")
+    expect reaches("failed", 1, time: 1m)
     expect latest_status().text_at("status") == "failed"
     expect latest_status().body == `{"timestep":1,` + status_of(1).body[1..]
     expect_latest(1, "bbcc")
@@ -114,7 +114,7 @@ test "the latest may be empty, or have the highest number that there is" {
     fill(0, ["aa", "aa"])
     for timestep in [1, Int.max_value()] {
       expect FakeRank { rank: 0, of: 1, timestep }.declare(0).status() == 201
-      expect becomes_true(1m, () => status_of(timestep).text_at("status") == "assembled")
+      expect reaches("assembled", timestep, time: 1m)
       expect latest_status().int_at("file_bytes") == 0
       expect_latest(timestep, "")
     }
@@ -174,11 +174,11 @@ fn take_event(edit run: PlainRun, event: Event, contents: Str) {
       }
     }
     :rerun(timestep) => if run.files[timestep] is not none {
-      expect operator().post("/runs/cmip/timesteps/{timestep}/assembly", "").status() == 202
-      expect becomes_true(1m, () => status_of(timestep).text_at("status") == "assembled")
+      expect ask_to_rerun(timestep).status() == 202
+      expect reaches("assembled", timestep, time: 1m)
     }
     :purge => if run.is_begun {
-      expect operator().delete("/runs/cmip").status() == 202
+      expect ask_to_purge().status() == 202
       wait(1s)
       run = PlainRun {}
     }
@@ -367,9 +367,9 @@ test "however a download and a change are held up, it gets a file if its address
       () => tasks.all(
         () => if is_latest { latest_file() } else { file_of(1) },
         () => match change {
-          :rerun => expect operator().post("/runs/cmip/timesteps/1/assembly", "").status() == 202
+          :rerun => expect ask_to_rerun(1).status() == 202
           :rewind => begin_attempt(2, from: 1)
-          :purge => expect operator().delete("/runs/cmip").status() == 202
+          :purge => expect ask_to_purge().status() == 202
         },
       ),
     )
@@ -390,7 +390,7 @@ test "a download of many small chunks that a rewind overtakes is broken off, and
   with_server(batch_bytes: 1000, () => {
     fill(0, ["aa"])
     _ = FakeRank { rank: 0, of: 1, timestep: 1 }.upload(List.filled(1001, "b"))
-    expect becomes_true(1m, () => status_of(1).text_at("status") == "assembled")
+    expect reaches("assembled", 1, time: 1m)
     (reply, _) = simulate(
       replay: "slow(Disk.read_at_yielding, 1, 5s)",
       () => tasks.all(

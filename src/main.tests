@@ -5,8 +5,8 @@ import server/scenarios {
 }
 import ./fake_ranks { FakeRank }
 import ./scenes {
-  Damage, ask_to_purge, ask_to_rerun, ask_to_rewind, file_of, fill, latest_status, operator,
-  operator_token, with_server,
+  Damage, ask_to_purge, ask_to_rerun, ask_to_rewind, file_of, fill, latest_status, operator_token,
+  with_server,
 }
 
 with scenarios
@@ -184,13 +184,13 @@ fn take_step(edit runs: [PlainRun], step: Step) {
     :rerun(name) => {
       edit run = runs[Int(name)]
       expected = if run.slabs.is_empty() { 404 } else if run.is_complete() { 202 } else { 409 }
-      expect operator().post("{run.path()}/assembly", "").status() == expected
+      expect ask_to_rerun(0, run.name).status() == expected
       if expected == 202 { run.assemble_if_complete() }
     }
     :purge(name) => {
       edit run = runs[Int(name)]
       expected = if run.is_begun { 202 } else { 404 }
-      expect operator().delete("/runs/{run.name}").status() == expected
+      expect ask_to_purge(run.name).status() == expected
       run = PlainRun { name: run.name }
       wait(1s)
     }

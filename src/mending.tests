@@ -1,12 +1,14 @@
 // What a repeat does for a chunk whose file is lost or damaged.
 import tasks
 import server/scenarios {
-  count_files_containing, count_writes_containing, power_loss, wait, Checkpoint, becomes_true,
-  checkpoint, consistently, kill, main_host, read_file, remove_file, set_disk_fault, start,
-  write_file,
+  Checkpoint, becomes_true, checkpoint, consistently, count_writes_containing, kill, main_host,
+  power_loss, read_file, remove_file, set_disk_fault, start, wait, write_file,
 }
 import ./fake_ranks { FakeRank }
-import ./scenes { Damage, download, first_timestep, operator, reaches, timestep_path, with_server }
+import ./scenes {
+  Damage, ask_to_purge, ask_to_rerun, download, first_timestep, is_gone, reaches, set_free_bytes,
+  with_server,
+}
 
 with scenarios
 
@@ -35,10 +37,6 @@ fn ends_assembled() -> Bool {
 fn send_both() {
   expect first.upload(["abcd"]) == [201, 201] and second.upload(["ef"]) == [201, 201]
   expect ends_assembled()
-}
-
-fn rerun() {
-  expect operator().post("{timestep_path}/assembly", "").status() == 202
 }
 
 test "a repeat mends a lost chunk, and its failed timestep is assembled" {
@@ -80,7 +78,7 @@ fn fail_a_rerun_with_both_damaged() {
   send_both()
   write_file(first.chunk_file(0), "ab")
   remove_file(second.chunk_file(0))
-  rerun()
+  expect ask_to_rerun().status() == 202
   expect fails_on(0) and download().body == "abcdef"
 }
 
@@ -110,7 +108,7 @@ fn set_full(is_full: Bool, fails_every_write: Bool) {
   if fails_every_write {
     set_disk_fault(if is_full { :full } else { :ok })
   } else {
-    main_host().edit_disk(disk => disk.free_bytes = if is_full { 0 } else { 1_000_000_000 })
+    set_free_bytes(if is_full { 0 } else { 1_000_000_000 })
   }
 }
 
@@ -133,7 +131,7 @@ test "mending leaves an assembled file alone, and a full disk refuses only a dam
 
     set_full(false, fails_every_write)
     expect second.send(0, 0, "ef").status() == 200 and mend_count(since) == 2
-    rerun()
+    expect ask_to_rerun().status() == 202
     expect ends_assembled() and download().header("etag") != tag
   })
 }
@@ -233,7 +231,7 @@ test "repeats that race an assembly leave it no reason to fail" {
     simulate(only: [], () => {
       _ = tasks.map_index(3, task => if task == 0 {
         wait(delay)
-        rerun()
+        expect ask_to_rerun().status() == 202
       } else {
         wait(2s)
         expect first.send(0, 0, "abcd").status() == 200
@@ -270,13 +268,13 @@ test "whatever fails as repeats race a purge, none of the run comes back" {
     simulate(() => {
       _ = tasks.all(
         () => tasks.map_index(2, at => rank.send(at, 5 * at, ["old a", "old b"][at])),
-        () => operator().delete("/runs/cmip"),
+        () => ask_to_purge(),
       )
       wait(1s)
     })
 
     if first_timestep().status() == 404 {
-      expect becomes_true(5m, () => count_files_containing("old ") == 0)
+      expect is_gone("old ")
     } else {
       expect read_file(rank.chunk_file(1)) == "old b"
     }

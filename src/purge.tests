@@ -1,33 +1,29 @@
 import tasks
 import server/saved_state
 import server/scenarios {
-  anonymous, becomes_true, count_files_containing, main_host, power_loss, set_disk_fault, start,
-  wait,
+  anonymous, becomes_true, count_files_containing, power_loss, set_disk_fault, start, wait,
 }
 import ./fake_ranks { FakeRank }
 import ./removal { rows_per_step }
 import ./scenes {
-  ask_to_purge, download, file_of, fill, first_timestep, operator, reaches, with_server,
+  ask_to_purge, ask_to_rerun, download, file_of, fill, first_timestep, is_gone, reaches,
+  set_free_bytes, with_server,
 }
 import ./slabs { Upload }
 
-fn purge() -> Int { operator().delete("/runs/cmip").status() }
-
-fn is_gone(text: Str) -> Bool { becomes_true(5m, () => count_files_containing(text) == 0) }
-
 test "a purge removes one run's files, and frees its name" with scenarios {
   with_server(() => {
-    expect purge() == 404
+    expect ask_to_purge().status() == 404
     _ = FakeRank { rank: 0, of: 1 }.upload(["old ", "bytes"])
     _ = FakeRank { rank: 0, of: 2, timestep: 1 }.upload(["old part"])
     _ = FakeRank { rank: 0, of: 1, run: "cmip2" }.upload(["kept"])
     expect reaches("assembled")
     expect anonymous().delete("/runs/cmip").status() == 401 and download().body == "old bytes"
 
-    expect purge() == 202
+    expect ask_to_purge().status() == 202
     expect first_timestep().status() == 404 and download().status() == 404
-    expect is_gone("old bytes") and is_gone("old part") and purge() == 404
-    expect anonymous().get("/runs/cmip2/timesteps/0/file").body == "kept"
+    expect is_gone("old bytes") and is_gone("old part") and ask_to_purge().status() == 404
+    expect file_of(0, "cmip2").body == "kept"
     expect FakeRank { rank: 0, of: 1, run: "cmip2" }.send(0, 0, "kept").status() == 200
 
     expect FakeRank { rank: 0, of: 1 }.send(0, 0, "old ").text_at("error") == "undeclared"
@@ -48,7 +44,7 @@ test "a purge that races an upload and an assembly leaves no file" with scenario
         () => last.send(0, 0, "old c"),
         () => {
           wait(delay)
-          expect purge() == 202
+          expect ask_to_purge().status() == 202
         },
       )
 
@@ -65,12 +61,12 @@ test "whatever fails, a purge that was accepted is finished" with scenarios {
     _ = FakeRank { rank: 0, of: 1 }.upload(["old a", "old b"])
     expect reaches("assembled")
     reply = simulate(() => {
-      sent = operator().delete("/runs/cmip")
+      sent = ask_to_purge()
       wait(1s)
       sent
     })
 
-    if reply.end is not :status(202) { _ = purge() }
+    if reply.end is not :status(202) { _ = ask_to_purge() }
     expect first_timestep().status() == 404 and is_gone("old a")
   })
 }
@@ -82,11 +78,10 @@ test "a purge works on a full disk" with scenarios {
     _ = late.declare(4)
     expect reaches("assembled")
 
-    // Unlike the fault `:full`, this gives back the space of what's removed, as a real disk does.
-    main_host().edit_disk(disk => disk.free_bytes = 0)
+    set_free_bytes(0)
     expect late.send(0, 0, "more").status() == 507
     expect FakeRank { rank: 0, of: 1 }.send(0, 0, "old a").status() == 200
-    expect purge() == 202 and is_gone("old a")
+    expect ask_to_purge().status() == 202 and is_gone("old a")
   })
 }
 
@@ -137,7 +132,7 @@ test "a purge of many steps takes nothing from runs with like names, which go on
     expect becomes_true(1m, () => count_files_containing("old file") == 1)
 
     set_disk_fault(:slow(1s))
-    expect purge() == 202
+    expect ask_to_purge().status() == 202
     declared = tasks.map(others, run => FakeRank { rank: 1, of: 2, run }.declare(1).status())
     expect is_purging()
     if each(false, true) {
@@ -153,11 +148,10 @@ test "a purge of many steps takes nothing from runs with like names, which go on
     expect becomes_true(1m, () => not is_purging())
     expect is_gone("old part") and is_gone("old file")
     for run in others {
-      path = "/runs/{run}/timesteps/0"
       expect FakeRank { rank: 0, of: 2, run }.upload(["<{run}"]) == [200, 200]
-      expect operator().post("{path}/assembly", "").status() == 202
-      expect becomes_true(1m, () => anonymous().get(path).text_at("status") == "assembled")
-      expect anonymous().get("{path}/file").body == "<{run}>"
+      expect ask_to_rerun(0, run).status() == 202
+      expect reaches("assembled", 0, run, time: 1m)
+      expect file_of(0, run).body == "<{run}>"
     }
 
     for timestep in [0, rows_per_step] {
@@ -174,7 +168,7 @@ test "whatever fails as a chunk races a purge, the run keeps all of its bytes or
     _ = rank.declare(10)
     _ = rank.send(0, 0, "old a")
     simulate(() => {
-      _ = tasks.all(() => rank.send(1, 5, "old b"), () => operator().delete("/runs/cmip"))
+      _ = tasks.all(() => rank.send(1, 5, "old b"), () => ask_to_purge())
       wait(1s)
     })
 

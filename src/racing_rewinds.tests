@@ -1,17 +1,13 @@
 // What a rewind does to uploads and assemblies that are under way.
 import tasks
-import server/scenarios {
-  becomes_true, count_files_containing, power_loss, read_file, remove_file, start, wait,
-}
+import server/scenarios { count_files_containing, power_loss, read_file, remove_file, start, wait }
 import ./fake_ranks { FakeRank }
 import ./scenes {
-  ask_to_rewind, begin_attempt, file_of, fill, is_unknown, operator, reaches, resent, timestep_path,
+  ask_to_rerun, ask_to_rewind, begin_attempt, file_of, fill, is_gone, is_unknown, reaches,
   with_server,
 }
 
 with scenarios
-
-fn is_gone(text: Str) -> Bool { becomes_true(5m, () => count_files_containing(text) == 0) }
 
 test "whatever fails as a chunk races a rewind, its timestep keeps all of its bytes or none" {
   set_time_limit(120s)
@@ -88,7 +84,7 @@ test "two attempts that send at once are never mixed, and other timesteps carry 
     })
 
     expect is_gone("old ") and read_file(other.chunk_file(0)) == "kept"
-    expect operator().post("{timestep_path}/assembly", "").status() == 202
+    expect ask_to_rerun().status() == 202
     expect reaches("assembled") and file_of(0).body == "new anew b"
   })
 }

@@ -4,7 +4,10 @@ import server/scenarios {
   anonymous, becomes_true, checkpoint, kill, main_host, remove_file, send_sigterm, start, wait,
 }
 import ./fake_ranks { FakeRank, raw_put, send_and_half_close }
-import ./scenes { ask_to_rewind, file_count, is_rewinding, operator, resent, with_server }
+import ./scenes {
+  ask_to_purge, ask_to_rewind, file_count, is_rewinding, purge_and_wait, resent, set_free_bytes,
+  with_server,
+}
 
 with scenarios
 
@@ -30,16 +33,11 @@ const filler = FakeRank { rank: 0, of: 1, run: "filler" }
 // Leaves a little room, and sends a third run's chunks until none fits.
 fn fill_disk() {
   expect filler.declare(1 << 30).status() == 201
-  main_host().edit_disk(disk => disk.free_bytes = 200_000)
+  set_free_bytes(200_000)
   var offset = 0
   for size in [65_536, 4096] {
     while filler.send(offset, offset, "x".repeat(size)).status() != 507 { offset += size }
   }
-}
-
-fn is_purged(run: Str) -> Bool {
-  operator().delete("/runs/{run}").status() == 202
-    and becomes_true(1m, () => not anonymous().get("/runs").contains("being purged"))
 }
 
 test "on a full disk, a purge or a rewind of many slabs and no chunks ends, and so does another" {
@@ -54,10 +52,10 @@ test "on a full disk, a purge or a rewind of many slabs and no chunks ends, and 
       expect ask_to_rewind(2, from: 0, run: long_name).status() == 201
       wait(1s)
     } else {
-      expect is_purged(long_name)
+      purge_and_wait(long_name)
     }
 
-    expect is_purged("old")
+    purge_and_wait("old")
     next = FakeRank { rank: 0, of: 1, run: long_name, attempt: if is_rewind { 2 } else { 1 } }
     expect resent(() => next.declare(2)).status() == 201 and next.send(0, 0, "aa").status() == 201
   })
@@ -87,12 +85,12 @@ test "whatever a run holds, it's removed on a full disk, through a kill and as r
     declare_slabs(rows.timesteps, rows.ranks, rows.size)
     expect becomes_true(10m, () => not anonymous().get("/").contains("assembling"))
     expect filler.declare(1 << 30).status() == 201
-    main_host().edit_disk(disk => disk.free_bytes = 0)
+    set_free_bytes(0)
 
     reply = if is_rewind {
       ask_to_rewind(2, from: 0, run: long_name)
     } else {
-      operator().delete("/runs/{long_name}")
+      ask_to_purge(long_name)
     }
 
     expect reply.status() == if is_rewind { 201 } else { 202 }
@@ -109,7 +107,7 @@ test "whatever a run holds, it's removed on a full disk, through a kill and as r
       is_removed(is_rewind)
     })
 
-    expect is_purged("filler")
+    purge_and_wait("filler")
   })
 }
 
@@ -125,7 +123,8 @@ test "the reserve grows with the rows, is made if it's missing, and is given bac
     remove_file("data/reserve")  // as in an earlier release's DATA
     start([])
     expect becomes_true(1s, () => reserve_size() == 3 * step_bytes)
-    expect is_purged(long_name) and becomes_true(1s, () => reserve_size() == step_bytes)
+    purge_and_wait(long_name)
+    expect becomes_true(1s, () => reserve_size() == step_bytes)
   })
 }
 
@@ -135,7 +134,7 @@ test "while the reserve can't be made up, only what would add to the disk gets 5
     expect rank.declare(2).status() == 201 and rank.send(0, 0, "a").status() == 201
     send_sigterm()
     remove_file("data/reserve")
-    main_host().edit_disk(disk => disk.free_bytes = 100_000)
+    set_free_bytes(100_000)
     start([])
 
     expect rank.send(1, 1, "b").status() == 507
@@ -143,7 +142,7 @@ test "while the reserve can't be made up, only what would add to the disk gets 5
     expect rank.send(0, 0, "a").status() == 200 and rank.send(0, 0, "x").status() == 409
     expect rank.declare(3).status() == 409
 
-    main_host().edit_disk(disk => disk.free_bytes = 1 << 20)
+    set_free_bytes(1 << 20)
     expect rank.send(1, 1, "b").status() == 201
   })
 }
@@ -158,7 +157,7 @@ test "a chunk gets the same 507, whether it's the chunk or the reserve that has 
       remove_file("data/reserve")
     }
 
-    main_host().edit_disk(disk => disk.free_bytes = 100_000)
+    set_free_bytes(100_000)
     if is_reserve_lost { start([]) }
     since = checkpoint()
     refused = rank.send(0, 0, "a".repeat(200_000))

@@ -1,12 +1,12 @@
 import server/scenarios {
-  move_clock, main_host, remove_file, write_bytes, anonymous, becomes_true, checkpoint,
-  count_files_containing, kill, power_loss, set_disk_fault, start, wait,
+  anonymous, becomes_true, checkpoint, count_files_containing, kill, move_clock, power_loss,
+  remove_file, set_disk_fault, start, wait, write_bytes,
 }
 import ./fake_ranks { FakeRank, raw_put }
 import ./removal { rows_per_step }
 import ./scenes {
-  ask_to_rewind, begin_attempt, file_count, file_of, fill, is_refused, is_rewinding, is_unknown,
-  operator, reaches, resent, status_of, timestep_path, with_server,
+  ask_to_purge, ask_to_rerun, ask_to_rewind, begin_attempt, file_count, file_of, fill, is_refused,
+  is_rewinding, is_unknown, operator, reaches, resent, set_free_bytes, status_of, with_server,
 }
 import ./slabs { Upload, WrongAttempt }
 
@@ -194,7 +194,7 @@ test "a rewind of many steps hides its range throughout, and ends after a power 
 
     is_purged = each(false, true)
     if is_purged {
-      expect operator().delete("/runs/cmip").status() == 202
+      expect ask_to_purge().status() == 202
       expect anonymous().get("/runs/cmip/attempts").status() == 404
       expect ask_to_rewind(2, from: 1).text_at("error") == "purging"
       expect FakeRank { ..next, attempt: 1 }.send(0, 0, "old").text_at("error") == "purging"
@@ -228,7 +228,7 @@ test "a rewind outlasts a kill, and leaves the next attempt's files even if they
 
     fill(0, ["ab", "cd"], attempt: 2)
     wait(5s)
-    expect operator().post("{timestep_path}/assembly", "").status() == 202
+    expect ask_to_rerun().status() == 202
     expect reaches("assembled") and file_of(0).body == "abcd" and ends_with_files(2, 1)
   })
 }
@@ -249,14 +249,12 @@ test "a chunk that was begun before a rewind isn't taken by the next attempt's s
   })
 }
 
-fn set_free_bytes(bytes: Int) { main_host().edit_disk(disk => disk.free_bytes = bytes) }
-
 test "a failed timestep is taken back on a full disk, and a purge forgets the attempts" {
   with_server(() => {
     fill(0, ["ab", "cd"])
     rank = FakeRank { rank: 0, of: 2 }
     remove_file(rank.chunk_file(0))
-    expect operator().post("{timestep_path}/assembly", "").status() == 202 and reaches("failed")
+    expect ask_to_rerun().status() == 202 and reaches("failed")
 
     set_free_bytes(0)
     expect ask_to_rewind(2, from: 0).status() == 201 and ask_to_rewind(2, from: 0).status() == 200
@@ -266,7 +264,7 @@ test "a failed timestep is taken back on a full disk, and a purge forgets the at
     expect rank.send(0, 0, "ab").text_at("error") == "wrong_attempt"
     expect not since.was_logged("mended") and file_count("chunks") == 0
 
-    expect operator().delete("/runs/cmip").status() == 202
+    expect ask_to_purge().status() == 202
     expect becomes_true(1m, () => not anonymous().get("/runs").contains("cmip"))
     expect FakeRank { ..rank, attempt: 2 }.declare(2).text_at("error") == "wrong_attempt"
     expect rank.declare(2).status() == 201

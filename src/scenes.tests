@@ -1,7 +1,8 @@
 // Helpers for the tests that run the real server on a simulated network, disk and clock.
 import json
 import server/scenarios {
-  Reply, TestClient, anonymous, becomes_true, main_host, read_file, remove_file, wait, write_file,
+  Reply, TestClient, anonymous, becomes_true, count_files_containing, main_host, read_file,
+  remove_file, wait, write_file,
 }
 import ./fake_ranks { FakeRank }
 import ./main
@@ -27,8 +28,8 @@ pub fn first_timestep() -> Reply { anonymous().get(timestep_path) }
 
 pub fn download() -> Reply { anonymous().get("{timestep_path}/file") }
 
-pub fn reaches(status: Str, timestep: Int = 0, run: Str = "cmip") -> Bool {
-  becomes_true(5m, () => status_of(timestep, run).text_at("status") == status)
+pub fn reaches(status: Str, timestep: Int = 0, run: Str = "cmip", time: Duration = 5m) -> Bool {
+  becomes_true(time, () => status_of(timestep, run).text_at("status") == status)
 }
 
 pub fn status_of(timestep: Int, run: Str = "cmip") -> Reply {
@@ -48,7 +49,7 @@ pub fn latest_file() -> Reply { anonymous().get(latest_file_path) }
 pub fn is_unknown(timestep: Int) -> Bool {
   path = "/runs/cmip/timesteps/{timestep}"
   ["", "/slabs/0", "/file"].all(part => anonymous().get("{path}{part}").status() == 404)
-    and operator().post("{path}/assembly", "").status() == 404
+    and ask_to_rerun(timestep).status() == 404
 }
 
 pub fn is_refused(reply: Reply, status: Int, code: Str) -> Bool {
@@ -79,11 +80,20 @@ pub fn fill(timestep: Int, slabs: [Str], attempt: Int? = none, run: Str = "cmip"
   expect reaches("assembled", timestep, run)
 }
 
-pub fn ask_to_rerun(timestep: Int = 0, run: Str = "cmip") -> Reply {
-  operator().post("/runs/{run}/timesteps/{timestep}/assembly", "")
+pub fn ask_to_rerun(
+  timestep: Int = 0,
+  run: Str = "cmip",
+  client: TestClient = operator(),
+) -> Reply {
+  client.post("/runs/{run}/timesteps/{timestep}/assembly", "")
 }
 
 pub fn ask_to_purge(run: Str = "cmip") -> Reply { operator().delete("/runs/{run}") }
+
+pub fn purge_and_wait(run: Str = "cmip") {
+  expect ask_to_purge(run).status() == 202
+  expect becomes_true(1m, () => not anonymous().get("/runs").contains("being purged"))
+}
 
 pub fn ask_to_rewind(attempt: Int, from: Int, through: Int? = none, run: Str = "cmip") -> Reply {
   range = json.object().put("from", from)
@@ -111,6 +121,12 @@ pub fn file_starting_with(text: Str) -> Text {
 pub fn file_count(folder: Str) -> Int {
   main_host().edit_disk(disk => disk.files.keys()).count(path => path.contains("data/{folder}/"))
 }
+
+// Waits until no file has this text.
+pub fn is_gone(text: Str) -> Bool { becomes_true(5m, () => count_files_containing(text) == 0) }
+
+// Unlike the fault `:full`, this gives back the space of what's removed, as a real disk does.
+pub fn set_free_bytes(bytes: Int) { main_host().edit_disk(disk => disk.free_bytes = bytes) }
 
 pub type Damage = lost | cut_short | changed | lengthened
 
