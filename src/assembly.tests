@@ -6,7 +6,7 @@ import server/scenarios {
 }
 import ./fake_ranks { FakeRank }
 import ./scenes {
-  ask_to_rerun, download, file_starting_with, first_timestep, reaches, set_free_bytes, status_of,
+  ask_to_rerun, file_of, file_starting_with, is_refused, reaches, set_free_bytes, status_of,
   timestep_path, with_server,
 }
 
@@ -24,12 +24,11 @@ test "slabs are joined in rank order, whatever order they arrive in" {
     _ = first.declare(4)
     _ = first.send(0, 1, "bcd")
     wait(1m)
-    expect download().text_at("error") == "not_assembled"
+    expect file_of(0).text_at("error") == "not_assembled"
 
     _ = first.send(1, 0, "a")
     expect reaches("assembled")
-    expect download().body == "abcdefgh"
-      and anonymous().get(timestep_path).int_at("file_bytes") == 8
+    expect file_of(0).body == "abcdefgh" and status_of(0).int_at("file_bytes") == 8
     expect anonymous().with_header("range", "bytes=2-4").get("{timestep_path}/file").body == "cde"
   })
 }
@@ -37,7 +36,7 @@ test "slabs are joined in rank order, whatever order they arrive in" {
 test "a timestep of empty slabs is an empty file" {
   with_server(() => {
     _ = FakeRank { rank: 0, of: 1 }.upload([])
-    expect reaches("assembled") and download().status() == 200 and download().body == ""
+    expect reaches("assembled") and file_of(0).status() == 200 and file_of(0).body == ""
   })
 }
 
@@ -48,7 +47,7 @@ test "ranks that finish at the same time start one assembly" {
       expect reaches("assembled")
     })
 
-    expect download().body == "<0><1><2>" and count_files_containing("<0><1><2>") == 1
+    expect file_of(0).body == "<0><1><2>" and count_files_containing("<0><1><2>") == 1
   })
 }
 
@@ -68,7 +67,7 @@ test "whatever fails during assembly, the file is right and nothing is resent" {
     expect reaches("assembled")
     power_loss()
     start([])
-    expect download().body == "abcde"
+    expect file_of(0).body == "abcde"
   })
 }
 
@@ -78,7 +77,7 @@ test "after a restart, an assembly goes on where it stopped" {
     set_disk_fault(:slow(1s))
     _ = FakeRank { rank: 1, of: 2 }.declare(0)
     expect becomes_true(1m, () => count_files_containing("first chunk--") == 1)
-    expect reaches("assembling") and download().status() == 409
+    expect reaches("assembling") and file_of(0).status() == 409
 
     match each(0..3) {
       0 => kill()
@@ -90,7 +89,7 @@ test "after a restart, an assembly goes on where it stopped" {
     writes = count_writes_containing("first chunk")
     set_disk_fault(:ok)
     start_build(1, [])
-    expect reaches("assembled") and download().body == "first chunk-------"
+    expect reaches("assembled") and file_of(0).body == "first chunk-------"
     expect count_writes_containing("first chunk") == writes
   })
 }
@@ -112,18 +111,18 @@ test "re-runs leave one new file, and the old one is served until then" {
   with_server(() => {
     _ = FakeRank { rank: 0, of: 1 }.upload(["<a", "b", "c>"])
     expect reaches("assembled")
-    first_tag = download().header("etag")
+    first_tag = file_of(0).header("etag")
 
     set_disk_fault(:slow(1s))
     for _ in 0..2 {
       expect ask_to_rerun().status() == 202
       wait(2s)
-      expect reaches("assembling") and download().body == "<abc>"
+      expect reaches("assembling") and file_of(0).body == "<abc>"
     }
 
     set_disk_fault(:ok)
-    expect reaches("assembled") and download().body == "<abc>"
-    expect download().header("etag") != first_tag
+    expect reaches("assembled") and file_of(0).body == "<abc>"
+    expect file_of(0).header("etag") != first_tag
     wait(1s)
     expect count_files_containing("<a") == 2  // the first chunk and the new file
   })
@@ -139,8 +138,8 @@ test "whatever fails during a re-run, the file is right and no other is left beh
       wait(1s)
     })
 
-    expect download().body == "<ab>"
-    expect reaches("assembled") and download().body == "<ab>"
+    expect file_of(0).body == "<ab>"
+    expect reaches("assembled") and file_of(0).body == "<ab>"
     expect becomes_true(5m, () => count_files_containing("<ab>") == 1)
   })
 }
@@ -158,14 +157,14 @@ test "a chunk that the disk has damaged is named, and never assembled" {
 
     since = checkpoint()
     _ = FakeRank { rank: 0, of: 2 }.upload(["start"])
-    expect reaches("failed") and download().status() == 409
-    expect first_timestep().json_at("damaged_chunk") == `{"rank":1,"number":1}`
+    expect reaches("failed") and file_of(0).status() == 409
+    expect status_of(0).json_at("damaged_chunk") == `{"rank":1,"number":1}`
     expect since.was_logged("a stored chunk is damaged")
     expect becomes_true(1s, () => count_files_containing("start-") == 0)
 
     write_file(path, stored)
     _ = ask_to_rerun()
-    expect reaches("assembled") and download().body == "start-chunk"
+    expect reaches("assembled") and file_of(0).body == "start-chunk"
   })
 }
 
@@ -180,7 +179,7 @@ test "an assembly whose unfinished file is lost or cut short begins again" {
     if each(true, false) { remove_file(path) } else { write_file(path, "<a") }
     set_disk_fault(:ok)
     start([])
-    expect reaches("assembled") and download().body == "<abcdefg>"
+    expect reaches("assembled") and file_of(0).body == "<abcdefg>"
   })
 }
 
@@ -189,9 +188,9 @@ test "a re-run brings back a finished file that was lost" {
     _ = FakeRank { rank: 0, of: 1 }.upload(["<a", "b>"])
     expect reaches("assembled")
     remove_file(file_starting_with("<ab>"))
-    expect download().status() == 503
+    expect file_of(0).status() == 503
     _ = ask_to_rerun()
-    expect reaches("assembled") and download().body == "<ab>"
+    expect reaches("assembled") and file_of(0).body == "<ab>"
   })
 }
 
@@ -199,7 +198,7 @@ test "no part of a finished file is sent if it has the wrong length, until a re-
   with_server(() => {
     _ = FakeRank { rank: 0, of: 1 }.upload(["ab", "cd"])
     expect reaches("assembled")
-    tag = download().header("etag")
+    tag = file_of(0).header("etag")
     kill()
     write_file(file_starting_with("abcd"), each("", "ab", "abc", "abcde"))
     start([])
@@ -211,12 +210,12 @@ test "no part of a finished file is sent if it has the wrong length, until a re-
       anonymous().with_header("if-none-match", tag),
     ] {
       reply = client.get("{timestep_path}/file")
-      expect reply.status() == 503 and reply.text_at("error") == "file_damaged"
+      expect is_refused(reply, 503, "file_damaged")
     }
 
     expect since.was_logged("needs a re-run")
     expect ask_to_rerun().status() == 202
-    expect reaches("assembled") and download().body == "abcd"
+    expect reaches("assembled") and file_of(0).body == "abcd"
   })
 }
 
@@ -233,7 +232,7 @@ test "a chunk that can't be read is named at each try, and is assembled once it 
     faults = [1, 2, 3].map(call => "error(Disk.read_at_yielding, {call}, failed(other))")
     simulate(replay: faults.join(", "), () => {
       _ = FakeRank { rank: 1, of: 2 }.declare(0)
-      expect consistently(2s, () => first_timestep().text_at("status") == "assembling")
+      expect consistently(2s, () => status_of(0).text_at("status") == "assembling")
       wait(1m)
     })
 
@@ -241,7 +240,7 @@ test "a chunk that can't be read is named at each try, and is assembled once it 
     expect lines.size == 3
     expect lines.all(line => line.contains(`"run":"cmip",`))
     expect lines.all(line => line.contains(`"timestep":0,"rank":0,"chunk":7`))
-    expect first_timestep().text_at("status") == "assembled" and download().body == "aa"
+    expect status_of(0).text_at("status") == "assembled" and file_of(0).body == "aa"
   })
 }
 

@@ -6,8 +6,8 @@ import server/scenarios {
 import ./attempts { Range }
 import ./fake_ranks { FakeRank }
 import ./scenes {
-  Damage, ask_to_rerun, ask_to_rewind, begin_attempt, download, file_of, file_starting_with, fill,
-  first_timestep, is_refused, latest_file, purge_and_wait, reaches, timestep_path, with_server,
+  Damage, ask_to_rerun, ask_to_rewind, begin_attempt, file_of, file_starting_with, fill, is_refused,
+  latest_file, purge_and_wait, reaches, status_of, timestep_path, with_server,
 }
 import ./slabs { Upload }
 import ./state { Run }
@@ -15,16 +15,16 @@ import ./state { Run }
 with scenarios
 
 fn assembled_path() -> Text {
-  "data/assembled/{download().header("etag").trim_chars("\"")}"
+  "data/assembled/{file_of(0).header("etag").trim_chars("\"")}"
 }
 
 fn expect_refused_until_rerun(right: Str) {
   since = checkpoint()
-  reply = download()
-  expect reply.status() == 503 and reply.text_at("error") == "file_damaged"
+  reply = file_of(0)
+  expect is_refused(reply, 503, "file_damaged")
   expect since.was_logged(`"an assembled file is damaged","run":"cmip","timestep":0`)
   expect ask_to_rerun().status() == 202
-  expect reaches("assembled") and download().body == right
+  expect reaches("assembled") and file_of(0).body == right
 }
 
 test "a finished file whose bytes have changed isn't sent, until a re-run mends it" {
@@ -108,7 +108,7 @@ test "wherever a file is damaged, no wrong byte is sent, and its other chunks ca
     } else if reply.end is :truncated {
       expect wanted.starts_with(reply.bytes())
     } else {
-      expect reply.status() == 503 and reply.text_at("error") == "file_damaged"
+      expect is_refused(reply, 503, "file_damaged")
     }
   })
 }
@@ -161,8 +161,8 @@ test "a download answers conditions and odd ranges as HTTP says" {
   with_server(() => {
     _ = FakeRank { rank: 0, of: 1 }.upload(["ab", "cd"])
     expect reaches("assembled")
-    (path, tag) = ("{timestep_path}/file", download().header("etag"))
-    expect download().header("accept-ranges") == "bytes"
+    (path, tag) = ("{timestep_path}/file", file_of(0).header("etag"))
+    expect file_of(0).header("accept-ranges") == "bytes"
     expect anonymous().call("HEAD", path, "").header("content-length") == "4"
 
     unchanged = anonymous().with_header("if-none-match", tag).get(path)
@@ -231,8 +231,8 @@ test "a download that's resumed isn't finished from a later run of the same name
 
     // This is what `curl -C -` and `wget -c` send, once they have "old ".
     rest = anonymous().with_header("range", "bytes=4-").get("{timestep_path}/file")
-    expect rest.status() == 428 and rest.text_at("error") == "name_reused"
-    expect download().body == "new stuff"
+    expect is_refused(rest, 428, "name_reused")
+    expect file_of(0).body == "new stuff"
   })
 }
 
@@ -271,7 +271,7 @@ fn expect_resumed(first_tag: Str, received: Int, condition: Condition, contents:
     200 => expect rest.body == contents
     206 => expect "0".repeat(received) + rest.body == contents
     416 => expect "0".repeat(received) == contents  // The client takes it to have the whole file.
-    412 => expect condition is :if_match and download().header("etag") != first_tag
+    412 => expect condition is :if_match and file_of(0).header("etag") != first_tag
     else => expect rest.status() == 428 and contents != "000" and not condition.names_the_file
   }
 }
@@ -283,7 +283,7 @@ test "whatever happens before a download is resumed, it ends as one attempt's fi
   with_server(() => {
     var contents = "000", latest_attempt = 1
     assemble_one(contents)
-    first_tag = download().header("etag")
+    first_tag = file_of(0).header("etag")
     for number, event in events {
       match event {
         :rerun => {
@@ -322,7 +322,7 @@ test "whatever happens before a download is resumed, it ends as one attempt's fi
     }
 
     // A client that names the current file can always have a range of it.
-    current = anonymous().with_header(each("if-range", "if-match"), download().header("etag"))
+    current = anonymous().with_header(each("if-range", "if-match"), file_of(0).header("etag"))
     part = current.with_header("range", "bytes=1-").get("{timestep_path}/file")
     expect part.status() == 206 and part.body == contents[1..]
   })
@@ -357,7 +357,7 @@ test "a download that races a rewind is one attempt's file, or is refused" {
       () => tasks.all(
         () => {
           wait(delay)
-          download()
+          file_of(0)
         },
         () => {
           begin_attempt(2, from: 0)
@@ -382,7 +382,7 @@ test "a download that's held up until the next attempt is assembled ends with th
     (reply, _) = simulate(
       replay: "slow(Disk.read_at_yielding, 1, 5s)",
       () => tasks.all(
-        () => download(),
+        () => file_of(0),
         () => {
           wait(1s)
           begin_attempt(2, from: 0)
@@ -400,14 +400,14 @@ test "a download of a lost or damaged file says that an operator must re-run it"
     fill(0, ["abcd"])
     for (damage, code) in [(Damage.lost, "file_missing"), (Damage.changed, "file_damaged")] {
       damage.apply(assembled_path())
-      for reply in [download(), latest_file()] {
-        expect reply.status() == 503 and reply.text_at("error") == code
+      for reply in [file_of(0), latest_file()] {
+        expect is_refused(reply, 503, code)
         expect reply.text_at("message").contains("an operator must re-run the assembly")
       }
 
-      expect first_timestep().text_at("status") == "assembled"
+      expect status_of(0).text_at("status") == "assembled"
       expect ask_to_rerun().status() == 202
-      expect reaches("assembled") and download().body == "abcd"
+      expect reaches("assembled") and file_of(0).body == "abcd"
     }
   })
 }

@@ -5,8 +5,8 @@ import server/scenarios {
 import ./attempts { Range }
 import ./fake_ranks { FakeRank }
 import ./scenes {
-  Damage, ask_to_purge, ask_to_rerun, begin_attempt, file_of, file_starting_with, fill, latest_file,
-  latest_file_path, latest_status, reaches, status_of, with_server,
+  Damage, ask_to_purge, ask_to_rerun, begin_attempt, file_of, file_starting_with, fill, is_refused,
+  latest_file, latest_file_path, latest_status, reaches, status_of, with_server,
 }
 import ./state { AssembledFile, Run, Timestep }
 
@@ -22,7 +22,7 @@ fn expect_latest(timestep: Int, contents: Str, attempt: Int = 1) {
 
 fn expect_refused(status: Int, code: Str, run: Str = "cmip") {
   for reply in [latest_status(run), anonymous().get("/runs/{run}/latest/file")] {
-    expect reply.status() == status and reply.text_at("error") == code
+    expect is_refused(reply, status, code)
   }
 }
 
@@ -133,7 +133,7 @@ test "a range of the latest file is sent, and needs its etag once the latest may
 
     fill(5, ["AB", "CD"])
     refused = client.get(latest_file_path)
-    expect refused.status() == 428 and refused.text_at("error") == "name_reused"
+    expect is_refused(refused, 428, "name_reused")
     whole = client.with_header("if-range", tag).get(latest_file_path)
     expect whole.status() == 200 and whole.body == "ABCD"
     expect client.with_header("if-range", whole.header("etag")).get(latest_file_path).body == "BC"

@@ -1,12 +1,12 @@
 // Compares the whole server with a plain model, which keeps each slab as a list of its bytes.
 import json
 import server/scenarios {
-  anonymous, becomes_true, checkpoint, kill, power_loss, read_file, start, start_command, wait,
+  anonymous, checkpoint, kill, power_loss, read_file, start, start_command, wait,
 }
 import ./fake_ranks { FakeRank }
 import ./scenes {
   Damage, ask_to_purge, ask_to_rerun, ask_to_rewind, file_of, fill, latest_status, operator_token,
-  with_server,
+  reaches, status_of, with_server,
 }
 
 with scenarios
@@ -51,8 +51,6 @@ data PlainRun {
 fn PlainRun.sender(self, rank: Int, rank_count: Int = 0) -> FakeRank {
   FakeRank { rank, of: rank_count, run: @name, attempt: @attempt }
 }
-
-fn PlainRun.path(self) -> Text { "/runs/{@name}/timesteps/0" }
 
 fn PlainRun.is_complete(self) -> Bool { @slabs.all(slab => slab?.is_complete() == true) }
 
@@ -203,9 +201,9 @@ fn take_step(edit runs: [PlainRun], step: Step) {
 }
 
 fn expect_served(run: PlainRun) {
-  view = anonymous().get(run.path())
+  view = status_of(0, run.name)
   if run.slabs.is_empty() {
-    expect view.status() == 404 and anonymous().get("{run.path()}/file").status() == 404
+    expect view.status() == 404 and file_of(0, run.name).status() == 404
     expect_no_latest(run)
     return
   }
@@ -222,20 +220,20 @@ fn expect_served(run: PlainRun) {
   expect view.json_at("incomplete_ranks") == json.encode(incomplete)
   if run.is_complete() {
     status = if run.failed_on is none { "assembled" } else { "failed" }
-    expect becomes_true(1m, () => anonymous().get(run.path()).text_at("status") == status)
+    expect reaches(status, 0, run.name, time: 1m)
   } else {
     expect view.text_at("status") == "waiting"
   }
 
   if run.failed_on is some(chunk) {
-    expect anonymous().get(run.path()).json_at("damaged_chunk")
+    expect status_of(0, run.name).json_at("damaged_chunk")
       == json.object().put("rank", chunk.rank).put("number", chunk.number).finish()
   }
 
-  file = anonymous().get("{run.path()}/file")
+  file = file_of(0, run.name)
   if run.has_file {
     expect file.status() == 200 and file.bytes() == joined
-    expect latest_status(run.name).body == `{"timestep":0,` + anonymous().get(run.path()).body[1..]
+    expect latest_status(run.name).body == `{"timestep":0,` + status_of(0, run.name).body[1..]
     expect anonymous().get("/runs/{run.name}/latest/file").bytes() == joined
   } else {
     expect file.status() == 409

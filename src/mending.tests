@@ -6,8 +6,8 @@ import server/scenarios {
 }
 import ./fake_ranks { FakeRank }
 import ./scenes {
-  Damage, ask_to_purge, ask_to_rerun, download, first_timestep, is_gone, reaches, set_free_bytes,
-  with_server,
+  Damage, ask_to_purge, ask_to_rerun, file_of, is_gone, is_refused, reaches, set_free_bytes,
+  status_of, with_server,
 }
 
 with scenarios
@@ -20,7 +20,7 @@ fn mend_count(since: Checkpoint) -> Int {
 }
 
 fn has_failed_on(rank: Int) -> Bool {
-  view = first_timestep()
+  view = status_of(0)
   view.text_at("status") == "failed"
     and view.int_at("damaged_chunk.rank") == rank
     and view.int_at("damaged_chunk.number") == 0
@@ -30,8 +30,8 @@ fn fails_on(rank: Int) -> Bool { becomes_true(5m, () => has_failed_on(rank)) }
 
 fn ends_assembled() -> Bool {
   reaches("assembled")
-    and not first_timestep().contains("damaged_chunk")
-    and download().body == "abcdef"
+    and not status_of(0).contains("damaged_chunk")
+    and file_of(0).body == "abcdef"
 }
 
 fn send_both() {
@@ -59,14 +59,14 @@ test "only the first bytes and offset mend a chunk, even one that's not known to
     path = first.chunk_file(0)
     write_file(path, "abXd")
     other_bytes = first.send(0, 0, "abXd")
-    expect other_bytes.status() == 409 and other_bytes.text_at("error") == "different_bytes"
+    expect is_refused(other_bytes, 409, "different_bytes")
     other_offset = first.send(0, 1, "abcd")
-    expect other_offset.status() == 409 and other_offset.text_at("error") == "different_offset"
+    expect is_refused(other_offset, 409, "different_offset")
     expect read_file(path) == "abXd"
 
     expect first.send(0, 0, "abcd").status() == 200
-    expect first_timestep().text_at("status") == "waiting"
-    expect first_timestep().json_at("missing_ranks") == "[1]"
+    expect status_of(0).text_at("status") == "waiting"
+    expect status_of(0).json_at("missing_ranks") == "[1]"
     kill()
     start([])
     _ = second.upload(["ef"])
@@ -79,14 +79,14 @@ fn fail_a_rerun_with_both_damaged() {
   write_file(first.chunk_file(0), "ab")
   remove_file(second.chunk_file(0))
   expect ask_to_rerun().status() == 202
-  expect fails_on(0) and download().body == "abcdef"
+  expect fails_on(0) and file_of(0).body == "abcdef"
 }
 
 test "once the named chunk is mended, the timestep names the next damaged one" {
   with_server(batch_bytes: each(1, 1000), () => {
     fail_a_rerun_with_both_damaged()
     expect first.send(0, 0, "abcd").status() == 200
-    expect fails_on(1) and download().body == "abcdef"
+    expect fails_on(1) and file_of(0).body == "abcdef"
     expect second.send(0, 0, "ef").status() == 200
     expect ends_assembled()
   })
@@ -116,12 +116,12 @@ test "mending leaves an assembled file alone, and a full disk refuses only a dam
   with_server(() => {
     fails_every_write = each(true, false)
     send_both()
-    tag = download().header("etag")
+    tag = file_of(0).header("etag")
     since = checkpoint()
     remove_file(first.chunk_file(0))
     expect first.send(0, 0, "abcd").status() == 200
-    expect consistently(5s, () => first_timestep().text_at("status") == "assembled")
-    expect download().header("etag") == tag
+    expect consistently(5s, () => status_of(0).text_at("status") == "assembled")
+    expect file_of(0).header("etag") == tag
 
     set_full(true, fails_every_write)
     expect second.send(0, 0, "ef").status() == 200 and mend_count(since) == 1
@@ -132,7 +132,7 @@ test "mending leaves an assembled file alone, and a full disk refuses only a dam
     set_full(false, fails_every_write)
     expect second.send(0, 0, "ef").status() == 200 and mend_count(since) == 2
     expect ask_to_rerun().status() == 202
-    expect ends_assembled() and download().header("etag") != tag
+    expect ends_assembled() and file_of(0).header("etag") != tag
   })
 }
 
@@ -273,7 +273,7 @@ test "whatever fails as repeats race a purge, none of the run comes back" {
       wait(1s)
     })
 
-    if first_timestep().status() == 404 {
+    if status_of(0).status() == 404 {
       expect is_gone("old ")
     } else {
       expect read_file(rank.chunk_file(1)) == "old b"

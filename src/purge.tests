@@ -6,8 +6,8 @@ import server/scenarios {
 import ./fake_ranks { FakeRank }
 import ./removal { rows_per_step }
 import ./scenes {
-  ask_to_purge, ask_to_rerun, download, file_of, fill, first_timestep, is_gone, reaches,
-  set_free_bytes, with_server,
+  ask_to_purge, ask_to_rerun, file_of, fill, is_gone, reaches, set_free_bytes, status_of,
+  with_server,
 }
 import ./slabs { Upload }
 
@@ -18,17 +18,17 @@ test "a purge removes one run's files, and frees its name" with scenarios {
     _ = FakeRank { rank: 0, of: 2, timestep: 1 }.upload(["old part"])
     _ = FakeRank { rank: 0, of: 1, run: "cmip2" }.upload(["kept"])
     expect reaches("assembled")
-    expect anonymous().delete("/runs/cmip").status() == 401 and download().body == "old bytes"
+    expect anonymous().delete("/runs/cmip").status() == 401 and file_of(0).body == "old bytes"
 
     expect ask_to_purge().status() == 202
-    expect first_timestep().status() == 404 and download().status() == 404
+    expect status_of(0).status() == 404 and file_of(0).status() == 404
     expect is_gone("old bytes") and is_gone("old part") and ask_to_purge().status() == 404
     expect file_of(0, "cmip2").body == "kept"
     expect FakeRank { rank: 0, of: 1, run: "cmip2" }.send(0, 0, "kept").status() == 200
 
     expect FakeRank { rank: 0, of: 1 }.send(0, 0, "old ").text_at("error") == "undeclared"
     expect FakeRank { rank: 0, of: 1 }.upload(["new"]) == [201, 201]
-    expect reaches("assembled") and download().body == "new"
+    expect reaches("assembled") and file_of(0).body == "new"
   })
 }
 
@@ -51,7 +51,7 @@ test "a purge that races an upload and an assembly leaves no file" with scenario
       wait(30s)
     })
 
-    expect first_timestep().status() == 404 and is_gone("old a") and is_gone("old c")
+    expect status_of(0).status() == 404 and is_gone("old a") and is_gone("old c")
   })
 }
 
@@ -67,7 +67,7 @@ test "whatever fails, a purge that was accepted is finished" with scenarios {
     })
 
     if reply.end is not :status(202) { _ = ask_to_purge() }
-    expect first_timestep().status() == 404 and is_gone("old a")
+    expect status_of(0).status() == 404 and is_gone("old a")
   })
 }
 
@@ -172,11 +172,11 @@ test "whatever fails as a chunk races a purge, the run keeps all of its bytes or
       wait(1s)
     })
 
-    if first_timestep().status() == 404 {
+    if status_of(0).status() == 404 {
       expect is_gone("old ")
     } else {
       _ = rank.send(1, 5, "old b")
-      expect reaches("assembled") and download().body == "old aold b"
+      expect reaches("assembled") and file_of(0).body == "old aold b"
     }
   })
 }

@@ -39,7 +39,7 @@ test "an upload from another attempt than its timestep's is refused" {
     stale = FakeRank { rank: 0, of: 2, timestep: 9 }
     for rank in [stale, FakeRank { ..stale, attempt: 3 }, FakeRank { ..stale, rank: 2 }] {
       refused = rank.declare(2)
-      expect refused.status() == 409 and refused.text_at("error") == "wrong_attempt"
+      expect is_refused(refused, 409, "wrong_attempt")
       expect refused.text_at("message") == "the timestep belongs to attempt 2"
     }
 
@@ -47,7 +47,7 @@ test "an upload from another attempt than its timestep's is refused" {
 
     since = checkpoint()
     chunk = stale.send(0, 0, "aa")
-    expect chunk.status() == 409 and chunk.text_at("error") == "wrong_attempt"
+    expect is_refused(chunk, 409, "wrong_attempt")
     expect since.was_logged(
       `"refused a chunk","run":"cmip","timestep":"9","rank":"0","chunk":"0","reason":"wrong_attempt"`
     )
@@ -73,7 +73,7 @@ test "only an operator begins an attempt, only the next one, and only once" {
     expect anonymous().put("/runs/cmip/attempts/2", `{"from":0}`).status() == 401
     for attempt in [3, 1, 0, Int.min_value(), Int.max_value()] {
       refused = ask_to_rewind(attempt, from: 0)
-      expect refused.status() == 409 and refused.text_at("error") == "wrong_attempt"
+      expect is_refused(refused, 409, "wrong_attempt")
     }
 
     for range in [`{"from":5,"through":4}`, `{"from":-1}`, `{"from":0,"thru":4}`, `{}`] {

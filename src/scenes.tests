@@ -24,10 +24,6 @@ pub fn operator() -> TestClient {
 
 pub const timestep_path = "/runs/cmip/timesteps/0"
 
-pub fn first_timestep() -> Reply { anonymous().get(timestep_path) }
-
-pub fn download() -> Reply { anonymous().get("{timestep_path}/file") }
-
 pub fn reaches(status: Str, timestep: Int = 0, run: Str = "cmip", time: Duration = 5m) -> Bool {
   becomes_true(time, () => status_of(timestep, run).text_at("status") == status)
 }

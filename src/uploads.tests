@@ -6,7 +6,7 @@ import server/scenarios {
   stored_rows,
 }
 import ./fake_ranks { FakeRank, raw_put, send_and_half_close }
-import ./scenes { Damage, download, first_timestep, is_refused, reaches, with_server }
+import ./scenes { Damage, file_of, is_refused, reaches, status_of, with_server }
 
 with scenarios
 
@@ -32,7 +32,7 @@ test "a declaration that's out of range saves nothing" {
     expect FakeRank { rank: 0, of: 2 }.declare((1 << 40) + 1).status() == 400
     expect FakeRank { rank: -1, of: 2 }.declare(5).status() == 404
     expect FakeRank { rank: 0, of: 2, run: "a%20b" }.declare(5).status() == 404
-    expect first_timestep().status() == 404
+    expect status_of(0).status() == 404
   })
 }
 
@@ -42,8 +42,8 @@ test "the status names the missing and the incomplete ranks" {
     _ = FakeRank { rank: 2, of: 4 }.declare(0)
     _ = FakeRank { rank: 0, of: 4, timestep: 1 }.declare(0)
     _ = FakeRank { rank: 3, of: 4, run: "cmip2" }.declare(0)
-    expect first_timestep().json_at("missing_ranks") == "[0,3]"
-    expect first_timestep().json_at("incomplete_ranks") == "[1]"
+    expect status_of(0).json_at("missing_ranks") == "[0,3]"
+    expect status_of(0).json_at("incomplete_ranks") == "[1]"
   })
 }
 
@@ -61,10 +61,10 @@ test "a slab is complete only when its chunks cover it exactly once" {
     expect rank.send(3, 1 << 40, "g").text_at("error") == "past_the_end"
     expect rank.send(1, 2, "").text_at("error") == "empty_chunk"
     expect rank.send(1, -1, "c").status() == 400
-    expect first_timestep().json_at("incomplete_ranks") == "[0]"
+    expect status_of(0).json_at("incomplete_ranks") == "[0]"
 
     expect rank.send(1, 2, "cd").status() == 201
-    expect first_timestep().json_at("incomplete_ranks") == "[]"
+    expect status_of(0).json_at("incomplete_ranks") == "[]"
   })
 }
 
@@ -125,7 +125,7 @@ test "whatever fails, an acknowledged chunk is still there" {
     power_loss()
     start([])
     _ = FakeRank { rank: 1, of: 2 }.declare(0)
-    expect reaches("assembled") and download().body == "ab"
+    expect reaches("assembled") and file_of(0).body == "ab"
   })
 }
 
@@ -135,8 +135,8 @@ test "ranks that half-close at the same time get all of their replies" {
       "ab", "c",
     ])))
     expect replies.all(statuses => statuses == [201, 201, 201])
-    expect first_timestep().json_at("missing_ranks") == "[]"
-    expect first_timestep().json_at("incomplete_ranks") == "[]"
+    expect status_of(0).json_at("missing_ranks") == "[]"
+    expect status_of(0).json_at("incomplete_ranks") == "[]"
   })
 }
 
@@ -182,7 +182,7 @@ test "a chunk that races its own repeat is stored once, and both are acknowledge
     _ = rank.declare(2)
     statuses = simulate(only: [], () => tasks.map_index(2, _ => rank.send(0, 0, "ab").status()))
     expect statuses.sorted() == [200, 201]
-    expect reaches("assembled") and download().body == "ab"
+    expect reaches("assembled") and file_of(0).body == "ab"
   })
 }
 
@@ -239,7 +239,7 @@ test "whatever fails, a chunk that loses a race doesn't remove the winner's file
       if reply.end is :status(200 | 201) { expect contents[at] == winner }
     }
 
-    expect reaches("assembled") and download().body == winner
+    expect reaches("assembled") and file_of(0).body == winner
   })
 }
 
@@ -261,14 +261,14 @@ test "a compressed chunk is refused and logged, whatever is stored" {
     _ = rank.declare(1000)
     since = checkpoint()
     refused = rank.send_encoded("gzip", gzipped_zeros())
-    expect refused.status() == 415 and refused.text_at("error") == "encoded_chunk"
+    expect is_refused(refused, 415, "encoded_chunk")
     expect since.was_logged(
       `"msg":"refused a chunk","run":"cmip","timestep":"0","rank":"0","chunk":"0","reason":"encoded_chunk"`
     )
     expect anonymous().get(rank.slab_path()).json_at("gaps") == `[{"start":0,"end":1000}]`
 
     expect rank.send(0, 0, zeros).status() == 201
-    expect reaches("assembled") and download().bytes() == zeros
+    expect reaches("assembled") and file_of(0).bytes() == zeros
     expect rank.send_encoded("br", zeros).status() == 415
     expect FakeRank { rank: 0, of: 1, timestep: 1 }.send_encoded("gzip", gzipped_zeros()).status()
       == 415
@@ -283,7 +283,7 @@ test "the requests that follow an encoded chunk on a half-closed connection are 
       + raw_put(rank.chunk_path(0, 0), "ab", "content-encoding: Identity\r\n")
       + raw_put(rank.chunk_path(1, 2), "cd")
     expect send_and_half_close(requests) == [201, 415, 201, 201]
-    expect reaches("assembled") and download().body == "abcd"
+    expect reaches("assembled") and file_of(0).body == "abcd"
   })
 }
 
@@ -293,7 +293,7 @@ test "compressed bytes with no header are ordinary bytes, and a declaration's he
     client = anonymous().with_header("content-encoding", "gzip")
     expect client.put(rank.slab_path(), `{"ranks":1,"size":29}`).status() == 201
     expect rank.send(0, 0, gzipped_zeros()).status() == 201
-    expect reaches("assembled") and download().bytes() == gzipped_zeros()
+    expect reaches("assembled") and file_of(0).bytes() == gzipped_zeros()
   })
 }
 
@@ -358,7 +358,7 @@ test "a run begins as attempt 1, and takes no other attempt's uploads" {
 
     expect first.upload(["ab"]) == [201, 201] and later.upload(["ab"]) == [409, 409]
     expect FakeRank { rank: 0, of: 1 }.upload(["ab"]) == [200, 200]
-    expect first_timestep().int_at("attempt") == 1
+    expect status_of(0).int_at("attempt") == 1
   })
 }
 
@@ -387,10 +387,10 @@ test "a resumed upload is refused, and its slab is finished by the whole chunk" 
     expect anonymous().get(rank.slab_path()).json_at("gaps") == `[{"start":0,"end":3}]`
 
     expect rank.send(0, 0, "abc").status() == 201
-    expect reaches("assembled") and download().body == "abcdef"
+    expect reaches("assembled") and file_of(0).body == "abcdef"
     resumer = anonymous().with_header("content-range", "bytes 0-2/3")
     repeat = resumer.call_with_bytes("PUT", rank.chunk_path(0, 0), "abc")
-    expect repeat.status() == 400 and repeat.text_at("error") == "partial_chunk"
+    expect is_refused(repeat, 400, "partial_chunk")
     zipped = resumer.with_header("content-encoding", "gzip")
     expect zipped.call_with_bytes("PUT", rank.chunk_path(0, 0), "abc").status() == 415
   })
