@@ -14,7 +14,7 @@ sys.path.insert(0, os.path.abspath(os.path.join(os.path.dirname(__file__), "../t
 os.environ["PROGRAM"] = os.path.abspath(sys.argv[1])
 os.environ.setdefault("PORT", "18080")
 import small_disk
-from real_size import as_operator, call, check_file, kill, rewind, start, upload, wait_until
+from service import as_operator, call, check_file, kill, rewind, start, upload, wait_until
 
 LONG_NAME = "r" * 100
 

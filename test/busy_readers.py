@@ -8,7 +8,7 @@ import threading
 from concurrent.futures import ThreadPoolExecutor
 
 sys.dont_write_bytecode = True
-from real_size import PORT, as_operator, check_file, kill, rewind, start, upload, view, wait_until
+from service import PORT, as_operator, check_file, kill, rewind, start, upload, view, wait_until
 
 files = [os.urandom(280_000) for _ in range(150)]
 rewinding, done = threading.Event(), threading.Event()

@@ -6,7 +6,7 @@ import time
 from concurrent.futures import ThreadPoolExecutor
 
 sys.dont_write_bytecode = True
-from real_size import PORT, call, check_file, kill, start, upload, view
+from service import PORT, call, check_file, kill, start, upload, view
 
 SENDERS = 64
 

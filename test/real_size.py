@@ -1,102 +1,24 @@
 #!/usr/bin/env python3
 """Runs the built program with hundreds of half-closing ranks, kills it, and sends its largest inputs."""
 import glob
-import hashlib
 import http.client
 import json
 import os
 import pathlib
 import random
 import shutil
-import socket
-import subprocess
+import sys
 import time
 from concurrent.futures import ThreadPoolExecutor
 
-PORT = int(os.environ["PORT"])
-TOKEN = "a-token-for-this-script"
+sys.dont_write_bytecode = True
+from service import PORT, as_operator, call, check_file, kill, rewind, start, upload, view, wait_until
+
 MAX_CHUNK = 64 << 20
 
 # slow/large_burst.sh raises these.
-MEMORY = os.environ.get("MEMORY", "512M")
 BURST_RANKS = int(os.environ.get("BURST_RANKS", 300))
 BURST_CHUNK = int(os.environ.get("BURST_MIB", 2)) << 20
-
-
-def call(method, path, body=None, headers={}):
-    connection = http.client.HTTPConnection("127.0.0.1", PORT, timeout=120)
-    connection.request(method, path, body, headers)
-    reply = connection.getresponse()
-    return reply.status, reply.read()
-
-
-def wait_until(test):
-    deadline = time.monotonic() + 120
-    while not test():
-        assert time.monotonic() < deadline, "it never happened"
-        time.sleep(0.002)
-
-
-def start(popen=subprocess.Popen):
-    global server
-    settings = dict(os.environ, DATA="data", STET_MEMORY=MEMORY, OPERATOR_TOKENS=f"olga:{TOKEN}", BATCH_BYTES="262144")
-    server = popen([os.environ["PROGRAM"]], env=settings, stdout=subprocess.PIPE)
-    assert server.stdout.readline().startswith(b"ready")
-
-
-def kill():
-    server.kill()
-    server.wait()
-
-
-def as_operator(method, path):
-    return call(method, path, headers={"authorization": f"Bearer {TOKEN}"})[0]
-
-
-def rewind(run, attempt, first, last=None):
-    headers = {"authorization": f"Bearer {TOKEN}", "content-type": "application/json"}
-
-    def begins():
-        status, _ = call("PUT", f"/runs/{run}/attempts/{attempt}", json.dumps({"from": first, "through": last}), headers)
-        assert status in (201, 503), status
-        return status == 201
-
-    wait_until(begins)
-
-
-def raw_put(path, body):
-    head = f"PUT {path} HTTP/1.1\r\nhost: localhost\r\ncontent-type: application/json\r\n"
-    return f"{head}content-length: {len(body)}\r\n\r\n".encode() + body
-
-
-def upload(timestep, rank, rank_count, chunks, attempt=1):
-    """Sends a whole slab, half-closes, and returns the statuses that came before any failure."""
-    slab = f"{timestep}/slabs/{rank}"
-    declaration = json.dumps({"ranks": rank_count, "size": sum(map(len, chunks))}).encode()
-    statuses, offset = [], 0
-    try:
-        with socket.create_connection(("127.0.0.1", PORT), timeout=120) as connection:
-            connection.sendall(raw_put(f"{slab}?attempt={attempt}", declaration))
-            for number, chunk in enumerate(chunks):
-                connection.sendall(raw_put(f"{slab}/chunks/{number}?offset={offset}&attempt={attempt}", chunk))
-                offset += len(chunk)
-            connection.shutdown(socket.SHUT_WR)
-            for line in connection.makefile("rb"):
-                if b"HTTP/1.1 " in line:
-                    statuses.append(int(line.split(b"HTTP/1.1 ")[1][:3]))
-    except ConnectionError:
-        pass
-    return statuses
-
-
-def view(timestep):
-    return json.loads(call("GET", timestep)[1])
-
-
-def check_file(timestep, expected):
-    wait_until(lambda: view(timestep)["status"] == "assembled")
-    status, body = call("GET", f"{timestep}/file")
-    assert status == 200 and hashlib.sha256(body).digest() == hashlib.sha256(expected).digest()
 
 
 def hundreds_of_ranks_through_two_kills():
@@ -315,12 +237,11 @@ def purge():
     wait_until(lambda: not os.listdir("data/chunks"))
 
 
-if __name__ == "__main__":
-    start()
-    try:
-        for step in (hundreds_of_ranks_through_two_kills, largest_chunk, mending_the_largest_chunk, hundreds_of_ranks_mend_a_lost_folder, hundreds_of_ranks_race_a_rewind, download_during_a_rewind, damage_during_a_download, a_thousand_attempts, burst_larger_than_memory, many_gaps_in_one_slab, most_ranks_on_a_full_page, purge):
-            began = time.monotonic()
-            step()
-            print(f"{step.__name__}: {time.monotonic() - began:.1f} s")
-    finally:
-        kill()
+start()
+try:
+    for step in (hundreds_of_ranks_through_two_kills, largest_chunk, mending_the_largest_chunk, hundreds_of_ranks_mend_a_lost_folder, hundreds_of_ranks_race_a_rewind, download_during_a_rewind, damage_during_a_download, a_thousand_attempts, burst_larger_than_memory, many_gaps_in_one_slab, most_ranks_on_a_full_page, purge):
+        began = time.monotonic()
+        step()
+        print(f"{step.__name__}: {time.monotonic() - began:.1f} s")
+finally:
+    kill()
