@@ -6,6 +6,7 @@ import io
 import semaphore
 import tasks
 import ./assembly
+import ./disk_errors
 import ./file_removals
 import ./file_settings
 import ./state { database }
@@ -67,15 +68,10 @@ fn in_turn<T: Owned>(work: fn(io.File) -> T fails io.Error | error.Error) -> T {
   ) catch failure {
     match failure {
       tasks.CancelReason(_) => fail error.unavailable("the wait for the reserve was stopped")
-      io.Error(e) if e.reason is :full => fail full()
-      io.Error(e) => fail e.no_effect_error()
+      io.Error(e) => fail disk_errors.of(e)
       error.Error(e) => fail e
     }
   }
-}
-
-pub fn full() -> error.Error {
-  error.new_with_cause(507, "the disk is full", :full, code: "full")
 }
 
 // No room is given out while there's one of these, since its holder would take it.
@@ -122,7 +118,7 @@ pub fn spend_on<T: Owned>(change: fn() -> T fails error.Error) -> T {
       loop {
         return change() catch error.Error { cause: :full, .. } {
           left = file.size()
-          if left == 0 { fail full() }
+          if left == 0 { fail disk_errors.full() }
           file.resize(max(left - step_bytes, 0))
           continue
         }

@@ -10,6 +10,7 @@ import server/verbs { Verbs }
 import ./assembly
 import ./attempts { Attempt, TimestepNumber }
 import ./chunk_files { ChunkFile }
+import ./disk_errors
 import ./reserve
 import ./saves
 import ./slabs { Receipt, Refusal, Upload, WrongAttempt }
@@ -67,7 +68,7 @@ fn declare_slab(
       }
     }
 
-    if receipt is :recorded and not has_room { fail reserve.full() }
+    if receipt is :recorded and not has_room { fail disk_errors.full() }
     assembly.start_if_ready(edit state, edit tx, (run, timestep))
     http.empty(receipt.status)
   })
@@ -117,8 +118,7 @@ fn receive_chunk(
     match failure {
       Refusal(refusal) => fail refusal.error()
       WrongAttempt(wrong) => fail wrong.error()
-      io.Error(e) if e.reason is :full => fail error.new(507, "the disk is full", code: "full")
-      io.Error(e) => fail e.no_effect_error()
+      io.Error(e) => fail disk_errors.of(e)
       error.Error(e) => fail e
     }
   }
