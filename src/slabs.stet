@@ -139,8 +139,11 @@ pub spec fn Upload.is_same_as(self, chunk: Chunk) -> Bool {
   chunk.span.start == @offset and chunk.span.end == @offset + @size and chunk.sha256 == @sha256
 }
 
-// Returns a new chunk and what its slab would become, or none for a repeat. Fails if it's refused.
-pub fn judge(state: State, key: ChunkKey, upload: Upload) -> (Chunk, Coverage)? {
+// What a chunk that isn't refused turns out to be. A new one comes with what its slab would become.
+pub type Verdict = new(chunk: Chunk, slab: Coverage) | repeat
+
+// Fails if the chunk is refused.
+pub fn judge(state: State, key: ChunkKey, upload: Upload) -> Verdict {
   // Only its timestep's attempt is accepted, and only a purge comes before a wrong one.
   claim if succeeds { is_open_to(state, (key.0, key.1), upload.attempt) }
   claim (fails WrongAttempt)
@@ -151,7 +154,7 @@ pub fn judge(state: State, key: ChunkKey, upload: Upload) -> (Chunk, Coverage)? 
     succeeds == (is_open_to(state, (key.0, key.1), upload.attempt) and upload.is_same_as(first))
   }
 
-  claim if succeeds { (result is none) == (state.chunks.row(key) is not none) }
+  claim if succeeds { (result is :repeat) == (state.chunks.row(key) is not none) }
 
   claim if state.chunks.row(key) is none and state.slabs.row((key.0, key.1, key.2)) is none {
     fails
@@ -177,7 +180,7 @@ pub fn judge(state: State, key: ChunkKey, upload: Upload) -> (Chunk, Coverage)? 
       fail Refusal.different_bytes
     }
 
-    return none
+    return :repeat
   }
 
   var slab = state.slabs.get((key.0, key.1, key.2)) else fail Refusal.undeclared
@@ -192,7 +195,7 @@ pub fn judge(state: State, key: ChunkKey, upload: Upload) -> (Chunk, Coverage)? 
 
   if nearest is some(other) and other.end > span.start { fail Refusal.overlap }
   slab.received += upload.size
-  (Chunk { span, sha256: upload.sha256 }, slab)
+  :new(Chunk { span, sha256: upload.sha256 }, slab)
 }
 
 pub fn add_chunk(edit state: State, key: ChunkKey, upload: Upload) -> Receipt {
@@ -211,7 +214,7 @@ pub fn add_chunk(edit state: State, key: ChunkKey, upload: Upload) -> Receipt {
 
   claim if tiling.is_valid(old state) { tiling.is_valid(state) }
 
-  (chunk, slab) = judge(state, key, upload) else return :repeated
+  :new(chunk, slab) = judge(state, key, upload) else return :repeated
   state.slabs.put((key.0, key.1, key.2), slab)
   spec added = chunk
   state.chunks.insert(key, chunk)

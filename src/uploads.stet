@@ -13,7 +13,7 @@ import ./chunk_files { ChunkFile }
 import ./disk_errors
 import ./reserve
 import ./saves
-import ./slabs { Receipt, Refusal, Upload, WrongAttempt }
+import ./slabs { Receipt, Refusal, Upload, Verdict, WrongAttempt }
 import ./state { ChunkKey, Rank, RankCount, RunName, SlabSize, State, database }
 
 const max_chunk_bytes = 64 << 20
@@ -153,14 +153,16 @@ fn store_chunk(key: ChunkKey, upload: Upload, bytes: [u8]) -> Receipt {
 
   // It succeeds only for a repeat, or once the store has saved the chunk's record.
   claim if succeeds {
-    file_for(_, key, upload) returned (_, true) or record_chunk returned _
+    (last plan_for(_, key, upload) returned plan and plan.verdict is :repeat)
+      or record_chunk returned _
   }
 
   // New or repeated, it succeeds only if its file was saved, or was found to be right and synced.
   claim if succeeds {
-    last file_for(_, key, upload) returned (own, _)
-      and (ChunkFile.save(own, bytes) returned _
-        or (ChunkFile.holds(own, bytes) returned true and ChunkFile.sync(own) returned _))
+    last plan_for(_, key, upload) returned plan
+      and (ChunkFile.save(plan.file, bytes) returned _
+        or (ChunkFile.holds(plan.file, bytes) returned true
+          and ChunkFile.sync(plan.file) returned _))
   }
 
   // It writes only its own bytes, to its own file, while its run and its attempt are live. A repeat
@@ -170,22 +172,24 @@ fn store_chunk(key: ChunkKey, upload: Upload, bytes: [u8]) -> Receipt {
       and last saved_state.Database<State>.state returned current
       and slabs.is_open_to(current, (key.0, key.1), upload.attempt)
       and current.runs.row(key.0)?.folder_id == saved.folder_id
-      and (file_for(_, key, upload) returned (saved, false)
-        or (file_for(_, key, upload) returned (saved, true)
-          and ChunkFile.holds(saved, bytes) returned false))
+      and last plan_for(_, key, upload) returned plan
+      and plan.file == saved
+      and (plan.verdict is not :repeat or ChunkFile.holds(saved, bytes) returned false)
   }
 
   // Only a new chunk that's refused removes its own file. A folder goes only if its run is purged.
   claim before ChunkFile.remove(removed) {
-    file_for returned (removed, false)
+    last plan_for returned plan
+      and plan.file == removed
+      and plan.verdict is not :repeat
       and ChunkFile.save(removed, _) returned _
       and record_chunk failed Refusal
   }
 
   claim before chunk_files.remove_folder(id) {
     last saved_state.Database<State>.state returned current
-      and last file_for returned (own, _)
-      and own.folder_id == id
+      and last plan_for returned plan
+      and plan.file.folder_id == id
       and (current.is_purging(key.0) or current.runs.row(key.0)?.folder_id != id)
   }
 
@@ -194,39 +198,80 @@ fn store_chunk(key: ChunkKey, upload: Upload, bytes: [u8]) -> Receipt {
     ChunkFile.remove never called and chunk_files.remove_folder never called
   }
 
-  (file, is_repeat) = file_for(database.state(), key, upload)
-  store_file(file, is_repeat, upload, bytes) catch failure {
-    if is_live(database.state(), file) { fail failure }
+  planned = plan_for(database.state(), key, upload)
+  carry_out(planned, upload, bytes) catch failure {
+    if is_live(database.state(), planned.file) { fail failure }
 
     // It may have made a purged run's folder again.
-    chunk_files.remove_folder(file.folder_id)
+    chunk_files.remove_folder(planned.file.folder_id)
     fail Refusal.purging
   }
 }
 
-fn store_file(file: ChunkFile, is_repeat: Bool, upload: Upload, bytes: [u8]) -> Receipt {
-  // The assembly is looked at once the file is sound, so any later read of it finds it so.
-  claim before resume_assembly(_) { store_repeat returned _ or store_new returned _ }
-  claim if succeeds and (is_repeat or result is :repeated) { resume_assembly(file) returned _ }
+// Whether an upload is new or a repeat, and which file its bytes belong in.
+data Plan { verdict: Verdict, file: ChunkFile }
 
-  receipt = if is_repeat { store_repeat(file, bytes) } else { store_new(file, upload, bytes) }
-  if receipt is :repeated { resume_assembly(file) }
+// Fails if the upload is refused.
+fn plan_for(state: State, key: ChunkKey, upload: Upload) -> Plan {
+  claim if succeeds {
+    result.file.key == key
+      and result.file.offset == upload.offset
+      and result.file.sha256 == upload.sha256
+      and result.file.attempt == upload.attempt
+      and state.runs.row(key.0)?.folder_id == result.file.folder_id
+  }
+
+  claim if succeeds and result.verdict is :repeat {
+    state.chunks.row(key) is some(first) and upload.is_same_as(first)
+  }
+
+  verdict = slabs.judge(state, key, upload)
+  run = state.runs.get(key.0) else panic("a slab has a run")
+  file = ChunkFile {
+    folder_id: run.folder_id,
+    key,
+    offset: upload.offset,
+    sha256: upload.sha256,
+    attempt: upload.attempt,
+  }
+
+  Plan { verdict, file }
+}
+
+fn carry_out(plan: Plan, upload: Upload, bytes: [u8]) -> Receipt {
+  // The assembly is looked at once the file is sound, so any later read of it finds it so.
+  claim before clear_any_blame(_) { make_sound returned _ or save_and_record returned _ }
+  claim if succeeds and (plan.verdict is :repeat or result is :repeated) {
+    clear_any_blame(plan.file) returned _
+  }
+
+  receipt: Receipt = match plan.verdict {
+    :new(_, _) => save_and_record(plan.file, upload, bytes)
+    :repeat => {
+      make_sound(plan.file, bytes)
+      :repeated
+    }
+  }
+
+  // A new chunk ends as a repeat too, if the same one was recorded while its file was being saved.
+  if receipt is :repeated { clear_any_blame(plan.file) }
   receipt
 }
 
-fn store_new(file: ChunkFile, upload: Upload, bytes: [u8]) -> Receipt {
-  save_file(file, bytes)
+fn save_and_record(file: ChunkFile, upload: Upload, bytes: [u8]) -> Receipt {
+  save_if_wanted(file, bytes)
   record_chunk(file, upload) catch Refusal(refusal) {
     if refusal is not :purging { file.remove() }
     fail refusal
   }
 }
 
-fn store_repeat(file: ChunkFile, bytes: [u8]) -> Receipt {
+// Leaves the file synced, with just these bytes. It's only written if it hasn't got them.
+fn make_sound(file: ChunkFile, bytes: [u8]) {
   if file.holds(bytes) {
     file.sync()
   } else {
-    save_file(file, bytes)
+    save_if_wanted(file, bytes)
     (run, timestep, rank, number) = file.key
     logging.log(:warn, "mended a chunk", fields: [("run", "{run}")], numbers: [
       ("timestep", timestep),
@@ -234,12 +279,12 @@ fn store_repeat(file: ChunkFile, bytes: [u8]) -> Receipt {
       ("chunk", number),
     ])
   }
-
-  :repeated
 }
 
-// A sound file may be blamed too, as after a restore, or a crash that followed its mending.
-fn resume_assembly(file: ChunkFile) {
+// If the timestep has failed on this chunk, its assembly begins again from the first byte. One that
+// only suspects the chunk goes on where it was. A file that needed no mending may be blamed too, as
+// after a restore, or a crash that followed its mending.
+fn clear_any_blame(file: ChunkFile) {
   claim if succeeds {
     (last saved_state.Database<State>.state returned current
         and not assembly.blames(current, file.key))
@@ -258,7 +303,7 @@ fn resume_assembly(file: ChunkFile) {
 // The run is checked once its folder is there. A later purge then removes the folder, with this
 // file or before it can be saved, so that not even a crash leaves the file behind. A later
 // rewind finds this save on the list, and waits for it to end before it removes any file.
-fn save_file(file: ChunkFile, bytes: [u8]) {
+fn save_if_wanted(file: ChunkFile, bytes: [u8]) {
   claim before check_wanted(_, _) { saves.begin(file) returned _ }
 
   _writer = reserve.begin_writing()
@@ -300,33 +345,6 @@ fn record_chunk(file: ChunkFile, upload: Upload) -> Receipt {
     assembly.start_if_ready(edit state, edit tx, (key.0, key.1))
     receipt
   })
-}
-
-// Returns the upload's file, and whether its chunk is already recorded. Fails if it's refused.
-fn file_for(state: State, key: ChunkKey, upload: Upload) -> (ChunkFile, Bool) {
-  claim if succeeds {
-    result.0.key == key
-      and result.0.offset == upload.offset
-      and result.0.sha256 == upload.sha256
-      and result.0.attempt == upload.attempt
-      and state.runs.row(key.0)?.folder_id == result.0.folder_id
-  }
-
-  claim if succeeds and result.1 {
-    state.chunks.row(key) is some(first) and upload.is_same_as(first)
-  }
-
-  is_repeat = slabs.judge(state, key, upload) is none
-  run = state.runs.get(key.0) else panic("a slab has a run")
-  file = ChunkFile {
-    folder_id: run.folder_id,
-    key,
-    offset: upload.offset,
-    sha256: upload.sha256,
-    attempt: upload.attempt,
-  }
-
-  (file, is_repeat)
 }
 
 // This is given every failed request, so it also sees the chunks that never reach `receive_chunk`,
