@@ -27,17 +27,19 @@ import ./slabs
 import ./state { database }
 import ./status
 import ./status_page
+import ./storing
 import ./strict_routes
+import ./upload_log
 import ./uploads
 
 // No other route or job can record a chunk with `add_chunk`, and so skip saving its bytes.
-claim never uses slabs.add_chunk except [uploads.store_chunk]
+claim never uses slabs.add_chunk except [storing.store_chunk]
 
 // Nor can one replace or remove a chunk's bytes.
 claim never uses io.save except [chunk_files.ChunkFile.save]
-claim never uses chunk_files.ChunkFile.save except [uploads.store_chunk]
-claim never uses chunk_files.ChunkFile.remove except [uploads.store_chunk]
-claim never uses chunk_files.remove_folder except [uploads.store_chunk, file_removals.remove_folder]
+claim never uses chunk_files.ChunkFile.save except [storing.store_chunk]
+claim never uses chunk_files.ChunkFile.remove except [storing.store_chunk]
+claim never uses chunk_files.remove_folder except [storing.store_chunk, file_removals.remove_folder]
 claim never uses chunk_files.TakenBack.remove except [file_removals.remove_chunks]
 claim never uses io.remove_tree except [chunk_files.remove_folder]
 
@@ -84,7 +86,7 @@ fn add_routes(edit router: http.Router<Text>) {
 }
 
 fn respond_to_failure(request: http.Request, failure: error.Error) -> http.Response {
-  uploads.log_if_refused_chunk(request, failure)
+  upload_log.if_refused(request, failure)
   http.coded_errors(request, failure)
 }
 
