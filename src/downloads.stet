@@ -3,16 +3,30 @@
 import error
 import io
 import logging
-import server/http { Anyone, BodyWriter, Request }
+import server/http { Anyone, BodyWriter, ConditionalResult, Request }
 import server/saved_state
 import server/verbs { Verbs }
+import ./addresses { Address, Published }
 import ./assembled_files
-import ./attempts { Attempt, TimestepNumber }
+import ./attempts { TimestepNumber }
 import ./blocks { Block }
 import ./coverage { Span }
-import ./latest
-import ./pieces { Piece }
-import ./state { AssembledFile, Position, RunName, State, TimestepKey, database }
+import ./pieces { Piece, PieceBatch }
+import ./state { Position, RunName, State, TimestepKey, database }
+
+// An open file of the right length, and a state in which it was still its timestep's.
+data Opened { source: Published, file: io.File, state: Frozen<State> }
+
+// The bytes of a file that are to be sent. Their first batch is found before the reply begins.
+data Content { span: Span, first_batch: PieceBatch }
+
+// All that a reply needs. It holds no state, since it may be kept for hours.
+data Download {
+  source: Published,
+  file: io.File,
+  wanted: ConditionalResult,
+  content: Content? = none,
+}
 
 pub fn add_routes(edit router: http.Router<Text>) {
   // The largest chunk is hashed between two writes.
@@ -33,35 +47,32 @@ fn send_timestep(
 
   // Nothing is sent until the file on disk is found to be as long as the one that was published.
   claim before http.Stream.send_with(_, _, _) {
-    last published(_, key) returned found
+    last addresses.published(_, key) returned found
       and key == (run, timestep)
       and last io.File.size returned size
       and size == found.file.size
   }
 
-  while not send_file(edit out, request, published(database.state(), (run, timestep))) {}
+  send_file(edit out, request, :timestep((run, timestep)))
 }
 
 fn send_latest(_: Anyone, edit out: http.Stream, request: Request, run: RunName) {
   claim never uses files except [files.read]
   claim before http.Stream.send_with(_, _, _) {
-    last published_latest(_, name) returned found
+    last addresses.published_latest(_, name) returned found
       and name == run
       and last io.File.size returned size
       and size == found.file.size
   }
 
-  while not send_file(edit out, request, published_latest(database.state(), run)) {}
+  send_file(edit out, request, :latest(run))
 }
 
-// Returns false, and sends nothing, if the file has been replaced or taken back since it was found.
-fn send_file(edit out: http.Stream, request: Request, source: Published) -> Bool {
-  download = prepare(request, source) else return false
-  (wanted, version) = (download.wanted, source.version())
-  if wanted is not (:full | :partial(_, _)) {
-    out.send(wanted.empty_response(version))
-    return true
-  }
+fn send_file(edit out: http.Stream, request: Request, address: Address) {
+  download = plan(request, open_current(address))
+  (source, wanted) = (download.source, download.wanted)
+  version = source.version()
+  if wanted is not (:full | :partial(_, _)) { return out.send(wanted.empty_response(version)) }
 
   (run, timestep) = source.key
   head = http.download("{run}-{timestep}.bin", [])
@@ -74,22 +85,24 @@ fn send_file(edit out: http.Stream, request: Request, source: Published) -> Bool
       body.set_length(source.file.size)
     }
 
-    if download.part is some(part) { send_part(edit body, source, download.file, part) }
+    if download.content is some(content) { send_content(edit body, source, download.file, content) }
   })
-
-  true
 }
 
-// The bytes to send, their first batch of pieces, and where the next batch begins.
-data Part { span: Span, pieces: List<Piece>, next: Position }
-
-data Download { file: io.File, wanted: http.ConditionalResult, part: Part? }
+// A re-run, a rewind or a purge may take a file away between its lookup and its opening. The
+// address is then looked up again, and has either another file or none.
+fn open_current(address: Address) -> Opened {
+  loop {
+    source = address.look_up(database.state())
+    return open_if_current(source) else continue
+  }
+}
 
 // An open file outlasts its removal. So if it's still its timestep's once it's open, the reply can
-// begin, whatever happens next.
-fn prepare(request: Request, source: Published) -> Download? {
+// begin, whatever happens next. Otherwise this returns none.
+fn open_if_current(source: Published) -> Opened? {
   // A file is called lost only if it's still on record after it wasn't found.
-  claim before report_loss() {
+  claim before loss_error() {
     assembled_files.open(source.file.id) returned none
       and last saved_state.Database<State>.state returned current
       and current.timestep(source.key)?.file == source.file
@@ -97,117 +110,55 @@ fn prepare(request: Request, source: Published) -> Download? {
 
   claim before assembled_files.open(_) { saved_state.Database<State>.state never called }
 
-  opened = assembled_files.open(source.file.id)
-  size_on_disk = opened?.size()
+  found = assembled_files.open(source.file.id)
+  size_on_disk = found?.size()
   state = database.state()
   if state.timestep(source.key)?.file != source.file { return none }
-  file = take opened else fail report_loss()
+  file = take found else fail loss_error()
 
   // An interrupted copy of DATA leaves a file short.
-  if size_on_disk != source.file.size { fail report_damage(source.key) }
+  if size_on_disk != source.file.size { fail logged_damage_error(source.key) }
+  Opened { source, file, state }
+}
 
+fn plan(request: Request, take opened: Opened) -> Download {
+  Opened { source, file, state } = take opened
+  wanted = judge_conditions(request, source)
+  span = span_of(wanted, source.file.size) else return Download { source, file, wanted }
+  content = Content { span, first_batch: next_pieces(state, source, none, span) }
+  Download { source, file, wanted, content }
+}
+
+// If the address may have had other bytes, a range has to name this file. Otherwise a client that's
+// resuming would join parts of two runs', two attempts' or two timesteps' files.
+fn judge_conditions(request: Request, source: Published) -> ConditionalResult {
   wanted = request.check_preconditions(source.version())
-  if wanted is (:partial(_, _) | :unsatisfiable) { require_tag(request, source) }
-  span = match wanted {
+  if wanted is (:partial(_, _) | :unsatisfiable) and source.reuse is some(reuse) {
+    tag = source.version().etag()
+    if request.header("if-range") != tag and request.header("if-match") != tag {
+      fail error.new(428, "{reuse.reason}, so send its etag as if-range", code: "name_reused")
+    }
+  }
+
+  wanted
+}
+
+// Returns none if there are no bytes to send.
+fn span_of(wanted: ConditionalResult, file_size: Size) -> Span? {
+  match wanted {
     :partial(start, end) => Span { start, end }
-    :full if source.file.size > 0 => Span { start: 0, end: source.file.size }
-    else => return Download { file, wanted, part: none }
+    :full if file_size > 0 => Span { start: 0, end: file_size }
+    else => none
   }
-
-  (pieces, next) = next_pieces(state, source, none, span)
-  Download { file, wanted, part: Part { span, pieces, next } }
-}
-
-// Otherwise a client that's resuming would join parts of two runs', two attempts' or two timesteps'
-// files. A re-run needs no such care, since it gives the same bytes.
-fn require_tag(request: Request, source: Published) {
-  tag = source.version().etag()
-  if request.header("if-range") == tag or request.header("if-match") == tag { return }
-  if source.may_have_moved {
-    fail error.new(
-      428,
-      "the latest may have been another file, so send its etag as if-range",
-      code: "name_reused",
-    )
-  }
-
-  if source.is_name_reused or source.attempt > 1 {
-    fail error.new(
-      428,
-      "a purge or a rewind may have replaced this file, so send its etag as if-range",
-      code: "name_reused",
-    )
-  }
-}
-
-data Published {
-  key: TimestepKey,
-  folder_id: Text,  // tells its run from a later one of the same name
-  is_name_reused: Bool,
-  attempt: Attempt,
-  file: AssembledFile,
-  may_have_moved: Bool = false,  // It was asked for as the latest, which may have been another.
-}
-
-fn Published.version(self) -> http.Version { http.Version { tag: @file.id, size: @file.size } }
-
-fn published(state: State, key: TimestepKey) -> Published {
-  claim if succeeds {
-    result.key == key
-      and state.timestep(key)?.file == result.file
-      and state.attempt(key) == result.attempt
-  }
-
-  file = error.found(state.timestep(key)).file
-    else fail error.conflict("the timestep hasn't been assembled yet", code: "not_assembled")
-  run = state.runs.get(key.0) else panic("a timestep has a run")
-  Published {
-    key,
-    folder_id: run.folder_id,
-    is_name_reused: state.purged_names.has(key.0),
-    attempt: state.attempt(key),
-    file,
-  }
-}
-
-fn published_latest(state: State, run: Str) -> Published {
-  claim if succeeds {
-    result.key == latest.find(state, run)
-      and state.timestep(result.key)?.file == result.file
-      and state.attempt(result.key) == result.attempt
-  }
-
-  Published {
-    ..published(state, latest.find(state, run)),
-    may_have_moved: latest.may_have_moved(state, run),
-  }
-}
-
-fn report_loss() -> error.Error {
-  error.with_client_message(
-    error.unavailable("the assembled file is lost, and needs a re-run", code: "file_missing"),
-    "the assembled file is lost, so an operator must re-run the assembly",
-  )
-}
-
-// A reply that has begun can only be broken off, so the log has to say which timestep to re-run.
-fn report_damage(key: TimestepKey) -> error.Error {
-  logging.log(:error, "an assembled file is damaged", fields: [("run", "{key.0}")], numbers: [
-    ("timestep", key.1),
-  ])
-  error.with_client_message(
-    error.unavailable("the assembled file is damaged, and needs a re-run", code: "file_damaged"),
-    "the assembled file is damaged, so an operator must re-run the assembly",
-  )
 }
 
 // A download may last for hours, so this reads the store again for each batch of pieces.
-fn send_part(edit body: BodyWriter, source: Published, file: io.File, part: Part) {
-  var batch = (copy part.pieces, part.next)
+fn send_content(edit body: BodyWriter, source: Published, file: io.File, content: Content) {
+  var batch = content.first_batch
   loop {
-    for piece in batch.0 { send_piece(edit body, source.key, file, piece, part.span) }
-    if batch.1.written >= part.span.end { return }
-    batch = next_pieces(database.state(), source, batch.1, part.span) catch gone {
+    for piece in batch.pieces { send_piece(edit body, source.key, file, piece, content.span) }
+    if batch.end.written >= content.span.end { return }
+    batch = next_pieces(database.state(), source, batch.end, content.span) catch gone {
       // Small pieces may all be held back still. It's too late for another file, and a 404 would
       // be wrong for the latest, so the reply is begun and broken off.
       body.add_now([])
@@ -216,12 +167,7 @@ fn send_part(edit body: BodyWriter, source: Published, file: io.File, part: Part
   }
 }
 
-fn next_pieces(
-  state: State,
-  source: Published,
-  from: Position?,
-  span: Span,
-) -> (List<Piece>, Position) {
+fn next_pieces(state: State, source: Published, from: Position?, span: Span) -> PieceBatch {
   // A download goes on only while its timestep still belongs to the same run and attempt.
   claim if succeeds {
     not state.is_hidden(source.key)
@@ -248,12 +194,12 @@ fn send_piece(edit body: BodyWriter, key: TimestepKey, file: io.File, piece: Pie
       ) == sent
   }
 
-  found = blocks.of(piece, span => read_span(file, span)) else fail report_damage(key)
+  found = blocks.of(piece, span => read_span(file, span)) else fail logged_damage_error(key)
   for block in found {
     (start, end) = (max(wanted.start, block.span.start), min(wanted.end, block.span.end))
     if start >= end { continue }
-    bytes = read_span(file, block.span) else fail report_damage(key)
-    if not block.matches(bytes) { fail report_damage(key) }
+    bytes = read_span(file, block.span) else fail logged_damage_error(key)
+    if not block.matches(bytes) { fail logged_damage_error(key) }
     body.add(bytes[start - block.span.start..end - block.span.start])
   }
 }
@@ -262,4 +208,24 @@ fn send_piece(edit body: BodyWriter, key: TimestepKey, file: io.File, piece: Pie
 fn read_span(file: io.File, span: Span) -> List<u8>? {
   var bytes = List.filled(span.end - span.start, u8(0))
   if file.read_at(span.start, edit bytes) == bytes.size { bytes } else { none }
+}
+
+fn loss_error() -> error.Error {
+  error.with_client_message(
+    error.unavailable("the assembled file is lost, and needs a re-run", code: "file_missing"),
+    "the assembled file is lost, so an operator must re-run the assembly",
+  )
+}
+
+// Unlike a loss, damage may be found once the reply has begun, and can then only break it off. So
+// this also logs which timestep to re-run.
+fn logged_damage_error(key: TimestepKey) -> error.Error {
+  (run, timestep) = key
+  logging.log(:error, "an assembled file is damaged", fields: [("run", "{run}")], numbers: [
+    ("timestep", timestep),
+  ])
+  error.with_client_message(
+    error.unavailable("the assembled file is damaged, and needs a re-run", code: "file_damaged"),
+    "the assembled file is damaged, so an operator must re-run the assembly",
+  )
 }

@@ -10,7 +10,7 @@ import ./scenes {
   latest_file, purge_and_wait, reaches, status_of, timestep_path, with_server,
 }
 import ./slabs { Upload }
-import ./state { Run }
+import ./state { AssembledFile, Run }
 
 with scenarios
 
@@ -186,16 +186,16 @@ test "a download doesn't go on into a run that's purged, a later one of its name
   source = Published {
     key: ("cmip", 0),
     folder_id: "first",
-    is_name_reused: false,
     attempt: 1,
     file: AssembledFile { id: "file", size: 2 },
+    reuse: none,
   }
 
   span = Span { start: 0, end: 2 }
-  expect next_pieces(state, source, none, span).0 == [Piece { span, sha256: "ab" }]
+  expect next_pieces(state, source, none, span).pieces == [Piece { span, sha256: "ab" }]
 
   state.runs.put("cmip", Run { folder_id: "first", rewinds: [Range { from: 1 }] })
-  expect next_pieces(state, source, none, span).0 == [Piece { span, sha256: "ab" }]
+  expect next_pieces(state, source, none, span).pieces == [Piece { span, sha256: "ab" }]
 
   state.runs.put(
     "cmip",

@@ -7,6 +7,9 @@ import ./state { Position, RankCount, State, TimestepKey }
 // Where a chunk is in the file, and the hash that it was acknowledged with.
 pub data Piece { span: Span, sha256: Text }
 
+// Pieces that follow one another, and where the next batch begins.
+pub data PieceBatch { pieces: List<Piece>, end: Position }
+
 // Returns the start of the chunk that has this byte of the file.
 pub fn position_of(state: State, key: TimestepKey, byte: Size) -> Position {
   var slab_start = 0
@@ -24,14 +27,14 @@ pub fn position_of(state: State, key: TimestepKey, byte: Size) -> Position {
   panic("a file is as long as its slabs")
 }
 
-// Returns one batch of the pieces from `start` to the byte at `end`, and where the next begins.
+// Returns one batch of the pieces from `start` to the byte at `end`.
 pub fn next(
   state: State,
   key: TimestepKey,
   rank_count: RankCount,
   start: Position,
   end: Size,
-) -> (List<Piece>, Position) {
+) -> PieceBatch {
   batch = batches.next(state, key, rank_count, start, wanted_bytes: end - start.written)
   var pieces = List<Piece>(), at = start.written
   for file in batch.chunks {
@@ -41,5 +44,5 @@ pub fn next(
     at = span.end
   }
 
-  (pieces, batch.end)
+  PieceBatch { pieces, end: batch.end }
 }
