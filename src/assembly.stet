@@ -15,6 +15,7 @@ import ./batches
 import ./chunk_files { Damaged, Unreadable }
 import ./file_removals
 import ./file_settings
+import ./keys { name_of, timestep_of }
 import ./reserve
 import ./state {
   AssembledFile, ChunkKey, ChunkName, Position, RunName, State, Timestep, TimestepKey, database,
@@ -78,20 +79,19 @@ pub fn start_if_ready(edit state: State, edit tx: Tx, key: TimestepKey) {
 
 pub fn blames(state: State, key: ChunkKey) -> Bool {
   claim result
-    == (state.timestep((key.0, key.1)) is some(timestep)
-      and (timestep.suspect == ChunkName { rank: key.2, number: key.3 }
-        or timestep.assembly == :failed(ChunkName { rank: key.2, number: key.3 })))
+    == (state.timestep(timestep_of(key)) is some(timestep)
+      and (timestep.suspect == name_of(key) or timestep.assembly == :failed(name_of(key))))
 
-  state.timestep((key.0, key.1))?.blames(ChunkName { rank: key.2, number: key.3 }) == true
+  state.timestep(timestep_of(key))?.blames(name_of(key)) == true
 }
 
 // Call this once the chunk's file is known to be sound.
 pub fn clear_blame(edit state: State, edit tx: Tx, key: ChunkKey) {
   // Only a timestep that has failed on this chunk begins again. No other assembly is disturbed.
-  claim if (old state).timestep((key.0, key.1)) is some(was) {
-    state.timesteps.row((key.0, key.1)) is some(now)
+  claim if (old state).timestep(timestep_of(key)) is some(was) {
+    state.timesteps.row(timestep_of(key)) is some(now)
       and now.file == was.file
-      and if was.assembly == :failed(ChunkName { rank: key.2, number: key.3 }) {
+      and if was.assembly == :failed(name_of(key)) {
         now.assembly is :running(_, _) and begin called
       } else {
         now.assembly == was.assembly
@@ -103,9 +103,9 @@ pub fn clear_blame(edit state: State, edit tx: Tx, key: ChunkKey) {
 
   if not blames(state, key) { return }
   tx.allow_when_full()  // since a sound chunk's repeat is acknowledged even then
-  step = (key.0, key.1)
+  step = timestep_of(key)
   timestep = state.timesteps.get(step) else panic("it blames the chunk")
-  if timestep.assembly == :failed(ChunkName { rank: key.2, number: key.3 }) {
+  if timestep.assembly == :failed(name_of(key)) {
     begin(edit state, edit tx, step, timestep)
   } else {
     state.timesteps.put(step, Timestep { ..timestep, suspect: none })
@@ -121,7 +121,8 @@ fn begin(edit state: State, edit tx: Tx, key: TimestepKey, take timestep: Timest
     and position.written == 0
     and BatchJob.queue(BatchJob { run: key.0, timestep: key.1, file_id }, _) called
 
-  job = BatchJob { run: key.0, timestep: key.1, file_id: tx.new_id() }
+  (run, number) = key
+  job = BatchJob { run, timestep: number, file_id: tx.new_id() }
   state.timesteps.put(key, Timestep {
     ..timestep,
     assembly: :running(job.file_id, Position {}),

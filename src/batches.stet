@@ -1,6 +1,7 @@
 // Splits the assembly of a timestep into batches of chunks, so that it can be resumed after any
 // one.
 import ./chunk_files { ChunkFile }
+import ./keys { chunk_starting_at, slab_in }
 import ./layout
 import ./state { Position, RankCount, State, TimestepKey }
 
@@ -49,14 +50,15 @@ pub fn next(
     invariant end == start or layout.is_between_chunks(state, key, end)
     invariant end == start or end.rank < rank_count or (end.rank == rank_count and end.offset == 0)
 
-    slab = state.slabs.get((key.0, key.1, end.rank)) else panic("every rank has declared its slab")
+    slab_key = slab_in(key, end.rank)
+    slab = state.slabs.get(slab_key) else panic("every rank has declared its slab")
     if end.offset == slab.size {
       end = Position { rank: end.rank + 1, offset: 0, written: end.written }
       continue
     }
 
     if end.written - start.written >= wanted_bytes or chunks.size == max_batch_chunks { break }
-    (chunk_key, chunk) = state.chunks.find(it => it.start, (key.0, key.1, end.rank, end.offset))
+    (chunk_key, chunk) = state.chunks.find(it => it.start, chunk_starting_at(slab_key, end.offset))
       else panic("a complete slab has no gap")
     proof layout.spans_join(end.rank, 0, end.offset, chunk.span.end)
     chunks.push(ChunkFile {

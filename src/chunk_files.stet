@@ -9,6 +9,7 @@ import sha256
 import tasks
 import ./attempts { Attempt, Range }
 import ./file_settings
+import ./keys { name_of }
 import ./state { ChunkKey, ChunkName }
 
 // All of this is in the file's name, so two uploads share a file only if they're the same chunk
@@ -117,7 +118,7 @@ data NotAdded { cause: io.Error }
 
 // Damage is found only at the end, so don't rely on what `add` was given until this has returned.
 pub fn ChunkFile.read(self, add: fn([u8]) fails io.Error) {
-  chunk = ChunkName { rank: @key.2, number: @key.3 }
+  chunk = name_of(@key)
   var seen = sha256.Sha256.new()
   io.open(@path()).read_with(bytes => {
     seen.add(bytes)
@@ -147,7 +148,8 @@ fn TakenBack.has(self, timestep: Int, attempt: Int) -> Bool {
 }
 
 pub fn TakenBack.has_file(self, file: ChunkFile) -> Bool {
-  file.folder_id == @folder_id and @has(file.key.1, file.attempt)
+  (_, timestep, _, _) = file.key
+  file.folder_id == @folder_id and @has(timestep, file.attempt)
 }
 
 // It goes by the files' names, so that it also finds those that a crash left with no row.

@@ -1,5 +1,6 @@
 // Saves a chunk's file in such a way that a purge or a rewind which races it leaves nothing behind.
 import ./chunk_files { ChunkFile }
+import ./keys { run_of, timestep_of }
 import ./reserve
 import ./saves
 import ./slabs { Refusal }
@@ -21,10 +22,11 @@ pub fn save_if_wanted(file: ChunkFile, bytes: [u8]) {
 // Fails once a purge of the file's run, or a rewind of its timestep, has begun.
 pub fn check_wanted(state: State, file: ChunkFile) {
   if not has_live_run(state, file) { fail Refusal.purging }
-  slabs.admit(state, (file.key.0, file.key.1), file.attempt)
+  slabs.admit(state, timestep_of(file.key), file.attempt)
 }
 
 // It's false once a purge of the file's run has begun, even if a later run has the same name.
 pub fn has_live_run(state: State, file: ChunkFile) -> Bool {
-  state.runs.get(file.key.0)?.folder_id == file.folder_id and not state.is_purging(file.key.0)
+  state.runs.get(run_of(file.key))?.folder_id == file.folder_id
+    and not state.is_purging(run_of(file.key))
 }

@@ -2,6 +2,7 @@
 import error
 import ./attempts { Attempt }
 import ./coverage { Coverage, Span }
+import ./keys { run_of, slab_of, timestep_of, timestep_of_slab }
 import ./spans
 import ./state {
   Chunk, ChunkKey, RankCount, Run, SlabKey, SlabSize, State, Timestep, TimestepKey, late_after,
@@ -50,7 +51,8 @@ pub spec fn is_open_to(state: State, key: TimestepKey, attempt: Attempt) -> Bool
 pub fn admit(state: State, key: TimestepKey, attempt: Attempt) {
   claim succeeds == is_open_to(state, key, attempt)
 
-  if state.is_purging(key.0) { fail Refusal.purging }
+  (run, _) = key
+  if state.is_purging(run) { fail Refusal.purging }
   current = state.attempt(key)
   if attempt != current { fail WrongAttempt { current } }
   if state.is_rewinding(key) { fail Refusal.rewinding }
@@ -66,17 +68,21 @@ pub fn declare(
   new_id: Str,
   attempt: Attempt = 1,
 ) -> Receipt {
+  spec own_run = key.0
+  spec own_timestep = timestep_of_slab(key)
+  spec own_rank = key.2
+
   // It's accepted unless it's out of range, contradicts an earlier one, is from the wrong attempt,
   // or meets a purge or a rewind.
   claim succeeds
-    == (is_open_to(old state, (key.0, key.1), attempt)
-      and key.2 < rank_count
-      and ((old state).timesteps.row((key.0, key.1))?.rank_count else rank_count) == rank_count
+    == (is_open_to(old state, own_timestep, attempt)
+      and own_rank < rank_count
+      and ((old state).timesteps.row(own_timestep)?.rank_count else rank_count) == rank_count
       and ((old state).slabs.row(key)?.size else size) == size)
 
   // Only a purge comes before a wrong attempt.
   claim (fails WrongAttempt)
-    == (not (old state).is_purging(key.0) and (old state).attempt((key.0, key.1)) != attempt)
+    == (not (old state).is_purging(own_run) and (old state).attempt(own_timestep) != attempt)
 
   // A repeat or a refusal changes nothing.
   claim if succeeds {
@@ -87,8 +93,8 @@ pub fn declare(
 
   // A new slab is recorded as it was declared, with all of its bytes missing.
   claim if succeeds and result is :recorded {
-    state.runs.row(key.0) is not none
-      and state.timesteps.row((key.0, key.1))?.rank_count == rank_count
+    state.runs.row(own_run) is not none
+      and state.timesteps.row(own_timestep)?.rank_count == rank_count
       and state.slabs.row(key) == Coverage { size, received: 0 }
   }
 
@@ -100,12 +106,12 @@ pub fn declare(
   claim identical(state.chunks, (old state).chunks)
   claim every name: Text {
     state.runs.row(name) == (old state).runs.row(name)
-      or (name == key.0 and (old state).runs.row(name) is none)
+      or (name == own_run and (old state).runs.row(name) is none)
   }
 
   claim every step: TimestepKey {
     state.timesteps.row(step) == (old state).timesteps.row(step)
-      or (step == (key.0, key.1) and (old state).timesteps.row(step) is none)
+      or (step == own_timestep and (old state).timesteps.row(step) is none)
   }
 
   (run, number, rank) = key
@@ -145,35 +151,33 @@ pub type Verdict = new(chunk: Chunk, slab: Coverage) | repeat
 // Fails if the chunk is refused.
 pub fn judge(state: State, key: ChunkKey, upload: Upload) -> Verdict {
   // Only its timestep's attempt is accepted, and only a purge comes before a wrong one.
-  claim if succeeds { is_open_to(state, (key.0, key.1), upload.attempt) }
+  claim if succeeds { is_open_to(state, timestep_of(key), upload.attempt) }
   claim (fails WrongAttempt)
-    == (not state.is_purging(key.0) and state.attempt((key.0, key.1)) != upload.attempt)
+    == (not state.is_purging(run_of(key)) and state.attempt(timestep_of(key)) != upload.attempt)
 
   // A chunk that arrives again is acknowledged only if it's the same.
   claim if state.chunks.row(key) is some(first) {
-    succeeds == (is_open_to(state, (key.0, key.1), upload.attempt) and upload.is_same_as(first))
+    succeeds == (is_open_to(state, timestep_of(key), upload.attempt) and upload.is_same_as(first))
   }
 
   claim if succeeds { (result is :repeat) == (state.chunks.row(key) is not none) }
 
-  claim if state.chunks.row(key) is none and state.slabs.row((key.0, key.1, key.2)) is none {
-    fails
-  }
+  claim if state.chunks.row(key) is none and state.slabs.row(slab_of(key)) is none { fails }
 
   // A new chunk is accepted whenever all of its bytes are still missing.
   claim if state.chunks.row(key) is none
-      and state.slabs.row((key.0, key.1, key.2)) is some(was)
-      and tiling.is_tiled(state, (key.0, key.1, key.2)) {
+      and state.slabs.row(slab_of(key)) is some(was)
+      and tiling.is_tiled(state, slab_of(key)) {
     succeeds
-      == (is_open_to(state, (key.0, key.1), upload.attempt)
+      == (is_open_to(state, timestep_of(key), upload.attempt)
         and upload.size > 0
         and upload.offset + upload.size <= was.size
         and every byte in upload.offset..upload.offset + upload.size {
-          not tiling.is_stored(state.chunks, (key.0, key.1, key.2), byte)
+          not tiling.is_stored(state.chunks, slab_of(key), byte)
         })
   }
 
-  admit(state, (key.0, key.1), upload.attempt)
+  admit(state, timestep_of(key), upload.attempt)
   if state.chunks.get(key) is some(first) {
     if first.span.start != upload.offset { fail Refusal.different_offset }
     if first.span.end - first.span.start != upload.size or first.sha256 != upload.sha256 {
@@ -183,14 +187,14 @@ pub fn judge(state: State, key: ChunkKey, upload: Upload) -> Verdict {
     return :repeat
   }
 
-  var slab = state.slabs.get((key.0, key.1, key.2)) else fail Refusal.undeclared
+  var slab = state.slabs.get(slab_of(key)) else fail Refusal.undeclared
   if upload.size == 0 { fail Refusal.empty_chunk }
   if upload.size > slab.size - upload.offset { fail Refusal.past_the_end }
 
   span = Span { start: upload.offset, end: upload.offset + upload.size }
-  nearest = spans.last_before(state.chunks, (key.0, key.1, key.2), span.end)
+  nearest = spans.last_before(state.chunks, slab_of(key), span.end)
   prove if nearest is some(other) and other.end > span.start {
-    tiling.is_stored(state.chunks, (key.0, key.1, key.2), max(other.start, span.start))
+    tiling.is_stored(state.chunks, slab_of(key), max(other.start, span.start))
   }
 
   if nearest is some(other) and other.end > span.start { fail Refusal.overlap }
@@ -215,7 +219,7 @@ pub fn add_chunk(edit state: State, key: ChunkKey, upload: Upload) -> Receipt {
   claim if tiling.is_valid(old state) { tiling.is_valid(state) }
 
   :new(chunk, slab) = judge(state, key, upload) else return :repeated
-  state.slabs.put((key.0, key.1, key.2), slab)
+  state.slabs.put(slab_of(key), slab)
   spec added = chunk
   state.chunks.insert(key, chunk)
   proof if tiling.is_valid(old state) { tiling.adding_keeps_valid(old state, state, key, added) }

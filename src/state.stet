@@ -22,9 +22,13 @@ pub type Rank = Int where 0 <= it < max_ranks
 pub type RankCount = Int where 1 <= it <= max_ranks
 pub type SlabSize = Int where 0 <= it <= max_slab_bytes
 
+// keys.stet makes one kind of key from another.
 pub type TimestepKey = (Text, Int)         // run, timestep
 pub type SlabKey = (Text, Int, Int)        // run, timestep, rank
 pub type ChunkKey = (Text, Int, Int, Int)  // run, timestep, rank, chunk number
+
+// Finds a chunk by where it is in its slab, and not by its number.
+pub type ChunkStart = (Text, Int, Int, Int)  // run, timestep, rank, offset
 
 pub data Run {
   folder_id: Text,  // where its chunks are, which a later run of the same name doesn't share
@@ -132,7 +136,7 @@ SlabIndexes is store.Indexes<SlabKey, Coverage> {
   }
 }
 
-pub data ChunkIndexes { start: store.Index<(Text, Int, Int, Int)> }  // run, timestep, rank, offset
+pub data ChunkIndexes { start: store.Index<ChunkStart> }
 
 pub ChunkIndexes is store.Indexes<ChunkKey, Chunk> {
   fn add_keys(edit self, key: ChunkKey, chunk: Chunk) {

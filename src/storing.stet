@@ -5,6 +5,7 @@ import server/saved_state
 import ./assembly
 import ./chunk_files { ChunkFile }
 import ./chunk_writes
+import ./keys { run_of, timestep_of }
 import ./mending
 import ./slabs { Receipt, Refusal, Upload, Verdict }
 import ./state { ChunkKey, State, database }
@@ -20,7 +21,7 @@ pub fn store_chunk(key: ChunkKey, upload: Upload, bytes: [u8]) -> Receipt {
         and saved.offset == upload.offset
         and saved.sha256 == upload.sha256
         and saved.attempt == upload.attempt
-        and current.runs.row(key.0)?.folder_id == saved.folder_id
+        and current.runs.row(run_of(key))?.folder_id == saved.folder_id
     }
   }
 
@@ -43,8 +44,8 @@ pub fn store_chunk(key: ChunkKey, upload: Upload, bytes: [u8]) -> Receipt {
   claim before ChunkFile.save(saved, contents) {
     contents == bytes
       and last saved_state.Database<State>.state returned current
-      and slabs.is_open_to(current, (key.0, key.1), upload.attempt)
-      and current.runs.row(key.0)?.folder_id == saved.folder_id
+      and slabs.is_open_to(current, timestep_of(key), upload.attempt)
+      and current.runs.row(run_of(key))?.folder_id == saved.folder_id
       and last plan_for(_, key, upload) returned plan
       and plan.file == saved
       and (plan.verdict is not :repeat or ChunkFile.holds(saved, bytes) returned false)
@@ -63,7 +64,7 @@ pub fn store_chunk(key: ChunkKey, upload: Upload, bytes: [u8]) -> Receipt {
     last saved_state.Database<State>.state returned current
       and last plan_for returned plan
       and plan.file.folder_id == id
-      and (current.is_purging(key.0) or current.runs.row(key.0)?.folder_id != id)
+      and (current.is_purging(run_of(key)) or current.runs.row(run_of(key))?.folder_id != id)
   }
 
   // A chunk that's acknowledged removes no file.
@@ -91,7 +92,7 @@ fn plan_for(state: State, key: ChunkKey, upload: Upload) -> Plan {
       and result.file.offset == upload.offset
       and result.file.sha256 == upload.sha256
       and result.file.attempt == upload.attempt
-      and state.runs.row(key.0)?.folder_id == result.file.folder_id
+      and state.runs.row(run_of(key))?.folder_id == result.file.folder_id
   }
 
   claim if succeeds and result.verdict is :repeat {
@@ -99,7 +100,7 @@ fn plan_for(state: State, key: ChunkKey, upload: Upload) -> Plan {
   }
 
   verdict = slabs.judge(state, key, upload)
-  run = state.runs.get(key.0) else panic("a slab has a run")
+  run = state.runs.get(run_of(key)) else panic("a slab has a run")
   file = ChunkFile {
     folder_id: run.folder_id,
     key,
@@ -151,16 +152,17 @@ fn record_chunk(file: ChunkFile, upload: Upload) -> Receipt {
   database.change(rules.no_caller(), (state, tx) => {
     // This refusal leaves the file for a purge to remove, so it mustn't be given in a live run.
     claim if fails Refusal.purging {
-      (old state).is_purging(key.0) or (old state).runs.row(key.0)?.folder_id != file.folder_id
+      (old state).is_purging(run_of(key))
+        or (old state).runs.row(run_of(key))?.folder_id != file.folder_id
     }
 
     claim if succeeds {
       state.chunks.row(key) is some(kept) and upload.is_same_as(kept)
     }
 
-    if state.runs.get(key.0)?.folder_id != file.folder_id { fail Refusal.purging }
+    if state.runs.get(run_of(key))?.folder_id != file.folder_id { fail Refusal.purging }
     receipt = slabs.add_chunk(edit state, key, upload)
-    assembly.start_if_ready(edit state, edit tx, (key.0, key.1))
+    assembly.start_if_ready(edit state, edit tx, timestep_of(key))
     receipt
   })
 }
