@@ -60,9 +60,9 @@ fn begin(edit state: State, edit tx: Tx, run: Str, attempt: Int, range: Range) -
 
   var found = error.found(state.runs.get(run))
   if state.is_purging(run) { fail Refusal.purging.error() }
-  if attempt >= 2 and found.rewinds.get(attempt - 2) == range { return :repeated }
+  if attempts.range_of(found.rewinds, attempt) == range { return :repeated }
 
-  latest = found.rewinds.size + 1
+  latest = attempts.latest(found.rewinds)
   if attempt != latest + 1 {
     fail error.conflict("the run's latest attempt is {latest}", code: "wrong_attempt")
   }
@@ -139,9 +139,11 @@ data AttemptList is Json { attempts: List<AttemptView> }
 fn list_attempts(_: Anyone, request: Request, run: RunName) -> AttemptList {
   database.read(request, state => {
     if state.is_purging(run) { fail error.not_found() }
-    var views: List<AttemptView> = [AttemptView { attempt: 1, from: 0, through: none }]
-    for range in error.found(state.runs.get(run)).rewinds {
-      views.push(AttemptView { attempt: views.size + 1, from: range.from, through: range.through })
+    rewinds = error.found(state.runs.get(run)).rewinds
+    var views = List<AttemptView>()
+    for attempt in 1..=attempts.latest(rewinds) {
+      range = attempts.range_of(rewinds, attempt) else Range { from: 0 }  // Attempt 1 had them all.
+      views.push(AttemptView { attempt, from: range.from, through: range.through })
     }
 
     AttemptList { attempts: views }
