@@ -35,10 +35,20 @@ spec fn differs_only_in(run: Str, state: State, was: State) -> Bool {
     and (every key: ChunkKey { key.0 == run or state.chunks.row(key) == was.chunks.row(key) })
 }
 
+spec fn has_no_rows(state: State, run: Str) -> Bool {
+  (every key: TimestepKey { key.0 != run or state.timesteps.row(key) is none })
+    and (every key: SlabKey { key.0 != run or state.slabs.row(key) is none })
+    and (every key: ChunkKey { key.0 != run or state.chunks.row(key) is none })
+}
+
 // One step of a purge. The last removes the run itself.
 pub fn remove_some(edit state: State, edit tx: Tx, run: Str, limit: Int) {
   // A run with any other name is left as it was.
   claim differs_only_in(run, state, old state)
+
+  // It takes only from a run that's being purged, which stays hidden until it has no rows left.
+  claim (old state).is_purging(run)
+  claim state.is_purging(run) or has_no_rows(state, run)
 
   found = state.runs.get(run) else panic("a row that's due is there")
   due = found.purge_at else panic("a run that's due is being purged")

@@ -85,13 +85,16 @@ fn is_under_way() -> Bool {
 // failure it waits a second or more, in which uploads take any room. So steps are taken here too.
 // The two never clash, since each step is one change that removes whichever rows are next.
 fn go_on_with_reserve() {
-  for kind in Kind.all {
-    reserve.spend_on(() => database.change(rules.no_caller(), (state, tx) => {
-      if kind.first_due(state, tx.now) is some(run) { kind.take_step(edit state, edit tx, run) }
-    }))
-  }
+  for kind in Kind.all { reserve.spend_on(() => take_one_step_if_due(kind)) }
 
   // The jobs that remove files end in changes of their own, which can use only the store's reserve.
   // Making an id is an ordinary write, which the store refuses until it has set that aside again.
   reserve.spend_on(() => database.change(rules.no_caller(), (_, tx) => _ = tx.new_id()))
+}
+
+fn take_one_step_if_due(kind: Kind) {
+  database.change(rules.no_caller(), (state, tx) => {
+    run = kind.first_due(state, tx.now) else return
+    kind.take_step(edit state, edit tx, run)
+  })
 }

@@ -1,11 +1,10 @@
 // Finds a slab's chunks by where they are in it.
 import server/store
 import ./coverage { Span }
-import ./keys { chunk_numbered, chunk_starting_at }
 import ./state { ChunkStart, Chunks, SlabKey }
 
 pub spec fn span_of(chunks: Chunks, slab: SlabKey, number: Int) -> Span? {
-  chunks.row(chunk_numbered(slab, number))?.span
+  chunks.row((slab.0, slab.1, slab.2, number))?.span
 }
 
 // Of the slab's chunks that start before `end`, returns the span of the last.
@@ -20,17 +19,17 @@ pub fn last_before(chunks: Chunks, slab: SlabKey, end: Size) -> Span? {
     }
   }
 
-  bound: store.Prefix<ChunkStart> = chunk_starting_at(slab, end)
+  bound: store.Prefix<ChunkStart> = (slab.0, slab.1, slab.2, end)
   earlier = chunks.all_by(it => it.start).under(slab).before(copy bound)
 
   // The prover can only compare one key at a time with the bound, so this names the one that
   // matters.
   spec latest = last_start(chunks, slab, end)
   spec rows = earlier.plan.rows
-  prove if latest is some(start) { bound.follows(chunk_starting_at(slab, start)) }
+  prove if latest is some(start) { bound.follows((slab.0, slab.1, slab.2, start)) }
   prove every number: Int {
     if latest is some(start) and span_of(chunks, slab, number)?.start == start {
-      rows.get(chunk_numbered(slab, number)) is not none
+      rows.get((slab.0, slab.1, slab.2, number)) is not none
     }
   }
 
@@ -41,7 +40,7 @@ pub fn last_before(chunks: Chunks, slab: SlabKey, end: Size) -> Span? {
   is_in_range = key.0 == slab.0 and key.1 == slab.1 and key.2 == slab.2 and span.start < end
   if not is_in_range { panic("a walk stays in its range") }
   prove every number: Int {
-    if rows.get(chunk_numbered(slab, number)) is not none
+    if rows.get((slab.0, slab.1, slab.2, number)) is not none
         and span_of(chunks, slab, number) is some(other) {
       other.start <= span.start
     }
