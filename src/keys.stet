@@ -44,13 +44,6 @@ pub fn slab_in(key: TimestepKey, rank: Int) -> SlabKey {
   (run, timestep, rank)
 }
 
-pub fn chunk_numbered(slab: SlabKey, number: Int) -> ChunkKey {
-  claim result == (slab.0, slab.1, slab.2, number)
-
-  (run, timestep, rank) = slab
-  (run, timestep, rank, number)
-}
-
 pub fn chunk_starting_at(slab: SlabKey, offset: Int) -> ChunkStart {
   claim result == (slab.0, slab.1, slab.2, offset)
 

@@ -1,4 +1,5 @@
-// Finds a slab's chunks by where they are in it.
+// Finds a slab's chunks by where they are in it. These proofs can't follow keys.stet, so the keys
+// are written out. One that ends in `number` is a ChunkKey, and any other is a ChunkStart.
 import server/store
 import ./coverage { Span }
 import ./state { ChunkStart, Chunks, SlabKey }

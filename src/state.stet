@@ -140,7 +140,8 @@ pub data ChunkIndexes { start: store.Index<ChunkStart> }
 
 pub ChunkIndexes is store.Indexes<ChunkKey, Chunk> {
   fn add_keys(edit self, key: ChunkKey, chunk: Chunk) {
-    @start.add_unique((key.0, key.1, key.2, chunk.span.start))
+    (run, timestep, rank, _number) = key
+    @start.add_unique((run, timestep, rank, chunk.span.start))
   }
 }
 
