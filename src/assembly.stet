@@ -140,7 +140,7 @@ fn BatchJob.queue(self, edit tx: Tx) {
 
 fn BatchJob.key(self) -> TimestepKey { (@run, @timestep) }
 
-// Returns none if the job's assembly has been abandoned.
+// Returns none if a re-run, a rewind or a purge has abandoned the job's assembly.
 fn BatchJob.progress(self, state: State) -> (Timestep, Position)? {
   timestep = try state.timestep(@key())
   :running(file_id, position) = timestep.assembly else return none
@@ -188,7 +188,8 @@ fn write_batch(job: jobs.Job<BatchJob>) -> Outcome {
 }
 
 fn next_batch(state: State, job: BatchJob, wanted_bytes: Int) -> batches.Batch? {
-  // It goes on from the saved position, unless a purge or a re-run has ended the job's assembly.
+  // It goes on from the saved position, unless a re-run, a rewind or a purge has ended its
+  // assembly.
   claim if state.timestep((job.run, job.timestep)) is some(timestep)
       and timestep.assembly is :running(file_id, position)
       and file_id == job.file_id {

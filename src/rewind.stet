@@ -142,7 +142,8 @@ fn list_attempts(_: Anyone, request: Request, run: RunName) -> AttemptList {
     rewinds = error.found(state.runs.get(run)).rewinds
     var views = List<AttemptView>()
     for attempt in 1..=attempts.latest(rewinds) {
-      range = attempts.range_of(rewinds, attempt) else Range { from: 0 }  // Attempt 1 had them all.
+      // Attempt 1 took nothing back, and began with every timestep.
+      range = attempts.range_of(rewinds, attempt) else Range { from: 0 }
       views.push(AttemptView { attempt, from: range.from, through: range.through })
     }
 

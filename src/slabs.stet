@@ -9,13 +9,13 @@ import ./state {
 }
 import ./tiling
 
-// The two ways to acknowledge what a rank sent.
+// The two ways to acknowledge a rank's upload, or an operator's rewind.
 pub table Receipt | status: u16 {
   recorded        | 201
   repeated        | 200
 }
 
-// A case's name is the code that the rank is sent.
+// A case's name is the code that the caller is sent. An operator's rewind can get the last two.
 pub table Refusal   | status: u16 | reason: Literal {
   rank_out_of_range | 400         | "the rank has to be less than the number of ranks"
   different_ranks   | 409         | "the timestep was declared with another number of ranks"

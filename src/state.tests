@@ -1,4 +1,4 @@
-// Each test breaks a rule in `State.rules` on purpose, so that it's noticed if one is weakened.
+// Each test breaks a rule in state_rules.stet on purpose, so that it's noticed if one is weakened.
 import ./slabs { Upload }
 
 // One timestep has two ranks. The first has sent its 2 bytes, and the second has declared
@@ -70,7 +70,7 @@ test "a purged run's name is never forgotten" {
   expect not allows(before, state => state.purged_names.remove("cmip"))
 }
 
-test "what a rank sent is only removed by its own run's purge" {
+test "a purge may remove what its own run's ranks sent, and not another run's" {
   var before = sample()
   purged = each("cmip", "other")
   begin_purge(edit before, purged)

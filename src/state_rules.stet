@@ -59,8 +59,7 @@ pub inline fn check_rewinds(before: State, after: State, edit tx: Tx) {
 
   tx.guard_rule("only an operator can begin a rewind", operators_rewind)
 
-  // So a range is hidden in the change that gives it to a new attempt, and never again for that
-  // one.
+  // A range is hidden in the change that gives it to a new attempt, and never again for that one.
   attempts_are_added = after.runs.all_changes(before.runs, (_, old_run, new_run) => {
     run = new_run else return true
     was = old_run else return run.rewinds.is_empty() and run.rewind_at is none
